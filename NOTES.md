@@ -1,0 +1,20 @@
+# Notes
+
+## Open questions about the spec
+- **What is the rounding tolerance?** The spec asks for one and gives no number. We chose one part in
+  a billion, and README.md says of what.
+- **How does a program say what it holds?** The spec says that the package traces, so the program
+  passes the quantities that it holds to `collect`. Nothing is collected at any other time.
+- **When is an observation folded in?** The spec lists that among the collector's jobs. We do it as
+  the observation arrives, so an observation takes no memory and a collection can't count it again.
+
+## Rules that must always hold
+1. Collecting doesn't change the mean or the variance of a quantity that I hold, beyond the stated
+   tolerance, either now or after later observations.
+2. Each observation counts exactly once, even after I let go of the quantity that it was about.
+3. After a collection, a quantity that I don't hold remains only where it joins three or more
+   branches that lead to ones that I do.
+4. A running series stays in constant memory.
+5. A quantity that I let go of is refused, and is never mistaken for another one.
+6. I never get a negative variance, an infinity or a NaN as an answer.
+7. A call that's refused adds nothing, absorbs nothing and forgets nothing.
