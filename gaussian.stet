@@ -1,0 +1,64 @@
+// The arithmetic of bell curves that are joined by straight-line rules.
+//
+// No variance is ever found by subtracting, so rounding can't make one negative, and a small one
+// keeps its precision beside a large one.
+
+// The bell curve that describes a quantity.
+pub data Estimate { mean: F64, variance: F64 }
+
+// Says that a child is `slope * parent + offset`, plus independent noise whose mean is 0.
+pub data Rule { slope: F64 = 1.0, offset: F64 = 0.0, noise_variance: F64 }
+
+pub fn Estimate.is_finite(self) -> Bool { @mean.is_finite() and @variance.is_finite() }
+
+pub fn Rule.is_finite(self) -> Bool {
+  @slope.is_finite() and @offset.is_finite() and @noise_variance.is_finite()
+}
+
+// Whether no uncertainty is left. A variance below the smallest normal float has too few digits to
+// divide by, so it counts as 0.
+pub fn is_certain(estimate: Estimate) -> Bool { estimate.variance < F64.smallest_normal() }
+
+// Returns the rule of a quantity that depends on nothing.
+pub fn standalone(estimate: Estimate) -> Rule {
+  Rule { slope: 0.0, offset: estimate.mean, noise_variance: estimate.variance }
+}
+
+// Returns the child's estimate, given its parent's.
+pub fn predict(parent: Estimate, rule: Rule) -> Estimate {
+  claim if parent.variance >= 0.0 and rule.noise_variance >= 0.0 { not result.variance < 0.0 }
+
+  Estimate {
+    mean: rule.slope * parent.mean + rule.offset,
+    variance: rule.slope * (rule.slope * parent.variance) + rule.noise_variance,
+  }
+}
+
+// Returns one rule that has the effect of `first` followed by `second`.
+pub fn combine(first: Rule, second: Rule) -> Rule {
+  rest = predict(Estimate { mean: first.offset, variance: first.noise_variance }, second)
+  Rule { slope: first.slope * second.slope, offset: rest.mean, noise_variance: rest.variance }
+}
+
+// Turns a rule around by Bayes' theorem. The result says how the parent depends on the child.
+pub fn invert(parent: Estimate, rule: Rule) -> Rule {
+  child = predict(parent, rule)
+  if is_certain(child) { return standalone(parent) }
+
+  gain = rule.slope * parent.variance / child.variance
+  noise_share = rule.noise_variance / child.variance
+
+  // The two forms are equal, but beside a very vague parent the noise's share can underflow.
+  noise_variance = if noise_share >= 0.5 {
+    parent.variance * noise_share
+  } else {
+    rule.noise_variance / rule.slope * gain
+  }
+
+  Rule { slope: gain, offset: parent.mean * noise_share - gain * rule.offset, noise_variance }
+}
+
+// Returns the parent's estimate once its child is known to be `value`.
+pub fn condition(parent: Estimate, rule: Rule, value: F64) -> Estimate {
+  predict(Estimate { mean: value, variance: 0.0 }, invert(parent, rule))
+}
