@@ -15,7 +15,7 @@ pub type Estimate = gaussian.Estimate
 pub type Rule = gaussian.Rule
 
 // Why a call was refused.
-pub type Problem = not_finite | negative_variance | forgotten | overflow
+pub type Problem = not_finite | negative_variance | forgotten | already_known | overflow
 
 Problem is Shown {
   fn text(self) -> Text {
@@ -23,6 +23,7 @@ Problem is Shown {
       :not_finite => "a number is infinite or NaN"
       :negative_variance => "a variance is negative"
       :forgotten => "the model doesn't hold that quantity"
+      :already_known => "the model already knows exactly what that reading must be"
       :overflow => "a result is too large for a 64-bit float"
     }
   }
@@ -38,7 +39,9 @@ Quantity is Equal
 type Slot = u32
 
 // The nodes form a forest, with a tree for each series. A node's rule says how it depends on its
-// parent, given every observation so far, and a root's rule has a slope of 0.
+// parent, given every observation so far, and a root's rule has a slope of 0. So observing a root
+// changes only its own rule. To observe another node, we first turn rules around to make it the
+// root, which is why a node's parent may be younger than it is.
 //
 // Rules and cached estimates are about each quantity's deviation from its `center`, which is the
 // mean that it had when it was added. That keeps the digits of a small uncertainty around a large
@@ -80,6 +83,29 @@ pub fn Model.add(edit self, parent: Quantity, rule: Rule) -> Quantity fails Prob
   centered = Rule { ..rule, offset: -(rule.slope * from.mean) }
   if not (prior.is_finite() and centered.is_finite()) { fail :overflow }
   @insert(slot, centered, prior.mean, Estimate { mean: 0.0, variance: prior.variance })
+}
+
+// Absorbs a reading that follows from `quantity` by `rule`, and turned out to be `value`. To
+// observe the quantity itself, pass a rule with no noise.
+pub fn Model.observe(edit self, quantity: Quantity, rule: Rule, value: F64) fails Problem {
+  check_rule(rule)
+  if not value.is_finite() { fail :not_finite }
+  slot = @slot_of(quantity)
+  @epoch += 1
+  @make_root(slot)
+
+  edit node = @nodes[slot]
+  centered = Rule { ..rule, offset: 0.0 }
+  expected = gaussian.predict(node.as_root(), centered)
+  if not expected.is_finite() { fail :overflow }
+
+  // Such a reading either says nothing or is impossible, and rounding can hide which.
+  if gaussian.is_certain(expected) { fail :already_known }
+
+  surprise = value - (rule.slope * node.center + rule.offset)
+  updated = gaussian.condition(node.as_root(), centered, surprise)
+  if not node.uncentered(updated).is_finite() { fail :overflow }
+  node.rule = gaussian.standalone(updated)
 }
 
 // Returns a quantity's mean and variance. It edits the model only to cache its work, which never
@@ -135,6 +161,32 @@ fn Model.deviation(edit self, slot: Slot) -> Estimate {
   }
 
   deviation
+}
+
+// Turns around each rule between a node and its root. No step changes what the model believes, so
+// it's safe to fail partway.
+fn Model.make_root(edit self, slot: Slot) fails Problem {
+  var root = slot
+  @path.clear()
+  while @nodes[root].parent is some(parent) {
+    @path.push(root)
+    root = parent
+  }
+
+  for child in reverse @path {
+    from = @nodes[root].as_root()
+    forward = gaussian.predict(from, @nodes[child].rule)
+    backward = gaussian.invert(from, @nodes[child].rule)
+    if not (forward.is_finite() and backward.is_finite()) { fail :overflow }
+    @nodes[root].link(child, backward)
+    @nodes[child].link(none, gaussian.standalone(forward))
+    root = child
+  }
+}
+
+fn Node.link(edit self, parent: Slot?, rule: Rule) {
+  @parent = parent
+  @rule = rule
 }
 
 fn Node.as_root(self) -> Estimate {

@@ -42,3 +42,56 @@ test "an empty model has no quantities" {
   var other = Model.new(), empty = Model.new()
   expect empty.estimate(other.start(0.0, 1.0)) fails :forgotten
 }
+
+const exactly = Rule { noise_variance: 0.0 }
+
+fn is_about(estimate: Estimate, mean: F64, variance: F64) -> Bool {
+  estimate.mean.is_near(mean, 1e-12 * mean.abs())
+    and estimate.variance.is_near(variance, 1e-12 * variance)
+}
+
+test "an observation informs parents, siblings and children, and no other series" {
+  var model = Model.new()
+  nation = model.start(10.0, 2.0)
+  north = model.add(nation, walk)
+  south = model.add(nation, walk)
+  town = model.add(north, walk)
+  abroad = model.start(10.0, 2.0)
+  model.observe(north, walk, 14.0)
+  expect is_about(model.estimate(north), 13.0, 0.75)
+  expect is_about(model.estimate(nation), 12.0, 1.0)
+  expect is_about(model.estimate(south), 12.0, 2.0)
+  expect is_about(model.estimate(town), 13.0, 1.75)
+  expect is_about(model.estimate(abroad), 10.0, 2.0)
+}
+
+test "a reading with no noise fixes a quantity, and can't be repeated" {
+  var model = Model.new()
+  first = model.start(10.0, 2.0)
+  twice = model.add(first, Rule { ..exactly, slope: 2.0 })
+  model.observe(first, exactly, 7.0)
+  expect model.observe(each(first, twice), exactly, each(7.0, 14.0)) fails :already_known
+  model.observe(twice, walk, 100.0)
+  expect model.estimate(twice) == Estimate { mean: 14.0, variance: 0.0 }
+}
+
+test "a bad observation isn't absorbed" {
+  var model = Model.new()
+  first = model.start(10.0, 2.0)
+  second = model.add(first, walk)
+  expect model.observe(second, walk, F64.nan()) fails :not_finite
+  expect model.observe(second, Rule { noise_variance: -1.0 }, 0.0) fails :negative_variance
+  expect model.observe(second, Rule { ..walk, slope: 1e200 }, 0.0) fails :overflow
+  expect model.observe(second, Rule { ..exactly, slope: 1e-100 }, 1e300) fails :overflow
+  expect is_about(model.estimate(first), 10.0, 2.0) and is_about(model.estimate(second), 10.0, 3.0)
+}
+
+test "a mean that an observation pushes out of range is refused, and spoils no other" {
+  var model = Model.new()
+  small = model.start(0.0, 1.0)
+  large = model.add(small, Rule { ..walk, slope: 1e100 })
+  model.observe(small, walk, 2e300)
+  expect model.estimate(large) fails :overflow
+  expect model.observe(large, walk, 0.0) fails :overflow
+  expect is_about(model.estimate(small), 1e300, 0.5)
+}
