@@ -95,3 +95,12 @@ test "a mean that an observation pushes out of range is refused, and spoils no o
   expect model.observe(large, walk, 0.0) fails :overflow
   expect is_about(model.estimate(small), 1e300, 0.5)
 }
+
+// A random model found this. The mean is the difference of two terms of 118.5.
+test "a mean whose terms nearly cancel has their precision" {
+  var model = Model.new()
+  vague = model.start(55.0, 1e12)
+  model.observe(vague, Rule { slope: 0.9, offset: -104.75, noise_variance: 3.0 }, 13.75)
+  gap = model.add(vague, Rule { ..exactly, slope: 0.9, offset: -118.5 })
+  expect model.estimate(gap).mean.is_near(-2.5555555555460903e-10, 1e-15 * 118.5)
+}

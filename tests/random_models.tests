@@ -1,0 +1,91 @@
+// Builds random models in both the package and the exact reference, and compares them.
+
+import forget { Estimate, Model, Quantity, Rule }
+import random { Rng }
+import ./exact { Reference }
+
+const tolerance = 1e-9
+const slopes: List<F64> = [1.0, 1.0, 0.9, -1.0, 0.5, -2.5, 0.001, 30.0, 0.0]
+const variances: List<F64> = [1.0, 1.0, 0.25, 3.0, 40.0, 1e-9, 1e12, 0.0]
+
+// Each list has an item for every quantity that was ever added, in the reference's order.
+type Trial {
+  rng: Rng,
+  model: Model = Model.new(),
+  reference: Reference = Reference.new(),
+  quantities: List<Quantity> = [],
+  // The largest size that each mean has had, or that its parent's scale had, times the slope. A
+  // mean can be the small difference of large terms, and then has only their precision.
+  scales: List<F64> = [],
+}
+
+fn Trial.pick(edit self, choices: [F64]) -> F64 { choices[@rng.below(choices.size)] }
+
+fn Trial.pick_number(edit self) -> F64 { F64(@rng.between(-1000, 1000)) / 8.0 }
+
+fn Trial.pick_rule(edit self) -> Rule {
+  Rule { slope: @pick(slopes), offset: @pick_number(), noise_variance: @pick(variances) }
+}
+
+fn Trial.pick_quantity(edit self) -> Int { @rng.below(@quantities.size) }
+
+fn Trial.start(edit self) {
+  mean = @pick_number()
+  variance = @pick(variances)
+  @reference.start(mean, variance)
+  @record(@model.start(mean, variance), 0.0)
+}
+
+fn Trial.add(edit self) {
+  parent = @pick_quantity()
+  rule = @pick_rule()
+  @reference.add(parent, rule)
+  @record(@model.add(@quantities[parent], rule), rule.slope.abs() * @scales[parent])
+}
+
+fn Trial.record(edit self, quantity: Quantity, scale: F64) {
+  @quantities.push(quantity)
+  @scales.push(scale)
+}
+
+fn Trial.observe(edit self) {
+  at = @pick_quantity()
+  rule = @pick_rule()
+  value = @pick_number()
+  if @reference.observe(at, rule, value) {
+    @model.observe(@quantities[at], rule, value)
+  } else {
+    expect @model.observe(@quantities[at], rule, value) fails :already_known
+  }
+}
+
+// This reads a copy of the model, so that the next step finds the caches as they were.
+fn Trial.compare(edit self) {
+  var model = copy @model
+  for at, quantity in @quantities {
+    exact = @reference.estimate(at)
+    @scales[at] = max(@scales[at], exact.mean.abs())
+    found = model.estimate(quantity)
+    expect found.mean.is_near(exact.mean, tolerance * @scales[at])
+    expect found.variance.is_near(exact.variance, tolerance * exact.variance)
+  }
+}
+
+fn Trial.step(edit self) {
+  match @rng.below(12) {
+    0 => @start()
+    1..=6 => @add()
+    7 => _ = @model.estimate(@quantities[@pick_quantity()])
+    else => @observe()
+  }
+}
+
+test "every estimate agrees with exact arithmetic" (seed: u32) {
+  var trial = Trial { rng: random.new(seed) }
+  trial.start()
+  trial.compare()
+  for _ in 0..24 {
+    trial.step()
+    trial.compare()
+  }
+}
