@@ -5,6 +5,8 @@
 
 pub module
 
+part collector
+
 import ./gaussian
 
 // The mean and the variance of a quantity, given all the observations so far.
@@ -38,6 +40,9 @@ Quantity is Equal
 // A position in `Model.nodes`.
 type Slot = u32
 
+// Serial numbers start at 1 and are never reused, so an old Quantity can't find a new node.
+const no_serial = 0
+
 // The nodes form a forest, with a tree for each series. A node's rule says how it depends on its
 // parent, given every observation so far, and a root's rule has a slope of 0. So observing a root
 // changes only its own rule. To observe another node, we first turn rules around to make it the
@@ -50,13 +55,16 @@ type Node {
   parent: Slot?,
   rule: Rule,
   center: F64,
-  serial: Int,
+  serial: Int,  // This is `no_serial` once the quantity has been forgotten.
+  mark: Mark = :unreached,
   cached: Estimate,
   cached_epoch: Int,
 }
 
 pub type Model {
   nodes: List<Node> = [],
+  occupied: List<Slot> = [],
+  vacant: List<Slot> = [],
   last_serial: Int = 0,
   epoch: Int = 0,         // A cached estimate is only good in the epoch in which it was made.
   path: List<Slot> = [],  // This is scratch space, which is kept to save allocating it.
@@ -65,7 +73,7 @@ pub type Model {
 pub fn Model.new() -> Model { Model {} }
 
 // Returns the number of quantities in memory.
-pub fn Model.size(self) -> Size { @nodes.size }
+pub fn Model.size(self) -> Size { @occupied.size }
 
 // Starts a series with a quantity that depends on no other.
 pub fn Model.start(edit self, mean: F64, variance: F64) -> Quantity fails Problem {
@@ -125,7 +133,7 @@ fn check_rule(rule: Rule) fails Problem {
   if rule.noise_variance < 0.0 { fail :negative_variance }
 }
 
-// Whether the quantity can be used.
+// Whether the quantity can be used, which it can until a collection that doesn't hold it.
 pub fn Model.has(self, quantity: Quantity) -> Bool {
   @nodes.get(quantity.slot) is some(node) and node.serial == quantity.serial
 }
@@ -137,8 +145,10 @@ fn Model.slot_of(self, quantity: Quantity) -> Slot fails Problem {
 
 fn Model.insert(edit self, parent: Slot?, rule: Rule, center: F64, cached: Estimate) -> Quantity {
   @last_serial += 1
-  slot = Slot(@nodes.size)
-  @nodes.push(Node { parent, rule, center, serial: @last_serial, cached, cached_epoch: @epoch })
+  node = Node { parent, rule, center, serial: @last_serial, cached, cached_epoch: @epoch }
+  slot = @vacant.pop() else Slot(@nodes.size)
+  if slot < @nodes.size { @nodes[slot] = node } else { @nodes.push(node) }
+  @occupied.push(slot)
   Quantity { slot, serial: @last_serial }
 }
 

@@ -8,11 +8,12 @@ const tolerance = 1e-9
 const slopes: List<F64> = [1.0, 1.0, 0.9, -1.0, 0.5, -2.5, 0.001, 30.0, 0.0]
 const variances: List<F64> = [1.0, 1.0, 0.25, 3.0, 40.0, 1e-9, 1e12, 0.0]
 
-// Each list has an item for every quantity that was ever added, in the reference's order.
+// Quantities go by their numbers in the reference, which index `quantities` and `scales`.
 type Trial {
   rng: Rng,
   model: Model = Model.new(),
   reference: Reference = Reference.new(),
+  held: List<Int> = [],
   quantities: List<Quantity> = [],
   // The largest size that each mean has had, or that its parent's scale had, times the slope. A
   // mean can be the small difference of large terms, and then has only their precision.
@@ -27,7 +28,7 @@ fn Trial.pick_rule(edit self) -> Rule {
   Rule { slope: @pick(slopes), offset: @pick_number(), noise_variance: @pick(variances) }
 }
 
-fn Trial.pick_quantity(edit self) -> Int { @rng.below(@quantities.size) }
+fn Trial.pick_quantity(edit self) -> Int { @held[@rng.below(@held.size)] }
 
 fn Trial.start(edit self) {
   mean = @pick_number()
@@ -44,6 +45,7 @@ fn Trial.add(edit self) {
 }
 
 fn Trial.record(edit self, quantity: Quantity, scale: F64) {
+  @held.push(@quantities.size)
   @quantities.push(quantity)
   @scales.push(scale)
 }
@@ -59,12 +61,24 @@ fn Trial.observe(edit self) {
   }
 }
 
+// Lets go of some quantities, and passes the rest in any order, with one of them twice.
+fn Trial.collect(edit self) {
+  kept = @rng.sample(@held, @rng.between(max(1, @held.size / 2), @held.size))
+  @held = kept
+  @model.collect((kept + [kept[0]]).map(at => @quantities[at]))
+}
+
 // This reads a copy of the model, so that the next step finds the caches as they were.
 fn Trial.compare(edit self) {
   var model = copy @model
   for at, quantity in @quantities {
     exact = @reference.estimate(at)
     @scales[at] = max(@scales[at], exact.mean.abs())
+    if not @held.has(at) {
+      expect model.estimate(quantity) fails :forgotten
+      continue
+    }
+
     found = model.estimate(quantity)
     expect found.mean.is_near(exact.mean, tolerance * @scales[at])
     expect found.variance.is_near(exact.variance, tolerance * exact.variance)
@@ -72,10 +86,11 @@ fn Trial.compare(edit self) {
 }
 
 fn Trial.step(edit self) {
-  match @rng.below(12) {
+  match @rng.below(14) {
     0 => @start()
     1..=6 => @add()
     7 => _ = @model.estimate(@quantities[@pick_quantity()])
+    8 | 9 => @collect()
     else => @observe()
   }
 }
@@ -84,7 +99,7 @@ test "every estimate agrees with exact arithmetic" (seed: u32) {
   var trial = Trial { rng: random.new(seed) }
   trial.start()
   trial.compare()
-  for _ in 0..24 {
+  for _ in 0..36 {
     trial.step()
     trial.compare()
   }
