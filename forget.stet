@@ -100,7 +100,7 @@ pub fn Model.observe(edit self, quantity: Quantity, rule: Rule, value: F64) fail
   if not value.is_finite() { fail :not_finite }
   slot = @slot_of(quantity)
   @epoch += 1
-  @make_root(slot)
+  make_root(edit @nodes, slot, edit @path)
 
   edit node = @nodes[slot]
   centered = Rule { ..rule, offset: 0.0 }
@@ -175,21 +175,21 @@ fn Model.deviation(edit self, slot: Slot) -> Estimate {
 
 // Turns around each rule between a node and its root. No step changes what the model believes, so
 // it's safe to fail partway.
-fn Model.make_root(edit self, slot: Slot) fails Problem {
+fn make_root(edit nodes: [Node], slot: Slot, edit path: List<Slot>) fails Problem {
   var root = slot
-  @path.clear()
-  while @nodes[root].parent is some(parent) {
-    @path.push(root)
+  path.clear()
+  while nodes[root].parent is some(parent) {
+    path.push(root)
     root = parent
   }
 
-  for child in reverse @path {
-    from = @nodes[root].as_root()
-    forward = gaussian.predict(from, @nodes[child].rule)
-    backward = gaussian.invert(from, @nodes[child].rule)
+  for child in reverse path {
+    from = nodes[root].as_root()
+    forward = gaussian.predict(from, nodes[child].rule)
+    backward = gaussian.invert(from, nodes[child].rule)
     if not (forward.is_finite() and backward.is_finite()) { fail :overflow }
-    @nodes[root].link(child, backward)
-    @nodes[child].link(none, gaussian.standalone(forward))
+    nodes[root].link(child, backward)
+    nodes[child].link(none, gaussian.standalone(forward))
     root = child
   }
 }

@@ -33,3 +33,39 @@ test "a forgotten quantity isn't mistaken for the one that takes its memory" {
   expect model.collect([gone]) fails :forgotten
   expect model.estimate(fresh) == Estimate { mean: 2.0, variance: 1.0 }
 }
+
+test "a chain between two held quantities becomes one rule" {
+  var model = Model.new()
+  first = model.start(0.0, 4.0)
+  var last = first
+  for _ in 0..12 { last = model.add(last, Rule { ..walk, offset: 1.0 }) }
+  model.collect([first, last])
+  expect model.size() == 2
+  expect model.estimate(last) == Estimate { mean: 12.0, variance: 16.0 }
+  model.observe(last, Rule { noise_variance: 0.0 }, 20.0)
+  expect model.estimate(first) == Estimate { mean: 2.0, variance: 3.0 }
+}
+
+test "a forgotten parent remains for three children, but not for two, which still share news" {
+  var model = Model.new()
+  nation = model.start(10.0, 1.0)
+  regions = List.filled_by(3, _ => model.add(nation, walk))
+  model.collect(regions)
+  expect model.size() == 4 and not model.has(nation)
+  model.collect(regions[..2])
+  expect model.size() == 2
+  model.observe(regions[1], Rule { noise_variance: 0.0 }, 14.0)
+  expect model.estimate(regions[0]) == Estimate { mean: 12.0, variance: 1.5 }
+}
+
+test "a collection whose combined rule would overflow forgets nothing" {
+  var model = Model.new()
+  zero = model.start(0.0, 0.0)
+  steep = Rule { slope: 1e200, noise_variance: 0.0 }
+  middle = model.add(zero, steep)
+  last = model.add(middle, steep)
+  expect model.collect([zero, last]) fails :overflow
+  expect model.size() == 3 and model.estimate(middle) == Estimate { mean: 0.0, variance: 0.0 }
+  model.collect([last])
+  expect model.size() == 1 and model.estimate(last) == Estimate { mean: 0.0, variance: 0.0 }
+}

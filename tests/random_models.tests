@@ -8,13 +8,14 @@ const tolerance = 1e-9
 const slopes: List<F64> = [1.0, 1.0, 0.9, -1.0, 0.5, -2.5, 0.001, 30.0, 0.0]
 const variances: List<F64> = [1.0, 1.0, 0.25, 3.0, 40.0, 1e-9, 1e12, 0.0]
 
-// Quantities go by their numbers in the reference, which index `quantities` and `scales`.
+// Quantities go by their numbers in the reference, which index the lists below `held`.
 type Trial {
   rng: Rng,
   model: Model = Model.new(),
   reference: Reference = Reference.new(),
   held: List<Int> = [],
   quantities: List<Quantity> = [],
+  parents: List<Int?> = [],
   // The largest size that each mean has had, or that its parent's scale had, times the slope. A
   // mean can be the small difference of large terms, and then has only their precision.
   scales: List<F64> = [],
@@ -34,19 +35,20 @@ fn Trial.start(edit self) {
   mean = @pick_number()
   variance = @pick(variances)
   @reference.start(mean, variance)
-  @record(@model.start(mean, variance), 0.0)
+  @record(@model.start(mean, variance), none, 0.0)
 }
 
 fn Trial.add(edit self) {
   parent = @pick_quantity()
   rule = @pick_rule()
   @reference.add(parent, rule)
-  @record(@model.add(@quantities[parent], rule), rule.slope.abs() * @scales[parent])
+  @record(@model.add(@quantities[parent], rule), parent, rule.slope.abs() * @scales[parent])
 }
 
-fn Trial.record(edit self, quantity: Quantity, scale: F64) {
+fn Trial.record(edit self, quantity: Quantity, parent: Int?, scale: F64) {
   @held.push(@quantities.size)
   @quantities.push(quantity)
+  @parents.push(parent)
   @scales.push(scale)
 }
 
@@ -66,6 +68,28 @@ fn Trial.collect(edit self) {
   kept = @rng.sample(@held, @rng.between(max(1, @held.size / 2), @held.size))
   @held = kept
   @model.collect((kept + [kept[0]]).map(at => @quantities[at]))
+  remains = List.filled_by(@parents.size, at => kept.has(at) or @live_branches(at) >= 3)
+  expect @model.size() == remains.count(does_remain => does_remain)
+}
+
+// Counts the branches at a quantity that lead to held ones, in the whole history as it was added.
+fn Trial.live_branches(self, at: Int) -> Int {
+  Set.of(@held.filter_map(target => @first_step(at, target))).size
+}
+
+// Returns the neighbor of `from` that's on the way to `target`, if they're in the same series.
+fn Trial.first_step(self, from: Int, target: Int) -> Int? {
+  up = @ancestry(from)
+  down = @ancestry(target)
+  if up.last() != down.last() or from == target { return none }
+  if down.find(from) is some(depth) { down[depth - 1] } else { up[1] }
+}
+
+// Lists a quantity, its parent, and so on.
+fn Trial.ancestry(self, at: Int) -> List<Int> {
+  var line: List<Int> = [at]
+  while @parents[line[line.size - 1]] is some(parent) { line.push(parent) }
+  line
 }
 
 // This reads a copy of the model, so that the next step finds the caches as they were.
@@ -95,7 +119,7 @@ fn Trial.step(edit self) {
   }
 }
 
-test "every estimate agrees with exact arithmetic" (seed: u32) {
+test "every estimate agrees with exact arithmetic, and only junctions remain unheld" (seed: u32) {
   var trial = Trial { rng: random.new(seed) }
   trial.start()
   trial.compare()
