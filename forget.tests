@@ -104,3 +104,16 @@ test "a mean whose terms nearly cancel has their precision" {
   gap = model.add(vague, Rule { ..exactly, slope: 0.9, offset: -118.5 })
   expect model.estimate(gap).mean.is_near(-2.5555555555460903e-10, 1e-15 * 118.5)
 }
+
+test "a running series reuses its memory" {
+  var model = Model.new()
+  first = model.start(0.0, 1.0)
+  var last = first
+  for month in 0..10_000 {
+    last = model.add(last, walk)
+    model.observe(model.add(last, walk), walk, F64(month))
+    model.collect([first, last])
+    expect model.nodes.size <= 4 and model.path.size <= 4
+    expect model.occupied.size + model.vacant.size == model.nodes.size
+  }
+}

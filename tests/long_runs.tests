@@ -1,0 +1,121 @@
+// Runs that are too long for exact fractions, where rounding has time to build up.
+
+import forget { Estimate, Model, Quantity, Rule }
+import random
+
+const tolerance = 1e-9
+const months = 20_000
+
+fn is_close(found: Estimate, wanted: Estimate) -> Bool {
+  found.mean.is_near(wanted.mean, tolerance * wanted.mean.abs())
+    and found.variance.is_near(wanted.variance, tolerance * wanted.variance)
+}
+
+test "every reading counts once, whichever forgotten quantity it came through" {
+  collect_every = each(1, 7, months)
+  var model = Model.new(), rng = random.new(1), total = 0.0
+  level = model.start(0.0, 1.0)
+  for month in 1..=months {
+    value = F64(rng.between(1, 100))
+    total += value
+    survey = model.add(level, Rule { noise_variance: 0.25 })
+    model.observe(survey, Rule { noise_variance: 0.75 }, value)
+    if month % collect_every == 0 { model.collect([level]) }
+  }
+
+  // The prior and each reading have a variance of 1, so they have equal weights.
+  count = F64(months + 1)
+  expect is_close(model.estimate(level), Estimate { mean: total / count, variance: 1.0 / count })
+}
+
+const trend = Rule { slope: 0.98, offset: 2.0, noise_variance: 0.5 }
+const survey_variance = 4.0
+
+// The textbook Kalman filter, followed by the Rauch-Tung-Striebel smoother.
+fn smooth(start: Estimate, readings: [F64]) -> List<Estimate> {
+  var states: List<Estimate> = [start], forecasts = List<Estimate>()
+  for month, reading in readings {
+    mean = trend.slope * states[month].mean + trend.offset
+    variance = trend.slope * trend.slope * states[month].variance + trend.noise_variance
+    forecasts.push(Estimate { mean, variance })
+    gain = variance / (variance + survey_variance)
+    states.push(Estimate {
+      mean: mean + gain * (reading - mean),
+      variance: (1.0 - gain) * variance,
+    })
+  }
+
+  for month, forecast in reverse forecasts {
+    gain = states[month].variance * trend.slope / forecast.variance
+    states[month].mean += gain * (states[month + 1].mean - forecast.mean)
+    states[month].variance += gain * gain * (states[month + 1].variance - forecast.variance)
+  }
+
+  states
+}
+
+test "a series that holds its start and a recent window agrees with a Kalman smoother" {
+  window = each(1, 13)
+  var model = Model.new(), rng = random.new(2)
+  readings = List.filled_by(months, _ => 100.0 + 5.0 * rng.normal())
+  var levels: List<Quantity> = [model.start(90.0, 25.0)]
+  for month, reading in readings {
+    levels.push(model.add(levels[month], trend))
+    model.observe(levels[month + 1], Rule { noise_variance: survey_variance }, reading)
+    model.collect(levels[..1] + levels.last_items(window))
+    expect model.size() == min(levels.size, window + 1)
+  }
+
+  wanted = smooth(Estimate { mean: 90.0, variance: 25.0 }, readings)
+  expect is_close(model.estimate(levels[0]), wanted[0])
+  for month in levels.size - window..levels.size {
+    expect is_close(model.estimate(levels[month]), wanted[month])
+  }
+}
+
+// The last quantity's uncertainty falls far below the precision of its mean, and then underflows.
+test "the start of an effect that fades with no noise keeps its estimate" {
+  var model = Model.new()
+  first = model.start(130.0, 1.0)
+  var last = first, weight = 1.0, precision = 1.0, evidence = 30.0
+  for _ in 0..1200 {
+    last = model.add(last, Rule { slope: 0.5, offset: 50.0, noise_variance: 0.0 })
+    model.observe(last, Rule { noise_variance: 1.0 }, 103.0)
+    model.collect([first, last])
+
+    // The reading is 100 + weight * (first - 100), so this is a regression through the origin.
+    weight *= 0.5
+    precision += weight * weight
+    evidence += weight * 3.0
+    wanted = Estimate { mean: 100.0 + evidence / precision, variance: 1.0 / precision }
+    expect is_close(model.estimate(first), wanted)
+  }
+}
+
+test "asking for estimates changes no later answer, even in its last digit" (seed: u32) {
+  var rng = random.new(seed), quiet = Model.new()
+  var held: List<Quantity> = [quiet.start(3.0, 7.0)], asked = copy quiet
+  for _ in 0..200 {
+    at = rng.below(held.size)
+    rule = Rule { slope: rng.normal(), offset: rng.normal(), noise_variance: 0.1 + rng.float() }
+    match rng.below(5) {
+      0 => {
+        quiet.observe(held[at], rule, 1.0)
+        asked.observe(held[at], rule, 1.0)
+      }
+      1 if held.size > 1 => {
+        _ = held.swap_remove(at)
+        quiet.collect(held)
+        asked.collect(held)
+      }
+      else => {
+        _ = asked.add(held[at], rule)
+        held.push(quiet.add(held[at], rule))
+      }
+    }
+
+    _ = asked.estimate(held[rng.below(held.size)])
+  }
+
+  for quantity in held { expect asked.estimate(quantity) == quiet.estimate(quantity) }
+}
