@@ -37,7 +37,11 @@ pub fn predict(parent: Estimate, rule: Rule) -> Estimate {
 // Returns one rule that has the effect of `first` followed by `second`.
 pub fn combine(first: Rule, second: Rule) -> Rule {
   rest = predict(Estimate { mean: first.offset, variance: first.noise_variance }, second)
-  Rule { slope: first.slope * second.slope, offset: rest.mean, noise_variance: rest.variance }
+
+  // A fading slope would otherwise stick at the smallest subnormal float, where arithmetic is slow.
+  product = first.slope * second.slope
+  slope = if product.abs() < F64.smallest_normal() { 0.0 } else { product }
+  Rule { slope, offset: rest.mean, noise_variance: rest.variance }
 }
 
 // Turns a rule around by Bayes' theorem. The result says how the parent depends on the child.

@@ -33,3 +33,10 @@ test "a very precise parent isn't moved by a vague reading" {
   precise = Estimate { mean: 5.0, variance: 1e-100 }
   expect condition(precise, Rule { noise_variance: 1e300 }, 9.0) == precise
 }
+
+test "a slope that fades reaches 0" {
+  fading = Rule { slope: 0.7, noise_variance: 1.0 }
+  var rule = fading
+  for _ in 0..3000 { rule = combine(rule, fading) }
+  expect rule.slope == 0.0
+}
