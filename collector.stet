@@ -15,7 +15,7 @@ type Mark = unreached | on_chain | junction | held
 // doesn't matter, and nor do repeats.
 pub fn Model.collect(edit self, held: [Quantity]) fails Problem {
   if not held.all(quantity => @has(quantity)) { fail :forgotten }
-  @epoch += 1
+  @recenter()
   for slot in @occupied { @nodes[slot].mark = :unreached }
   for quantity in held { @nodes[quantity.slot].mark = :held }
 
@@ -29,6 +29,19 @@ pub fn Model.collect(edit self, held: [Quantity]) fails Problem {
   }
 
   @sweep()
+}
+
+// Moves each node's center to its mean. Every offset is then 0, and stays 0 when rules are combined
+// or turned around, so the rest of the collection can't change a mean by even its last digit.
+fn Model.recenter(edit self) {
+  for slot in @occupied {
+    deviation = deviation_of(edit @nodes, slot, @epoch, edit @path)
+    @nodes[slot].center += deviation.mean
+  }
+
+  // This has to wait until all the deviations are known, since they're worked out from the offsets.
+  for slot in @occupied { @nodes[slot].rule.offset = 0.0 }
+  @epoch += 1
 }
 
 fn Mark.survives(self) -> Bool { self is :junction | :held }

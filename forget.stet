@@ -49,8 +49,8 @@ const no_serial = 0
 // root, which is why a node's parent may be younger than it is.
 //
 // Rules and cached estimates are about each quantity's deviation from its `center`, which is the
-// mean that it had when it was added. That keeps the digits of a small uncertainty around a large
-// mean, which would be needed to turn its rule around.
+// mean that it had when it was added, or at the last collection. That keeps the digits of a small
+// uncertainty around a large mean, which are needed to turn its rule around.
 type Node {
   parent: Slot?,
   rule: Rule,
@@ -86,7 +86,7 @@ pub fn Model.start(edit self, mean: F64, variance: F64) -> Quantity fails Proble
 pub fn Model.add(edit self, parent: Quantity, rule: Rule) -> Quantity fails Problem {
   check_rule(rule)
   slot = @slot_of(parent)
-  from = @deviation(slot)
+  from = deviation_of(edit @nodes, slot, @epoch, edit @path)
   prior = gaussian.predict(@nodes[slot].uncentered(from), rule)
   centered = Rule { ..rule, offset: -(rule.slope * from.mean) }
   if not (prior.is_finite() and centered.is_finite()) { fail :overflow }
@@ -122,7 +122,7 @@ pub fn Model.estimate(edit self, quantity: Quantity) -> Estimate fails Problem {
   claim if succeeds { result.mean.is_finite() and result.variance.is_finite() }
 
   slot = @slot_of(quantity)
-  deviation = @deviation(slot)
+  deviation = deviation_of(edit @nodes, slot, @epoch, edit @path)
   estimate = @nodes[slot].uncentered(deviation)
   if not estimate.is_finite() { fail :overflow }
   estimate
@@ -154,20 +154,20 @@ fn Model.insert(edit self, parent: Slot?, rule: Rule, center: F64, cached: Estim
 
 // Returns the estimate of how far a quantity is from its center. It works down from the nearest
 // ancestor whose estimate is cached, or else from the root.
-fn Model.deviation(edit self, slot: Slot) -> Estimate {
+fn deviation_of(edit nodes: [Node], slot: Slot, epoch: Int, edit path: List<Slot>) -> Estimate {
   var at = slot
-  @path.clear()
-  while @nodes[at].cached_epoch != @epoch and @nodes[at].parent is some(parent) {
-    @path.push(at)
+  path.clear()
+  while nodes[at].cached_epoch != epoch and nodes[at].parent is some(parent) {
+    path.push(at)
     at = parent
   }
 
-  var deviation = if @nodes[at].parent is none { @nodes[at].as_root() } else { @nodes[at].cached }
-  for below in reverse @path {
-    edit node = @nodes[below]
+  var deviation = if nodes[at].parent is none { nodes[at].as_root() } else { nodes[at].cached }
+  for below in reverse path {
+    edit node = nodes[below]
     deviation = gaussian.predict(deviation, node.rule)
     node.cached = deviation
-    node.cached_epoch = @epoch
+    node.cached_epoch = epoch
   }
 
   deviation

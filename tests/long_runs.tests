@@ -119,3 +119,25 @@ test "asking for estimates changes no later answer, even in its last digit" (see
 
   for quantity in held { expect asked.estimate(quantity) == quiet.estimate(quantity) }
 }
+
+// The readings pin the first quantity down far below the precision of its first mean, and each
+// collection has to make it the root, since the quantity that was observed isn't held.
+test "a series that grows with no noise keeps its forecast when its start is held" {
+  growth = Rule { slope: 1.7, noise_variance: 0.0 }
+  var model = Model.new(), wanted = Estimate { mean: 1.3, variance: 1.0 }
+  first = model.start(wanted.mean, wanted.variance)
+  var next = first
+  for _ in 0..200 {
+    model.observe(next, Rule { noise_variance: 1.0 }, 0.7)
+    next = model.add(next, growth)
+    model.collect([first, next])
+
+    gain = wanted.variance / (wanted.variance + 1.0)
+    wanted = Estimate {
+      mean: 1.7 * (wanted.mean + gain * (0.7 - wanted.mean)),
+      variance: 1.7 * 1.7 * gain,
+    }
+
+    expect is_close(model.estimate(next), wanted)
+  }
+}

@@ -67,7 +67,13 @@ fn Trial.observe(edit self) {
 fn Trial.collect(edit self) {
   kept = @rng.sample(@held, @rng.between(max(1, @held.size / 2), @held.size))
   @held = kept
+  var before = copy @model
   @model.collect((kept + [kept[0]]).map(at => @quantities[at]))
+  var after = copy @model
+  for at in kept {
+    expect after.estimate(@quantities[at]).mean == before.estimate(@quantities[at]).mean
+  }
+
   remains = List.filled_by(@parents.size, at => kept.has(at) or @live_branches(at) >= 3)
   expect @model.size() == remains.count(does_remain => does_remain)
 }
