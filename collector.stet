@@ -14,6 +14,12 @@ type Mark = unreached | on_chain | junction | held
 // Forgets every quantity that isn't in `held`, and keeps the estimates of those that are. The order
 // doesn't matter, and nor do repeats.
 pub fn Model.collect(edit self, held: [Quantity]) fails Problem {
+  claim if succeeds {
+    every quantity in held { (old self).has(quantity) }
+  }
+
+  claim if fails { @size() == (old self).size() }
+
   if not held.all(quantity => @has(quantity)) { fail :forgotten }
   @recenter()
   for slot in @occupied { @nodes[slot].mark = :unreached }

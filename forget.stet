@@ -77,6 +77,9 @@ pub fn Model.size(self) -> Size { @occupied.size }
 
 // Starts a series with a quantity that depends on no other.
 pub fn Model.start(edit self, mean: F64, variance: F64) -> Quantity fails Problem {
+  claim succeeds == (mean.is_finite() and variance.is_finite() and variance >= 0.0)
+  claim if succeeds { @has(result) } else { @size() == (old self).size() }
+
   check_rule(gaussian.standalone(Estimate { mean, variance }))
   deviation = Estimate { mean: 0.0, variance }
   @insert(none, gaussian.standalone(deviation), mean, deviation)
@@ -84,6 +87,9 @@ pub fn Model.start(edit self, mean: F64, variance: F64) -> Quantity fails Proble
 
 // Adds a quantity that follows from `parent` by `rule`.
 pub fn Model.add(edit self, parent: Quantity, rule: Rule) -> Quantity fails Problem {
+  claim if succeeds { (old self).has(parent) and is_usable(rule) }
+  claim if succeeds { @has(result) } else { @size() == (old self).size() }
+
   check_rule(rule)
   slot = @slot_of(parent)
   from = deviation_of(edit @nodes, slot, @epoch, edit @path)
@@ -96,6 +102,12 @@ pub fn Model.add(edit self, parent: Quantity, rule: Rule) -> Quantity fails Prob
 // Absorbs a reading that follows from `quantity` by `rule`, and turned out to be `value`. To
 // observe the quantity itself, pass a rule with no noise.
 pub fn Model.observe(edit self, quantity: Quantity, rule: Rule, value: F64) fails Problem {
+  claim if succeeds {
+    (old self).has(quantity) and is_usable(rule) and value.is_finite()
+  }
+
+  claim @size() == (old self).size()
+
   check_rule(rule)
   if not value.is_finite() { fail :not_finite }
   slot = @slot_of(quantity)
@@ -119,6 +131,7 @@ pub fn Model.observe(edit self, quantity: Quantity, rule: Rule, value: F64) fail
 // Returns a quantity's mean and variance. It edits the model only to cache its work, which never
 // affects an answer.
 pub fn Model.estimate(edit self, quantity: Quantity) -> Estimate fails Problem {
+  claim if succeeds { (old self).has(quantity) }
   claim if succeeds { result.mean.is_finite() and result.variance.is_finite() }
 
   slot = @slot_of(quantity)
@@ -126,6 +139,13 @@ pub fn Model.estimate(edit self, quantity: Quantity) -> Estimate fails Problem {
   estimate = @nodes[slot].uncentered(deviation)
   if not estimate.is_finite() { fail :overflow }
   estimate
+}
+
+spec fn is_usable(rule: Rule) -> Bool {
+  rule.slope.is_finite()
+    and rule.offset.is_finite()
+    and rule.noise_variance.is_finite()
+    and rule.noise_variance >= 0.0
 }
 
 fn check_rule(rule: Rule) fails Problem {
@@ -146,8 +166,14 @@ fn Model.slot_of(self, quantity: Quantity) -> Slot fails Problem {
 fn Model.insert(edit self, parent: Slot?, rule: Rule, center: F64, cached: Estimate) -> Quantity {
   @last_serial += 1
   node = Node { parent, rule, center, serial: @last_serial, cached, cached_epoch: @epoch }
-  slot = @vacant.pop() else Slot(@nodes.size)
-  if slot < @nodes.size { @nodes[slot] = node } else { @nodes.push(node) }
+  slot = if @vacant.pop() is some(reused) {
+    @nodes[reused] = node
+    reused
+  } else {
+    @nodes.push(node)
+    Slot(@nodes.size - 1)
+  }
+
   @occupied.push(slot)
   Quantity { slot, serial: @last_serial }
 }

@@ -46,6 +46,8 @@ pub fn combine(first: Rule, second: Rule) -> Rule {
 
 // Turns a rule around by Bayes' theorem. The result says how the parent depends on the child.
 pub fn invert(parent: Estimate, rule: Rule) -> Rule {
+  claim if parent.variance >= 0.0 and rule.noise_variance >= 0.0 { not result.noise_variance < 0.0 }
+
   child = predict(parent, rule)
   if is_certain(child) { return standalone(parent) }
 
