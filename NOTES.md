@@ -18,3 +18,13 @@
 5. A quantity that I let go of is refused, and is never mistaken for another one.
 6. I never get a negative variance, an infinity or a NaN as an answer.
 7. A call that's refused adds nothing, absorbs nothing and forgets nothing.
+
+## Other rules
+- A noiseless reading that the model could already predict exactly is refused even if it agrees,
+  since rounding could make the same reading agree on one run and disagree on another.
+- A junction that stays in memory unheld is still forgotten, and its handle is refused.
+- Passing a quantity to `collect` twice, or in another order, changes nothing.
+- Asking for an estimate never changes a later answer, even in its last digit.
+- A refused `observe` or `collect` may change the last digits of later answers, within the tolerance.
+- `add` and `observe` don't look at the estimates of other quantities. If an observation pushes
+  another's mean out of range, it's that quantity's calls that fail with `overflow`.
