@@ -86,6 +86,28 @@ test "a bad observation isn't absorbed" {
   expect is_about(model.estimate(first), 10.0, 2.0) and is_about(model.estimate(second), 10.0, 3.0)
 }
 
+// The updated rule is finite here. It's only its sum with the center that overflows.
+test "a reading that would push its own quantity's mean out of range isn't absorbed" {
+  var model = Model.new()
+  huge = model.start(1e308, 1.0)
+  twin = model.add(huge, exactly)
+  expect model.observe(each(huge, twin), Rule { ..exactly, slope: 0.5 }, 1e308) fails :overflow
+  expect model.estimate(huge) == Estimate { mean: 1e308, variance: 1.0 }
+  expect model.estimate(twin) == Estimate { mean: 1e308, variance: 1.0 }
+}
+
+test "a reading that's refused while rules are being turned around spoils no estimate" {
+  var model = Model.new()
+  first = model.start(0.0, 1.0)
+  second = model.add(first, walk)
+  large = model.add(second, Rule { ..walk, slope: 1e100 })
+  model.observe(first, walk, 2e300)
+  expect model.observe(large, walk, 0.0) fails :overflow
+  expect model.nodes[second.slot].parent is none  // It got this far.
+  expect is_about(model.estimate(first), 1e300, 0.5)
+  expect is_about(model.estimate(second), 1e300, 1.5)
+}
+
 test "a mean that an observation pushes out of range is refused, and spoils no other" {
   var model = Model.new()
   small = model.start(0.0, 1.0)
