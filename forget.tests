@@ -1,3 +1,5 @@
+import random
+
 const walk = Rule { noise_variance: 1.0 }
 
 test "a quantity follows its parent's estimate by its rule" {
@@ -137,5 +139,33 @@ test "a running series reuses its memory" {
     model.collect([first, last])
     expect model.nodes.size <= 4 and model.path.size <= 4
     expect model.occupied.size + model.vacant.size == model.nodes.size
+  }
+}
+
+// `path` is left holding the nodes that the last estimate had to work out.
+test "reading a whole history applies each rule once, in any order" {
+  order = each("oldest first", "newest first", "shuffled")
+  var model = Model.new(), rng = random.new(3)
+  var levels: List<Quantity> = [model.start(0.0, 1.0)]
+  for month in 0..500 { levels.push(model.add(levels[month], walk)) }
+  model.observe(levels[each(0, 250, 500)], walk, 1.0)
+  if order == "newest first" { levels.reverse() }
+  if order == "shuffled" { rng.shuffle(edit levels) }
+
+  var applied = 0
+  for level in levels + levels {
+    _ = model.estimate(level)
+    applied += model.path.size
+  }
+
+  expect applied == 500
+}
+
+test "adding to a long series applies no earlier rule" {
+  var model = Model.new()
+  var last = model.start(0.0, 1.0)
+  for _ in 0..500 {
+    last = model.add(last, walk)
+    expect model.path.is_empty()
   }
 }
