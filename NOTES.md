@@ -3,6 +3,10 @@
 ## Open questions about the spec
 - **What is the rounding tolerance?** The spec asks for one and gives no number. We chose one part in
   a billion, and README.md says of what.
+- **Should a call be refused when a result underflows?** Today a result below about 1e-308 counts as
+  0, which is what an effect that fades needs. But a steep rule can scale the loss back up: a child
+  with a slope of 1e100 and a noise variance of 1e-150 can end up with a variance of 0. README.md
+  leaves that out of the tolerance. Covering it would take an exponent for each quantity.
 - **How does a program say what it holds?** The spec says that the package traces, so the program
   passes the quantities that it holds to `collect`. Nothing is collected at any other time.
 - **When is an observation folded in?** The spec lists that among the collector's jobs. We do it as

@@ -34,13 +34,17 @@ pub fn predict(parent: Estimate, rule: Rule) -> Estimate {
   }
 }
 
+// A slope below this leaves a correlation of under 1e-10, even between a parent with the largest
+// variance and a child with the smallest normal one.
+const faintest_slope = 1e-318
+
 // Returns one rule that has the effect of `first` followed by `second`.
 pub fn combine(first: Rule, second: Rule) -> Rule {
   rest = predict(Estimate { mean: first.offset, variance: first.noise_variance }, second)
 
   // A fading slope would otherwise stick at the smallest subnormal float, where arithmetic is slow.
   product = first.slope * second.slope
-  slope = if product.abs() < F64.smallest_normal() { 0.0 } else { product }
+  slope = if product.abs() < faintest_slope { 0.0 } else { product }
   Rule { slope, offset: rest.mean, noise_variance: rest.variance }
 }
 
@@ -51,7 +55,14 @@ pub fn invert(parent: Estimate, rule: Rule) -> Rule {
   child = predict(parent, rule)
   if is_certain(child) { return standalone(parent) }
 
-  gain = rule.slope * parent.variance / child.variance
+  // The two forms are equal, but the covariance can underflow where the gain doesn't.
+  covariance = rule.slope * parent.variance
+  gain = if covariance.abs() < F64.smallest_normal() and rule.slope.abs() < 1.0 {
+    rule.slope / child.variance * parent.variance
+  } else {
+    covariance / child.variance
+  }
+
   noise_share = rule.noise_variance / child.variance
 
   // The two forms are equal, but beside a very vague parent the noise's share can underflow.

@@ -4,7 +4,7 @@
 import big { Integer }
 import forget { Estimate, Rule }
 
-// This is kept in lowest terms.
+// `Fraction.new` puts it in lowest terms.
 type Fraction { top: Integer, bottom: Integer }
 
 fn Fraction.new(top: Integer, bottom: Integer) -> Fraction {
@@ -83,6 +83,47 @@ pub fn Reference.observe(edit self, quantity: Int, rule: Rule, value: F64) -> Bo
 
 pub fn Reference.estimate(self, quantity: Int) -> Estimate {
   Estimate { mean: @means[quantity].rounded(), variance: @covariance(quantity, quantity).rounded() }
+}
+
+// Returns the size of the slope of the rule that would lead straight from `other` to `quantity`.
+pub fn Reference.steepness(self, quantity: Int, other: Int) -> F64 {
+  if @covariance(other, other).top.is_zero() { return 0.0 }
+  @covariance(quantity, other).unreduced_over(@covariance(other, other)).rounded().abs()
+}
+
+// Whether a float can hold each mean and variance, and the slope and the noise variance of the rule
+// that would lead straight from any quantity to any other.
+pub fn Reference.fits_floats(self) -> Bool {
+  every a, mean in @means {
+    mean.fits_float() and @covariance(a, a).fits_float() and every b in 0..a { @rules_fit(a, b) }
+  }
+}
+
+fn Reference.rules_fit(self, a: Int, b: Int) -> Bool {
+  shared = @covariance(a, b)
+  if shared.top.is_zero() { return true }
+  (first, second) = (@covariance(a, a), @covariance(b, b))
+  tops = first.top.mul(second.top).mul(shared.bottom.pow(2))
+  bottoms = first.bottom.mul(second.bottom)
+  determinant = Fraction {
+    top: tops.sub(shared.top.pow(2).mul(bottoms)),
+    bottom: bottoms.mul(shared.bottom.pow(2)),
+  }
+
+  [first, second].all(variance => {
+    shared.unreduced_over(variance).fits_float()
+      and determinant.unreduced_over(variance).fits_float()
+  })
+}
+
+// This is much faster than `over`, for a result that's only going to be measured.
+fn Fraction.unreduced_over(self, other: Fraction) -> Fraction {
+  Fraction { top: @top.mul(other.bottom), bottom: @bottom.mul(other.top) }
+}
+
+// Whether it's 0, or has a size from about 1e-307 to 1e307.
+fn Fraction.fits_float(self) -> Bool {
+  @top.is_zero() or (@top.magnitude.bit_length() - @bottom.magnitude.bit_length()).abs() <= 1020
 }
 
 fn Reference.covariance(self, a: Int, b: Int) -> read Fraction {
