@@ -8,8 +8,8 @@ part of forget
 
 // What a collection has found out about a node. One that isn't held is `on_chain` if just one of
 // its children leads to a held node, and a `junction` if several do. Each root is made a held node,
-// so a junction's parent is its third branch.
-type Mark = unreached | on_chain | junction | held
+// so a junction's parent is its third branch. A held node is `untraced` until its turn comes.
+type Mark = unreached | on_chain | junction | untraced | held
 
 // Forgets every quantity that isn't in `held`, and keeps the estimates of those that are. The order
 // doesn't matter, and nor do repeats.
@@ -19,20 +19,15 @@ pub fn Model.collect(edit self, held: [Quantity]) fails Problem {
   }
 
   claim if fails { @size() == (old self).size() }
+  claim terminates
 
   if not held.all(quantity => @has(quantity)) { fail :forgotten }
   @recenter()
-  for slot in @occupied { @nodes[slot].mark = :unreached }
-  for quantity in held { @nodes[quantity.slot].mark = :held }
+  mark_held(edit @nodes, @occupied, held)
 
   // These two passes don't change what the model believes, so it's safe for them to fail partway.
-  for slot in @occupied {
-    if @nodes[slot].mark == :held { trace_from(edit @nodes, slot, edit @path) }
-  }
-
-  for slot in @occupied {
-    if @nodes[slot].mark.survives() { shorten_chain(edit @nodes, slot) }
-  }
+  trace_held(edit @nodes, @occupied, edit @path)
+  shorten_chains(edit @nodes, @occupied)
 
   @sweep()
 }
@@ -40,35 +35,139 @@ pub fn Model.collect(edit self, held: [Quantity]) fails Problem {
 // Moves each node's center to its mean. Every offset is then 0, and stays 0 when rules are combined
 // or turned around, so the rest of the collection can't change a mean by even its last digit.
 fn Model.recenter(edit self) {
+  claim same_quantities(@nodes, old @nodes), @occupied == old @occupied
+
   for slot in @occupied {
+    invariant is_forest(@nodes), same_quantities(@nodes, old @nodes)
+
     deviation = deviation_of(edit @nodes, slot, @epoch, edit @path)
     @nodes[slot].center += deviation.mean
   }
 
   // This has to wait until all the deviations are known, since they're worked out from the offsets.
-  for slot in @occupied { @nodes[slot].rule.offset = 0.0 }
+  for slot in @occupied {
+    invariant is_forest(@nodes), same_quantities(@nodes, old @nodes)
+
+    @nodes[slot].rule.offset = 0.0
+  }
+
   @epoch += 1
 }
 
 fn Mark.survives(self) -> Bool { self is :junction | :held }
 
+// Marks the held nodes as untraced, and the others as unreached.
+fn mark_held(edit nodes: [Node], occupied: [Slot], held: [Quantity]) {
+  proved require lists_used(occupied, nodes)
+  proved require every quantity in held { is_used(nodes, quantity.slot) }
+  claim same_but_marks(nodes, old nodes)
+  claim every node in nodes {
+    if node.is_used { node.mark is :unreached | :untraced }
+  }
+
+  for done, slot in occupied {
+    invariant same_but_marks(nodes, old nodes)
+    invariant every i in 0..done { nodes[occupied[i]].mark == :unreached }
+
+    nodes[slot].mark = :unreached
+  }
+
+  for quantity in held {
+    invariant same_but_marks(nodes, old nodes)
+    invariant every node in nodes {
+      if node.is_used { node.mark is :unreached | :untraced }
+    }
+
+    nodes[quantity.slot].mark = :untraced
+  }
+}
+
+fn trace_held(edit nodes: [Node], occupied: [Slot], edit path: List<Slot>) fails Problem {
+  proved require is_forest(nodes), lists_used(occupied, nodes), is_traced_upward(nodes)
+  claim is_forest(nodes), same_quantities(nodes, old nodes)
+  claim if succeeds { is_traced(nodes) }
+
+  for done, slot in occupied {
+    invariant is_forest(nodes), same_quantities(nodes, old nodes), is_traced_upward(nodes)
+    invariant every i in 0..done { nodes[occupied[i]].mark != :untraced }
+
+    if nodes[slot].mark == :untraced { trace_from(edit nodes, slot, edit path) }
+  }
+}
+
 // Marks the nodes above a held one, as far as the first that's already marked. If none of them is,
 // the held node becomes the root.
 fn trace_from(edit nodes: [Node], slot: Slot, edit path: List<Slot>) fails Problem {
-  path.clear()
+  proved require is_forest(nodes), is_traced_upward(nodes)
+  proved require is_used(nodes, slot), nodes[slot].mark == :untraced
+  claim is_forest(nodes), same_quantities(nodes, old nodes)
+  claim every at, node in nodes {
+    (node.mark == :untraced) == (at != slot and (old nodes)[at].mark == :untraced)
+  }
+
+  claim if succeeds { is_traced_upward(nodes) }
+
+  nodes[slot].mark = :held
   var at = nodes[slot].parent else return
+  spec first = at
+  path.clear()
   while nodes[at].mark == :unreached {
+    invariant is_path(nodes, first, path, at)
+    invariant every passed in path { nodes[passed].mark == :unreached }
+    invariant every other, node in nodes {
+      if leads_to(nodes, slot, other) {
+        other == slot or node.mark == :unreached or leads_to(nodes, at, other)
+      }
+    }
+
+    decreases depth_limit(nodes, at)
+
     path.push(at)
     at = nodes[at].parent else return make_root(edit nodes, slot, edit path)
   }
 
-  for passed in path { nodes[passed].mark = :on_chain }
+  spec climbed = nodes
+  for done, passed in path {
+    invariant same_but_marks(nodes, climbed)
+    invariant every i in 0..done { nodes[path[i]].mark == :on_chain }
+    invariant every other in 0..nodes.size {
+      nodes[other].mark == climbed[other].mark or any i in 0..done { path[i] == other }
+    }
+
+    nodes[passed].mark = :on_chain
+  }
+
   if nodes[at].mark == :on_chain { nodes[at].mark = :junction }
+}
+
+fn shorten_chains(edit nodes: [Node], occupied: [Slot]) fails Problem {
+  proved require is_forest(nodes), lists_used(occupied, nodes), is_traced(nodes)
+  claim is_forest(nodes), same_but_links(nodes, old nodes)
+  claim if succeeds { is_shortened(nodes) }
+
+  for done, slot in occupied {
+    invariant is_forest(nodes), same_but_links(nodes, old nodes), is_traced(nodes)
+    invariant every i in 0..done {
+      if nodes[occupied[i]].mark.survives() { has_surviving_parent(nodes, occupied[i]) }
+    }
+
+    if nodes[slot].mark.survives() { shorten_chain(edit nodes, slot) }
+  }
 }
 
 // Links a node straight to its nearest surviving ancestor, by combining the rules between them.
 fn shorten_chain(edit nodes: [Node], slot: Slot) fails Problem {
+  proved require is_forest(nodes), is_traced(nodes)
+  proved require is_used(nodes, slot), nodes[slot].mark.survives()
+  claim is_forest(nodes), is_traced(nodes), same_but_links(nodes, old nodes)
+  claim every at in 0..nodes.size { at == slot or identical(nodes[at], (old nodes)[at]) }
+  claim if succeeds { has_surviving_parent(nodes, slot) }
+
   while nodes[slot].parent is some(parent) and nodes[parent].mark == :on_chain {
+    invariant is_forest(nodes), is_traced(nodes), same_but_links(nodes, old nodes)
+    invariant every at in 0..nodes.size { at == slot or identical(nodes[at], (old nodes)[at]) }
+    decreases depth_limit(old nodes, nodes[slot].parent else slot)
+
     rule = gaussian.combine(nodes[parent].rule, nodes[slot].rule)
     if not rule.is_finite() { fail :overflow }
     grandparent = nodes[parent].parent
@@ -77,10 +176,41 @@ fn shorten_chain(edit nodes: [Node], slot: Slot) fails Problem {
 }
 
 fn Model.sweep(edit self) {
-  @occupied.retain(slot => {
+  proved require is_shortened(@nodes)
+
+  spec listed = @occupied
+  var kept: Size = 0
+  for done in 0..@occupied.size {
+    invariant @nodes.size == old @nodes.size, @occupied.size == listed.size, kept <= done
+    invariant @occupied[..kept] == listed[..done].filter(slot => (old @nodes)[slot].mark.survives())
+    invariant every i in done..listed.size { @occupied[i] == listed[i] }
+    invariant every at, node in @nodes {
+      identical(node, Node { ..(old @nodes)[at], serial: node.serial, is_used: node.is_used })
+    }
+
+    invariant every i in done..listed.size { @nodes[listed[i]].is_used }
+    invariant every i in 0..done {
+      @nodes[listed[i]].is_used == @nodes[listed[i]].mark.survives()
+    }
+
+    invariant every at, node in @nodes {
+      if node.is_used { (old @nodes)[at].is_used } else { node.serial == no_serial }
+    }
+
+    invariant has_no_repeats(@vacant), @vacant.size + kept == old @vacant.size + done
+    invariant every spare in @vacant { spare < @nodes.size and not @nodes[spare].is_used }
+
+    slot = @occupied[done]
     edit node = @nodes[slot]
     if node.mark != :held { node.serial = no_serial }
-    if not node.mark.survives() { @vacant.push(slot) }
-    node.mark.survives()
-  })
+    if node.mark.survives() {
+      @occupied[kept] = slot
+      kept += 1
+    } else {
+      node.is_used = proof_only(false)
+      @vacant.push(slot)
+    }
+  }
+
+  @occupied.truncate(kept)
 }

@@ -5,7 +5,9 @@
 
 pub module
 
-part collector
+must only panic explicitly
+
+part collector, invariants
 
 import ./gaussian
 
@@ -34,6 +36,7 @@ Problem is Shown {
 // Refers to an uncertain quantity. Nothing ties it to one model, so use it only with the model that
 // it came from, or with a later copy of that model.
 pub type Quantity { slot: Slot, serial: Int }
+  claim @serial > no_serial
 
 Quantity is Equal
 
@@ -59,6 +62,8 @@ type Node {
   mark: Mark = :unreached,
   cached: Estimate,
   cached_epoch: Int,
+  is_used: ProofOnly<Bool> = proof_only(true),
+  rank: ProofOnly<Rank>,
 }
 
 pub type Model {
@@ -69,6 +74,14 @@ pub type Model {
   epoch: Int = 0,         // A cached estimate is only good in the epoch in which it was made.
   path: List<Slot> = [],  // This is scratch space, which is kept to save allocating it.
 }
+  claim is_forest(@nodes)
+  // Every slot is either occupied or vacant, so none is lost or handed out twice.
+  claim lists_used(@occupied, @nodes)
+  claim has_no_repeats(@vacant)
+  claim every slot in @vacant { slot < @nodes.size and not @nodes[slot].is_used }
+  claim @occupied.size + @vacant.size == @nodes.size
+  claim @last_serial >= no_serial
+  claim every node in @nodes { node.is_used or node.serial == no_serial }
 
 pub fn Model.new() -> Model { Model {} }
 
@@ -79,6 +92,7 @@ pub fn Model.size(self) -> Size { @occupied.size }
 pub fn Model.start(edit self, mean: F64, variance: F64) -> Quantity fails Problem {
   claim succeeds == (mean.is_finite() and variance.is_finite() and variance >= 0.0)
   claim if succeeds { @has(result) } else { @size() == (old self).size() }
+  claim terminates
 
   check_rule(gaussian.standalone(Estimate { mean, variance }))
   deviation = Estimate { mean: 0.0, variance }
@@ -89,6 +103,7 @@ pub fn Model.start(edit self, mean: F64, variance: F64) -> Quantity fails Proble
 pub fn Model.add(edit self, parent: Quantity, rule: Rule) -> Quantity fails Problem {
   claim if succeeds { (old self).has(parent) and is_usable(rule) }
   claim if succeeds { @has(result) } else { @size() == (old self).size() }
+  claim terminates
 
   check_rule(rule)
   slot = @slot_of(parent)
@@ -107,6 +122,7 @@ pub fn Model.observe(edit self, quantity: Quantity, rule: Rule, value: F64) fail
   }
 
   claim @size() == (old self).size()
+  claim terminates
 
   check_rule(rule)
   if not value.is_finite() { fail :not_finite }
@@ -133,6 +149,7 @@ pub fn Model.observe(edit self, quantity: Quantity, rule: Rule, value: F64) fail
 pub fn Model.estimate(edit self, quantity: Quantity) -> Estimate fails Problem {
   claim if succeeds { (old self).has(quantity) }
   claim if succeeds { result.mean.is_finite() and result.variance.is_finite() }
+  claim terminates
 
   slot = @slot_of(quantity)
   deviation = deviation_of(edit @nodes, slot, @epoch, edit @path)
@@ -164,14 +181,18 @@ fn Model.slot_of(self, quantity: Quantity) -> Slot fails Problem {
 }
 
 fn Model.insert(edit self, parent: Slot?, rule: Rule, center: F64, cached: Estimate) -> Quantity {
+  proved require if parent is some(above) { is_used(@nodes, above) }
+
   @last_serial += 1
-  node = Node { parent, rule, center, serial: @last_serial, cached, cached_epoch: @epoch }
+  rank: ProofOnly<Rank> =
+    proof_only(Rank { value: if parent is some(above) { @nodes[above].rank.value + 1 } else { 0 } })
+  node = Node { parent, rule, center, serial: @last_serial, cached, cached_epoch: @epoch, rank }
   slot = if @vacant.pop() is some(reused) {
     @nodes[reused] = node
     reused
   } else {
     @nodes.push(node)
-    Slot(@nodes.size - 1)
+    Slot.of(@nodes.size - 1) else panic("a model can't keep more than 2^32 quantities")
   }
 
   @occupied.push(slot)
@@ -181,15 +202,23 @@ fn Model.insert(edit self, parent: Slot?, rule: Rule, center: F64, cached: Estim
 // Returns the estimate of how far a quantity is from its center. It works down from the nearest
 // ancestor whose estimate is cached, or else from the root.
 fn deviation_of(edit nodes: [Node], slot: Slot, epoch: Int, edit path: List<Slot>) -> Estimate {
+  proved require is_forest(nodes), is_used(nodes, slot)
+  claim same_but_caches(nodes, old nodes)
+
   var at = slot
   path.clear()
   while nodes[at].cached_epoch != epoch and nodes[at].parent is some(parent) {
+    invariant is_used(nodes, at), every below in path { below < nodes.size }
+    decreases depth_limit(nodes, at)
+
     path.push(at)
     at = parent
   }
 
   var deviation = if nodes[at].parent is none { nodes[at].as_root() } else { nodes[at].cached }
   for below in reverse path {
+    invariant same_but_caches(nodes, old nodes)
+
     edit node = nodes[below]
     deviation = gaussian.predict(deviation, node.rule)
     node.cached = deviation
@@ -202,22 +231,60 @@ fn deviation_of(edit nodes: [Node], slot: Slot, epoch: Int, edit path: List<Slot
 // Turns around each rule between a node and its root. No step changes what the model believes, so
 // it's safe to fail partway.
 fn make_root(edit nodes: [Node], slot: Slot, edit path: List<Slot>) fails Problem {
+  proved require is_forest(nodes), is_used(nodes, slot)
+  claim is_forest(nodes), same_but_links(nodes, old nodes)
+  claim every at in 0..nodes.size {
+    identical(nodes[at], (old nodes)[at]) or leads_to(old nodes, slot, at)
+  }
+
+  claim if succeeds { nodes[slot].parent is none }
+
   var root = slot
   path.clear()
   while nodes[root].parent is some(parent) {
+    invariant is_path(nodes, slot, path, root)
+    invariant every below in path { leads_to(nodes, slot, below) }
+    invariant every at in 0..nodes.size {
+      if leads_to(nodes, root, at) { leads_to(nodes, slot, at) }
+    }
+
+    decreases depth_limit(nodes, root)
+
     path.push(root)
     root = parent
   }
 
-  for child in reverse path {
-    from = nodes[root].as_root()
-    forward = gaussian.predict(from, nodes[child].rule)
-    backward = gaussian.invert(from, nodes[child].rule)
-    if not (forward.is_finite() and backward.is_finite()) { fail :overflow }
-    nodes[root].link(child, backward)
-    nodes[child].link(none, gaussian.standalone(forward))
+  for left, child in reverse path {
+    invariant is_forest(nodes), same_but_links(nodes, old nodes)
+    invariant is_path(nodes, slot, path[..left], root), nodes[root].parent is none
+    invariant leads_to(old nodes, slot, root)
+    invariant every at in 0..nodes.size {
+      identical(nodes[at], (old nodes)[at]) or leads_to(old nodes, slot, at)
+    }
+
+    turn_link(edit nodes, root, child)
     root = child
   }
+}
+
+// Makes a root's child the root.
+inline fn turn_link(edit nodes: [Node], root: Slot, child: Slot) fails Problem {
+  proved require is_forest(nodes), is_used(nodes, root), is_used(nodes, child)
+  proved require nodes[root].parent is none, nodes[child].parent == root
+  claim is_forest(nodes), same_but_links(nodes, old nodes)
+  claim every at in 0..nodes.size {
+    at == root or at == child or identical(nodes[at], (old nodes)[at])
+  }
+
+  claim if succeeds { nodes[child].parent is none } else { identical(nodes, old nodes) }
+
+  from = nodes[root].as_root()
+  forward = gaussian.predict(from, nodes[child].rule)
+  backward = gaussian.invert(from, nodes[child].rule)
+  if not (forward.is_finite() and backward.is_finite()) { fail :overflow }
+  nodes[root].link(child, backward)
+  nodes[child].link(none, gaussian.standalone(forward))
+  nodes[child].rank = proof_only(Rank { value: nodes[root].rank.value - 1 })
 }
 
 fn Node.link(edit self, parent: Slot?, rule: Rule) {

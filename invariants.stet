@@ -1,0 +1,142 @@
+// The terms that the claims use to describe a model's nodes. None of this is compiled.
+
+part of forget
+
+// A parent's rank is below its child's. Turning a rule around lowers a rank, so they have no limit.
+spec data Rank { value: Int }
+
+spec fn is_used(nodes: [Node], slot: Int) -> Bool { 0 <= slot < nodes.size and nodes[slot].is_used }
+
+// No link leads to a vacant slot, and following links never leads back to where it began.
+spec fn is_forest(nodes: [Node]) -> Bool {
+  every node in nodes {
+    if node.is_used and node.parent is some(parent) {
+      is_used(nodes, parent) and nodes[parent].rank.value < node.rank.value
+    }
+  }
+}
+
+spec fn lowest_rank(nodes: [Node]) -> Int {
+  claim every node in nodes { result <= node.rank.value }
+
+  last = nodes.last() else return 0
+  min(lowest_rank(nodes[..nodes.size - 1]), last.rank.value)
+}
+
+// A limit on the number of links between a node and its root.
+spec fn depth_limit(nodes: [Node], slot: Slot) -> Int {
+  if slot < nodes.size { nodes[slot].rank.value - lowest_rank(nodes) } else { 0 }
+}
+
+// The slots are just those that are in use, with none twice.
+spec fn lists_used(slots: [Slot], nodes: [Node]) -> Bool {
+  has_no_repeats(slots)
+    and (every slot in slots { is_used(nodes, slot) })
+    and every at, node in nodes {
+      if node.is_used {
+        any slot in slots { slot == at }
+      }
+    }
+}
+
+spec fn has_no_repeats(slots: [Slot]) -> Bool {
+  every j in 0..slots.size {
+    every i in 0..j { slots[i] != slots[j] }
+  }
+}
+
+// Following links from `bottom` passes the nodes of `path` in order, and then comes to `top`.
+spec fn is_path(nodes: [Node], bottom: Slot, path: [Slot], top: Slot) -> Bool {
+  is_used(nodes, top) and (path.first() else top) == bottom and every i, slot in path {
+    is_used(nodes, slot) and nodes[slot].parent == (path.get(i + 1) else top)
+  }
+}
+
+// A node's parent. It leaves out a link that a forest can't have, so that recursion has to end.
+spec fn parent_of(nodes: [Node], slot: Slot) -> Slot? {
+  if slot >= nodes.size { return none }
+  parent = try nodes[slot].parent
+  if parent < nodes.size and nodes[parent].rank.value < nodes[slot].rank.value {
+    parent
+  } else {
+    none
+  }
+}
+
+// Whether `ancestor` is the node itself, or is reached by following links from it.
+spec fn leads_to(nodes: [Node], slot: Slot, ancestor: Int) -> Bool {
+  decreases depth_limit(nodes, slot)
+
+  slot == ancestor or (parent_of(nodes, slot) is some(parent) and leads_to(nodes, parent, ancestor))
+}
+
+// The same slots are in use, for the same quantities.
+spec fn same_quantities(nodes: [Node], before: [Node]) -> Bool {
+  nodes.size == before.size and every at in 0..nodes.size {
+    nodes[at].is_used == before[at].is_used and nodes[at].serial == before[at].serial
+  }
+}
+
+// The nodes differ only in their caches.
+spec fn same_but_caches(nodes: [Node], before: [Node]) -> Bool {
+  nodes.size == before.size and every at in 0..nodes.size {
+    identical(nodes[at], Node {
+      ..before[at],
+      cached: nodes[at].cached,
+      cached_epoch: nodes[at].cached_epoch,
+    })
+  }
+}
+
+// The nodes differ only in how they're linked.
+spec fn same_but_links(nodes: [Node], before: [Node]) -> Bool {
+  nodes.size == before.size and every at in 0..nodes.size {
+    identical(nodes[at], Node {
+      ..before[at],
+      parent: nodes[at].parent,
+      rule: nodes[at].rule,
+      rank: nodes[at].rank,
+    })
+  }
+}
+
+// A node that has been traced is a held root, or else its parent is marked too.
+spec fn is_traced_upward(nodes: [Node]) -> Bool {
+  every node in nodes {
+    if node.is_used and node.mark is :on_chain | :junction | :held {
+      if node.parent is some(parent) {
+        parent < nodes.size and nodes[parent].mark != :unreached
+      } else {
+        node.mark == :held
+      }
+    }
+  }
+}
+
+// Tracing from every held node has finished.
+spec fn is_traced(nodes: [Node]) -> Bool {
+  is_traced_upward(nodes) and every node in nodes {
+    if node.is_used { node.mark != :untraced }
+  }
+}
+
+spec fn has_surviving_parent(nodes: [Node], slot: Int) -> Bool {
+  0 <= slot < nodes.size
+    and if nodes[slot].parent is some(parent) {
+      parent < nodes.size and nodes[parent].mark.survives()
+    }
+}
+
+// No node that survives is linked to one that doesn't.
+spec fn is_shortened(nodes: [Node]) -> Bool {
+  every at, node in nodes {
+    if node.is_used and node.mark.survives() { has_surviving_parent(nodes, at) }
+  }
+}
+
+// The nodes differ only in their marks.
+spec fn same_but_marks(nodes: [Node], before: [Node]) -> Bool {
+  nodes.size == before.size and every at in 0..nodes.size {
+    identical(nodes[at], Node { ..before[at], mark: nodes[at].mark })
+  }
+}
