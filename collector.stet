@@ -18,7 +18,12 @@ pub fn Model.collect(edit self, held: [Quantity]) fails Problem {
     every quantity in held { (old self).has(quantity) }
   }
 
-  claim if fails { @size() == (old self).size() }
+  // It keeps every quantity that's held, and forgets all the others.
+  claim if succeeds {
+    every quantity: Quantity { @has(quantity) == held.has(quantity) }
+  }
+
+  claim if fails { @has_same(old self) }
   claim terminates
 
   if not held.all(quantity => @has(quantity)) { fail :forgotten }
@@ -61,9 +66,7 @@ fn mark_held(edit nodes: [Node], occupied: [Slot], held: [Quantity]) {
   proved require lists_used(occupied, nodes)
   proved require every quantity in held { is_used(nodes, quantity.slot) }
   claim same_but_marks(nodes, old nodes)
-  claim every node in nodes {
-    if node.is_used { node.mark is :unreached | :untraced }
-  }
+  claim marks_just(nodes, held)
 
   for done, slot in occupied {
     invariant same_but_marks(nodes, old nodes)
@@ -72,11 +75,9 @@ fn mark_held(edit nodes: [Node], occupied: [Slot], held: [Quantity]) {
     nodes[slot].mark = :unreached
   }
 
-  for quantity in held {
+  for done, quantity in held {
     invariant same_but_marks(nodes, old nodes)
-    invariant every node in nodes {
-      if node.is_used { node.mark is :unreached | :untraced }
-    }
+    invariant marks_just(nodes, held[..done])
 
     nodes[quantity.slot].mark = :untraced
   }
@@ -84,12 +85,13 @@ fn mark_held(edit nodes: [Node], occupied: [Slot], held: [Quantity]) {
 
 fn trace_held(edit nodes: [Node], occupied: [Slot], edit path: List<Slot>) fails Problem {
   proved require is_forest(nodes), lists_used(occupied, nodes), is_traced_upward(nodes)
-  claim is_forest(nodes), same_quantities(nodes, old nodes)
+  claim is_forest(nodes), same_quantities(nodes, old nodes), same_held(nodes, old nodes)
   claim if succeeds { is_traced(nodes) }
 
   for done, slot in occupied {
     invariant is_forest(nodes), same_quantities(nodes, old nodes), is_traced_upward(nodes)
     invariant every i in 0..done { nodes[occupied[i]].mark != :untraced }
+    invariant same_held(nodes, old nodes)
 
     if nodes[slot].mark == :untraced { trace_from(edit nodes, slot, edit path) }
   }
@@ -100,7 +102,7 @@ fn trace_held(edit nodes: [Node], occupied: [Slot], edit path: List<Slot>) fails
 fn trace_from(edit nodes: [Node], slot: Slot, edit path: List<Slot>) fails Problem {
   proved require is_forest(nodes), is_traced_upward(nodes)
   proved require is_used(nodes, slot), nodes[slot].mark == :untraced
-  claim is_forest(nodes), same_quantities(nodes, old nodes)
+  claim is_forest(nodes), same_quantities(nodes, old nodes), same_held(nodes, old nodes)
   claim every at, node in nodes {
     (node.mark == :untraced) == (at != slot and (old nodes)[at].mark == :untraced)
   }
@@ -177,6 +179,11 @@ fn shorten_chain(edit nodes: [Node], slot: Slot) fails Problem {
 
 fn Model.sweep(edit self) {
   proved require is_shortened(@nodes)
+  claim @nodes.size == old @nodes.size
+  claim every at, before in old @nodes {
+    @nodes[at].is_used == (before.is_used and before.mark.survives())
+      and @nodes[at].serial == if before.mark == :held { before.serial } else { no_serial }
+  }
 
   spec listed = @occupied
   var kept: Size = 0
@@ -195,6 +202,15 @@ fn Model.sweep(edit self) {
 
     invariant every at, node in @nodes {
       if node.is_used { (old @nodes)[at].is_used } else { node.serial == no_serial }
+    }
+
+    invariant every i, slot in listed {
+      @nodes[slot].serial
+        == if i < done and @nodes[slot].mark != :held {
+          no_serial
+        } else {
+          (old @nodes)[slot].serial
+        }
     }
 
     invariant has_no_repeats(@vacant), @vacant.size + kept == old @vacant.size + done

@@ -82,8 +82,21 @@ pub type Model {
   claim @occupied.size + @vacant.size == @nodes.size
   claim @last_serial >= no_serial
   claim every node in @nodes { node.is_used or node.serial == no_serial }
+  claim every node in @nodes { node.serial <= @last_serial }
+  // A quantity that has been forgotten stays that way, whatever takes its memory.
+  claim every pub method {
+    every quantity: Quantity {
+      if (old self).has_forgotten(quantity) { @has_forgotten(quantity) }
+    }
+  }
+  // The list of nodes only grows when all of it is in use.
+  claim every pub method { @nodes.size == max(old @nodes.size, @size()) }
 
-pub fn Model.new() -> Model { Model {} }
+pub fn Model.new() -> Model {
+  claim result.size() == 0, every quantity: Quantity { not result.has(quantity) }
+
+  Model {}
+}
 
 // Returns the number of quantities in memory.
 pub fn Model.size(self) -> Size { @occupied.size }
@@ -91,7 +104,7 @@ pub fn Model.size(self) -> Size { @occupied.size }
 // Starts a series with a quantity that depends on no other.
 pub fn Model.start(edit self, mean: F64, variance: F64) -> Quantity fails Problem {
   claim succeeds == (mean.is_finite() and variance.is_finite() and variance >= 0.0)
-  claim if succeeds { @has(result) } else { @size() == (old self).size() }
+  claim if succeeds { @has_one_more(old self, result) } else { @has_same(old self) }
   claim terminates
 
   check_rule(gaussian.standalone(Estimate { mean, variance }))
@@ -102,7 +115,7 @@ pub fn Model.start(edit self, mean: F64, variance: F64) -> Quantity fails Proble
 // Adds a quantity that follows from `parent` by `rule`.
 pub fn Model.add(edit self, parent: Quantity, rule: Rule) -> Quantity fails Problem {
   claim if succeeds { (old self).has(parent) and is_usable(rule) }
-  claim if succeeds { @has(result) } else { @size() == (old self).size() }
+  claim if succeeds { @has_one_more(old self, result) } else { @has_same(old self) }
   claim terminates
 
   check_rule(rule)
@@ -121,7 +134,7 @@ pub fn Model.observe(edit self, quantity: Quantity, rule: Rule, value: F64) fail
     (old self).has(quantity) and is_usable(rule) and value.is_finite()
   }
 
-  claim @size() == (old self).size()
+  claim @has_same(old self)
   claim terminates
 
   check_rule(rule)
@@ -149,6 +162,7 @@ pub fn Model.observe(edit self, quantity: Quantity, rule: Rule, value: F64) fail
 pub fn Model.estimate(edit self, quantity: Quantity) -> Estimate fails Problem {
   claim if succeeds { (old self).has(quantity) }
   claim if succeeds { result.mean.is_finite() and result.variance.is_finite() }
+  claim @has_same(old self)
   claim terminates
 
   slot = @slot_of(quantity)
@@ -156,6 +170,27 @@ pub fn Model.estimate(edit self, quantity: Quantity) -> Estimate fails Problem {
   estimate = @nodes[slot].uncentered(deviation)
   if not estimate.is_finite() { fail :overflow }
   estimate
+}
+
+// Whether the model has handed out a quantity with this serial number.
+spec fn Model.has_made(self, quantity: Quantity) -> Bool { quantity.serial <= @last_serial }
+
+spec fn Model.has_forgotten(self, quantity: Quantity) -> Bool {
+  @has_made(quantity) and not @has(quantity)
+}
+
+spec fn Model.has_same(self, before: Model) -> Bool {
+  @size() == before.size() and every quantity: Quantity { @has(quantity) == before.has(quantity) }
+}
+
+// It has what it had before, and also `added`, which is unlike any quantity that it had ever made.
+spec fn Model.has_one_more(self, before: Model, added: Quantity) -> Bool {
+  @size() == before.size() + 1
+    and @has_made(added)
+    and not before.has_made(added)
+    and every quantity: Quantity {
+      @has(quantity) == (before.has(quantity) or quantity == added)
+    }
 }
 
 spec fn is_usable(rule: Rule) -> Bool {

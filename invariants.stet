@@ -100,6 +100,22 @@ spec fn same_but_links(nodes: [Node], before: [Node]) -> Bool {
   }
 }
 
+// The nodes of these quantities are untraced, and the others are unreached.
+spec fn marks_just(nodes: [Node], held: [Quantity]) -> Bool {
+  every at, node in nodes {
+    if node.is_used {
+      node.mark == if any quantity in held { quantity.slot == at } { :untraced } else { :unreached }
+    }
+  }
+}
+
+// The same nodes are marked as held, whether or not they've been traced.
+spec fn same_held(nodes: [Node], before: [Node]) -> Bool {
+  nodes.size == before.size and every at in 0..nodes.size {
+    (nodes[at].mark is :untraced | :held) == (before[at].mark is :untraced | :held)
+  }
+}
+
 // A node that has been traced is a held root, or else its parent is marked too.
 spec fn is_traced_upward(nodes: [Node]) -> Bool {
   every node in nodes {
