@@ -23,6 +23,13 @@ pub fn Model.collect(edit self, held: [Quantity]) fails Problem {
     every quantity: Quantity { @has(quantity) == held.has(quantity) }
   }
 
+  // Any other that's still in memory joins three branches that lead to held ones.
+  claim if succeeds {
+    every slot in @occupied { is_held(held, slot) or is_junction(@nodes, held, slot) }
+  }
+
+  claim if succeeds { @size() <= 2 * held.size }
+
   claim if fails { @has_same(old self) }
   claim terminates
 
@@ -35,6 +42,7 @@ pub fn Model.collect(edit self, held: [Quantity]) fails Problem {
   shorten_chains(edit @nodes, @occupied)
 
   @sweep()
+  proof only_junctions_remain(@nodes, @occupied, held)
 }
 
 // Moves each node's center to its mean. Every offset is then 0, and stays 0 when rules are combined
@@ -85,13 +93,14 @@ fn mark_held(edit nodes: [Node], occupied: [Slot], held: [Quantity]) {
 
 fn trace_held(edit nodes: [Node], occupied: [Slot], edit path: List<Slot>) fails Problem {
   proved require is_forest(nodes), lists_used(occupied, nodes), is_traced_upward(nodes)
+  proved require has_branches(nodes)
   claim is_forest(nodes), same_quantities(nodes, old nodes), same_held(nodes, old nodes)
-  claim if succeeds { is_traced(nodes) }
+  claim if succeeds { is_traced(nodes) and has_branches(nodes) }
 
   for done, slot in occupied {
     invariant is_forest(nodes), same_quantities(nodes, old nodes), is_traced_upward(nodes)
     invariant every i in 0..done { nodes[occupied[i]].mark != :untraced }
-    invariant same_held(nodes, old nodes)
+    invariant same_held(nodes, old nodes), has_branches(nodes)
 
     if nodes[slot].mark == :untraced { trace_from(edit nodes, slot, edit path) }
   }
@@ -100,14 +109,14 @@ fn trace_held(edit nodes: [Node], occupied: [Slot], edit path: List<Slot>) fails
 // Marks the nodes above a held one, as far as the first that's already marked. If none of them is,
 // the held node becomes the root.
 fn trace_from(edit nodes: [Node], slot: Slot, edit path: List<Slot>) fails Problem {
-  proved require is_forest(nodes), is_traced_upward(nodes)
+  proved require is_forest(nodes), is_traced_upward(nodes), has_branches(nodes)
   proved require is_used(nodes, slot), nodes[slot].mark == :untraced
   claim is_forest(nodes), same_quantities(nodes, old nodes), same_held(nodes, old nodes)
   claim every at, node in nodes {
     (node.mark == :untraced) == (at != slot and (old nodes)[at].mark == :untraced)
   }
 
-  claim if succeeds { is_traced_upward(nodes) }
+  claim if succeeds { is_traced_upward(nodes) and has_branches(nodes) }
 
   nodes[slot].mark = :held
   var at = nodes[slot].parent else return
@@ -116,6 +125,10 @@ fn trace_from(edit nodes: [Node], slot: Slot, edit path: List<Slot>) fails Probl
   while nodes[at].mark == :unreached {
     invariant is_path(nodes, first, path, at)
     invariant every passed in path { nodes[passed].mark == :unreached }
+    invariant every j in 0..path.size {
+      nodes[at].rank.value < nodes[path[j]].rank.value and every i in 0..j { path[i] != path[j] }
+    }
+
     invariant every other, node in nodes {
       if leads_to(nodes, slot, other) {
         other == slot or node.mark == :unreached or leads_to(nodes, at, other)
@@ -129,31 +142,57 @@ fn trace_from(edit nodes: [Node], slot: Slot, edit path: List<Slot>) fails Probl
   }
 
   spec climbed = nodes
+  spec line = [slot] + path
   for done, passed in path {
     invariant same_but_marks(nodes, climbed)
-    invariant every i in 0..done { nodes[path[i]].mark == :on_chain }
+    invariant every i in 0..done {
+      nodes[path[i]].mark == :on_chain and nodes[path[i]].first_branch == line[i]
+    }
+
     invariant every other in 0..nodes.size {
-      nodes[other].mark == climbed[other].mark or any i in 0..done { path[i] == other }
+      identical(nodes[other], climbed[other]) or any i in 0..done { path[i] == other }
     }
 
     nodes[passed].mark = :on_chain
+    nodes[passed].first_branch = proof_only(line[done])
   }
 
-  if nodes[at].mark == :on_chain { nodes[at].mark = :junction }
+  if nodes[at].mark == :on_chain {
+    nodes[at].mark = :junction
+    nodes[at].second_branch = proof_only(line[path.size])
+  }
 }
 
 fn shorten_chains(edit nodes: [Node], occupied: [Slot]) fails Problem {
   proved require is_forest(nodes), lists_used(occupied, nodes), is_traced(nodes)
-  claim is_forest(nodes), same_but_links(nodes, old nodes)
-  claim if succeeds { is_shortened(nodes) }
+  proved require has_branches(nodes)
+  claim is_forest(nodes), is_traced(nodes), same_but_links(nodes, old nodes)
+  claim if succeeds { is_shortened(nodes) and junctions_fork(nodes) }
 
   for done, slot in occupied {
     invariant is_forest(nodes), same_but_links(nodes, old nodes), is_traced(nodes)
     invariant every i in 0..done {
-      if nodes[occupied[i]].mark.survives() { has_surviving_parent(nodes, occupied[i]) }
+      if nodes[occupied[i]].mark.survives() {
+        has_surviving_parent(nodes, occupied[i]) and skips_chain(nodes, old nodes, occupied[i])
+      }
     }
 
+    invariant every i in done..occupied.size {
+      nodes[occupied[i]].parent == (old nodes)[occupied[i]].parent
+    }
+
+    invariant every at, node in nodes {
+      if node.mark == :on_chain { node.parent == (old nodes)[at].parent }
+    }
+
+    proof chain_top_is_same(nodes, old nodes, slot)
     if nodes[slot].mark.survives() { shorten_chain(edit nodes, slot) }
+  }
+
+  prove every slot: Slot {
+    if is_used(nodes, slot) and nodes[slot].mark == :junction { forks(nodes, slot) }
+  } by {
+    junction_keeps_branches(nodes, old nodes, slot)
   }
 }
 
@@ -163,23 +202,31 @@ fn shorten_chain(edit nodes: [Node], slot: Slot) fails Problem {
   proved require is_used(nodes, slot), nodes[slot].mark.survives()
   claim is_forest(nodes), is_traced(nodes), same_but_links(nodes, old nodes)
   claim every at in 0..nodes.size { at == slot or identical(nodes[at], (old nodes)[at]) }
-  claim if succeeds { has_surviving_parent(nodes, slot) }
+  claim if succeeds {
+    has_surviving_parent(nodes, slot) and skips_chain(nodes, old nodes, slot)
+  }
 
+  spec var skipped = slot
   while nodes[slot].parent is some(parent) and nodes[parent].mark == :on_chain {
     invariant is_forest(nodes), is_traced(nodes), same_but_links(nodes, old nodes)
     invariant every at in 0..nodes.size { at == slot or identical(nodes[at], (old nodes)[at]) }
-    decreases depth_limit(old nodes, nodes[slot].parent else slot)
+    invariant is_used(nodes, skipped), nodes[slot].parent == (old nodes)[skipped].parent
+    invariant chain_top(old nodes, skipped) == chain_top(old nodes, slot)
+    decreases depth_limit(old nodes, skipped)
 
     rule = gaussian.combine(nodes[parent].rule, nodes[slot].rule)
     if not rule.is_finite() { fail :overflow }
     grandparent = nodes[parent].parent
     nodes[slot].link(grandparent, rule)
+    spec skipped = parent
   }
 }
 
 fn Model.sweep(edit self) {
-  proved require is_shortened(@nodes)
+  proved require is_shortened(@nodes), junctions_fork(@nodes), is_traced(@nodes)
   claim @nodes.size == old @nodes.size
+  claim is_swept(@nodes)
+  claim every at, node in @nodes { node.mark == (old @nodes)[at].mark }
   claim every at, before in old @nodes {
     @nodes[at].is_used == (before.is_used and before.mark.survives())
       and @nodes[at].serial == if before.mark == :held { before.serial } else { no_serial }

@@ -7,7 +7,7 @@ pub module
 
 must only panic explicitly
 
-part collector, invariants
+part collector, invariants, proofs/junctions
 
 import ./gaussian
 
@@ -64,6 +64,9 @@ type Node {
   cached_epoch: Int,
   is_used: ProofOnly<Bool> = proof_only(true),
   rank: ProofOnly<Rank>,
+  // The first two children through which a collection's tracing came to this node.
+  first_branch: ProofOnly<Slot> = proof_only(0),
+  second_branch: ProofOnly<Slot> = proof_only(0),
 }
 
 pub type Model {
