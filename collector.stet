@@ -49,17 +49,23 @@ pub fn Model.collect(edit self, held: [Quantity]) fails Problem {
 // or turned around, so the rest of the collection can't change a mean by even its last digit.
 fn Model.recenter(edit self) {
   claim same_quantities(@nodes, old @nodes), @occupied == old @occupied
+  claim has_no_caches(@nodes, @epoch)
 
   for slot in @occupied {
-    invariant is_forest(@nodes), same_quantities(@nodes, old @nodes)
+    invariant is_sound(@nodes), same_quantities(@nodes, old @nodes)
+    invariant has_true_caches(@nodes, @epoch)
 
     deviation = deviation_of(edit @nodes, slot, @epoch, edit @path)
+    spec before = @nodes
     @nodes[slot].center += deviation.mean
+    proof deviations_are_same(@nodes, before)
   }
 
   // This has to wait until all the deviations are known, since they're worked out from the offsets.
   for slot in @occupied {
-    invariant is_forest(@nodes), same_quantities(@nodes, old @nodes)
+    invariant is_sound(@nodes), same_quantities(@nodes, old @nodes)
+
+    invariant has_no_caches(@nodes, @epoch + 1)
 
     @nodes[slot].rule.offset = 0.0
   }
@@ -92,13 +98,13 @@ fn mark_held(edit nodes: [Node], occupied: [Slot], held: [Quantity]) {
 }
 
 fn trace_held(edit nodes: [Node], occupied: [Slot], edit path: List<Slot>) fails Problem {
-  proved require is_forest(nodes), lists_used(occupied, nodes), is_traced_upward(nodes)
+  proved require is_sound(nodes), lists_used(occupied, nodes), is_traced_upward(nodes)
   proved require has_branches(nodes)
-  claim is_forest(nodes), same_quantities(nodes, old nodes), same_held(nodes, old nodes)
+  claim is_sound(nodes), same_but_links_and_marks(nodes, old nodes), same_held(nodes, old nodes)
   claim if succeeds { is_traced(nodes) and has_branches(nodes) }
 
   for done, slot in occupied {
-    invariant is_forest(nodes), same_quantities(nodes, old nodes), is_traced_upward(nodes)
+    invariant is_sound(nodes), same_but_links_and_marks(nodes, old nodes), is_traced_upward(nodes)
     invariant every i in 0..done { nodes[occupied[i]].mark != :untraced }
     invariant same_held(nodes, old nodes), has_branches(nodes)
 
@@ -109,9 +115,9 @@ fn trace_held(edit nodes: [Node], occupied: [Slot], edit path: List<Slot>) fails
 // Marks the nodes above a held one, as far as the first that's already marked. If none of them is,
 // the held node becomes the root.
 fn trace_from(edit nodes: [Node], slot: Slot, edit path: List<Slot>) fails Problem {
-  proved require is_forest(nodes), is_traced_upward(nodes), has_branches(nodes)
+  proved require is_sound(nodes), is_traced_upward(nodes), has_branches(nodes)
   proved require is_used(nodes, slot), nodes[slot].mark == :untraced
-  claim is_forest(nodes), same_quantities(nodes, old nodes), same_held(nodes, old nodes)
+  claim is_sound(nodes), same_but_links_and_marks(nodes, old nodes), same_held(nodes, old nodes)
   claim every at, node in nodes {
     (node.mark == :untraced) == (at != slot and (old nodes)[at].mark == :untraced)
   }
@@ -164,13 +170,13 @@ fn trace_from(edit nodes: [Node], slot: Slot, edit path: List<Slot>) fails Probl
 }
 
 fn shorten_chains(edit nodes: [Node], occupied: [Slot]) fails Problem {
-  proved require is_forest(nodes), lists_used(occupied, nodes), is_traced(nodes)
+  proved require is_sound(nodes), lists_used(occupied, nodes), is_traced(nodes)
   proved require has_branches(nodes)
-  claim is_forest(nodes), is_traced(nodes), same_but_links(nodes, old nodes)
+  claim is_sound(nodes), is_traced(nodes), same_but_links(nodes, old nodes)
   claim if succeeds { is_shortened(nodes) and junctions_fork(nodes) }
 
   for done, slot in occupied {
-    invariant is_forest(nodes), same_but_links(nodes, old nodes), is_traced(nodes)
+    invariant is_sound(nodes), same_but_links(nodes, old nodes), is_traced(nodes)
     invariant every i in 0..done {
       if nodes[occupied[i]].mark.survives() {
         has_surviving_parent(nodes, occupied[i]) and skips_chain(nodes, old nodes, occupied[i])
@@ -198,9 +204,9 @@ fn shorten_chains(edit nodes: [Node], occupied: [Slot]) fails Problem {
 
 // Links a node straight to its nearest surviving ancestor, by combining the rules between them.
 fn shorten_chain(edit nodes: [Node], slot: Slot) fails Problem {
-  proved require is_forest(nodes), is_traced(nodes)
+  proved require is_sound(nodes), is_traced(nodes)
   proved require is_used(nodes, slot), nodes[slot].mark.survives()
-  claim is_forest(nodes), is_traced(nodes), same_but_links(nodes, old nodes)
+  claim is_sound(nodes), is_traced(nodes), same_but_links(nodes, old nodes)
   claim every at in 0..nodes.size { at == slot or identical(nodes[at], (old nodes)[at]) }
   claim if succeeds {
     has_surviving_parent(nodes, slot) and skips_chain(nodes, old nodes, slot)
@@ -208,7 +214,7 @@ fn shorten_chain(edit nodes: [Node], slot: Slot) fails Problem {
 
   spec var skipped = slot
   while nodes[slot].parent is some(parent) and nodes[parent].mark == :on_chain {
-    invariant is_forest(nodes), is_traced(nodes), same_but_links(nodes, old nodes)
+    invariant is_sound(nodes), is_traced(nodes), same_but_links(nodes, old nodes)
     invariant every at in 0..nodes.size { at == slot or identical(nodes[at], (old nodes)[at]) }
     invariant is_used(nodes, skipped), nodes[slot].parent == (old nodes)[skipped].parent
     invariant chain_top(old nodes, skipped) == chain_top(old nodes, slot)
@@ -224,6 +230,7 @@ fn shorten_chain(edit nodes: [Node], slot: Slot) fails Problem {
 
 fn Model.sweep(edit self) {
   proved require is_shortened(@nodes), junctions_fork(@nodes), is_traced(@nodes)
+  proved require has_no_caches(@nodes, @epoch)
   claim @nodes.size == old @nodes.size
   claim is_swept(@nodes)
   claim every at, node in @nodes { node.mark == (old @nodes)[at].mark }

@@ -7,7 +7,7 @@ pub module
 
 must only panic explicitly
 
-part collector, invariants, proofs/junctions
+part collector, invariants, proofs/estimates, proofs/junctions
 
 import ./gaussian
 
@@ -78,6 +78,8 @@ pub type Model {
   path: List<Slot> = [],  // This is scratch space, which is kept to save allocating it.
 }
   claim is_forest(@nodes)
+  claim has_usable_rules(@nodes)
+  claim has_true_caches(@nodes, @epoch)
   // Every slot is either occupied or vacant, so none is lost or handed out twice.
   claim lists_used(@occupied, @nodes)
   claim has_no_repeats(@vacant)
@@ -108,6 +110,8 @@ pub fn Model.size(self) -> Size { @occupied.size }
 pub fn Model.start(edit self, mean: F64, variance: F64) -> Quantity fails Problem {
   claim succeeds == (mean.is_finite() and variance.is_finite() and variance >= 0.0)
   claim if succeeds { @has_one_more(old self, result) } else { @has_same(old self) }
+  claim if succeeds { @belief(result) == Estimate { mean, variance } }
+  claim @keeps_beliefs(old self)
   claim terminates
 
   check_rule(gaussian.standalone(Estimate { mean, variance }))
@@ -117,7 +121,13 @@ pub fn Model.start(edit self, mean: F64, variance: F64) -> Quantity fails Proble
 
 // Adds a quantity that follows from `parent` by `rule`.
 pub fn Model.add(edit self, parent: Quantity, rule: Rule) -> Quantity fails Problem {
-  claim if succeeds { (old self).has(parent) and is_usable(rule) }
+  claim succeeds
+    == ((old self).has(parent) and is_usable(rule) and (old self).can_add(parent, rule))
+  claim if succeeds {
+    @belief(result) == gaussian.predict((old self).belief(parent), rule)
+  }
+
+  claim @keeps_beliefs(old self)
   claim if succeeds { @has_one_more(old self, result) } else { @has_same(old self) }
   claim terminates
 
@@ -126,6 +136,7 @@ pub fn Model.add(edit self, parent: Quantity, rule: Rule) -> Quantity fails Prob
   from = deviation_of(edit @nodes, slot, @epoch, edit @path)
   prior = gaussian.predict(@nodes[slot].uncentered(from), rule)
   centered = Rule { ..rule, offset: -(rule.slope * from.mean) }
+  proof opposite_cancels(rule.slope * from.mean)
   if not (prior.is_finite() and centered.is_finite()) { fail :overflow }
   @insert(slot, centered, prior.mean, Estimate { mean: 0.0, variance: prior.variance })
 }
@@ -163,16 +174,43 @@ pub fn Model.observe(edit self, quantity: Quantity, rule: Rule, value: F64) fail
 // Returns a quantity's mean and variance. It edits the model only to cache its work, which never
 // affects an answer.
 pub fn Model.estimate(edit self, quantity: Quantity) -> Estimate fails Problem {
-  claim if succeeds { (old self).has(quantity) }
+  claim succeeds == ((old self).has(quantity) and (old self).belief(quantity).is_finite())
+  claim if succeeds { identical(result, (old self).belief(quantity)) }
   claim if succeeds { result.mean.is_finite() and result.variance.is_finite() }
-  claim @has_same(old self)
+  claim if succeeds { result.variance >= 0.0 }
+  claim @has_same(old self), @keeps_beliefs(old self)
   claim terminates
 
   slot = @slot_of(quantity)
+  proof variance_is_not_negative(@nodes, slot)
   deviation = deviation_of(edit @nodes, slot, @epoch, edit @path)
   estimate = @nodes[slot].uncentered(deviation)
   if not estimate.is_finite() { fail :overflow }
   estimate
+}
+
+// A quantity's estimate, worked out from the rules alone, with no cache.
+spec fn Model.belief(self, quantity: Quantity) -> Estimate {
+  require @has(quantity)
+
+  @nodes[quantity.slot].uncentered(uncached_deviation(@nodes, quantity.slot))
+}
+
+// Each quantity that it had is still there, with the same estimate to the last digit.
+spec fn Model.keeps_beliefs(self, before: Model) -> Bool {
+  every quantity: Quantity {
+    if before.has(quantity) {
+      @has(quantity) and identical(@belief(quantity), before.belief(quantity))
+    }
+  }
+}
+
+// Whether a child's estimate fits in a float, and so does the shift that it inherits.
+spec fn Model.can_add(self, parent: Quantity, rule: Rule) -> Bool {
+  require @has(parent)
+
+  gaussian.predict(@belief(parent), rule).is_finite()
+    and (rule.slope * uncached_deviation(@nodes, parent.slot).mean).is_finite()
 }
 
 // Whether the model has handed out a quantity with this serial number.
@@ -219,7 +257,17 @@ fn Model.slot_of(self, quantity: Quantity) -> Slot fails Problem {
 }
 
 fn Model.insert(edit self, parent: Slot?, rule: Rule, center: F64, cached: Estimate) -> Quantity {
-  proved require if parent is some(above) { is_used(@nodes, above) }
+  proved require is_usable(rule)
+  proved require if parent is some(above) {
+    is_used(@nodes, above)
+      and identical(cached, gaussian.predict(uncached_deviation(@nodes, above), rule))
+  } else {
+    identical(cached, Estimate { mean: rule.offset, variance: rule.noise_variance })
+  }
+
+  claim @has_one_more(old self, result), @keeps_beliefs(old self)
+  claim identical(@belief(result), Estimate { ..cached, mean: center + cached.mean })
+  claim @nodes.size == max(old @nodes.size, @size())
 
   @last_serial += 1
   rank: ProofOnly<Rank> =
@@ -234,19 +282,27 @@ fn Model.insert(edit self, parent: Slot?, rule: Rule, center: F64, cached: Estim
   }
 
   @occupied.push(slot)
+  proof deviations_are_same(@nodes, old @nodes)
   Quantity { slot, serial: @last_serial }
 }
 
 // Returns the estimate of how far a quantity is from its center. It works down from the nearest
 // ancestor whose estimate is cached, or else from the root.
 fn deviation_of(edit nodes: [Node], slot: Slot, epoch: Int, edit path: List<Slot>) -> Estimate {
-  proved require is_forest(nodes), is_used(nodes, slot)
-  claim same_but_caches(nodes, old nodes)
+  proved require is_sound(nodes), is_used(nodes, slot)
+  proved require has_true_caches(nodes, epoch)
+  claim identical(result, uncached_deviation(old nodes, slot))
+  claim same_but_caches(nodes, old nodes), has_true_caches(nodes, epoch)
+  claim every other: Slot {
+    if is_used(nodes, other) {
+      identical(uncached_deviation(nodes, other), uncached_deviation(old nodes, other))
+    }
+  }
 
   var at = slot
   path.clear()
   while nodes[at].cached_epoch != epoch and nodes[at].parent is some(parent) {
-    invariant is_used(nodes, at), every below in path { below < nodes.size }
+    invariant is_path(nodes, slot, path, at)
     decreases depth_limit(nodes, at)
 
     path.push(at)
@@ -254,8 +310,16 @@ fn deviation_of(edit nodes: [Node], slot: Slot, epoch: Int, edit path: List<Slot
   }
 
   var deviation = if nodes[at].parent is none { nodes[at].as_root() } else { nodes[at].cached }
-  for below in reverse path {
+  for left, below in reverse path {
     invariant same_but_caches(nodes, old nodes)
+    invariant identical(deviation, uncached_deviation(old nodes, path.get(left) else at))
+    invariant every other: Slot {
+      if is_used(nodes, other) {
+        identical(nodes[other], (old nodes)[other])
+          or (nodes[other].cached_epoch == epoch
+            and identical(nodes[other].cached, uncached_deviation(old nodes, other)))
+      }
+    }
 
     edit node = nodes[below]
     deviation = gaussian.predict(deviation, node.rule)
@@ -263,14 +327,15 @@ fn deviation_of(edit nodes: [Node], slot: Slot, epoch: Int, edit path: List<Slot
     node.cached_epoch = epoch
   }
 
+  proof deviations_are_same(nodes, old nodes)
   deviation
 }
 
 // Turns around each rule between a node and its root. No step changes what the model believes, so
 // it's safe to fail partway.
 fn make_root(edit nodes: [Node], slot: Slot, edit path: List<Slot>) fails Problem {
-  proved require is_forest(nodes), is_used(nodes, slot)
-  claim is_forest(nodes), same_but_links(nodes, old nodes)
+  proved require is_sound(nodes), is_used(nodes, slot)
+  claim is_sound(nodes), same_but_links(nodes, old nodes)
   claim every at in 0..nodes.size {
     identical(nodes[at], (old nodes)[at]) or leads_to(old nodes, slot, at)
   }
@@ -293,7 +358,7 @@ fn make_root(edit nodes: [Node], slot: Slot, edit path: List<Slot>) fails Proble
   }
 
   for left, child in reverse path {
-    invariant is_forest(nodes), same_but_links(nodes, old nodes)
+    invariant is_sound(nodes), same_but_links(nodes, old nodes)
     invariant is_path(nodes, slot, path[..left], root), nodes[root].parent is none
     invariant leads_to(old nodes, slot, root)
     invariant every at in 0..nodes.size {
@@ -307,9 +372,9 @@ fn make_root(edit nodes: [Node], slot: Slot, edit path: List<Slot>) fails Proble
 
 // Makes a root's child the root.
 inline fn turn_link(edit nodes: [Node], root: Slot, child: Slot) fails Problem {
-  proved require is_forest(nodes), is_used(nodes, root), is_used(nodes, child)
+  proved require is_sound(nodes), is_used(nodes, root), is_used(nodes, child)
   proved require nodes[root].parent is none, nodes[child].parent == root
-  claim is_forest(nodes), same_but_links(nodes, old nodes)
+  claim is_sound(nodes), same_but_links(nodes, old nodes)
   claim every at in 0..nodes.size {
     at == root or at == child or identical(nodes[at], (old nodes)[at])
   }

@@ -26,7 +26,7 @@ pub fn standalone(estimate: Estimate) -> Rule {
 
 // Returns the child's estimate, given its parent's.
 pub fn predict(parent: Estimate, rule: Rule) -> Estimate {
-  claim if parent.variance >= 0.0 and rule.noise_variance >= 0.0 { not result.variance < 0.0 }
+  claim if not parent.variance < 0.0 and rule.noise_variance >= 0.0 { not result.variance < 0.0 }
 
   Estimate {
     mean: rule.slope * parent.mean + rule.offset,

@@ -70,10 +70,54 @@ spec fn leads_to(nodes: [Node], slot: Slot, ancestor: Int) -> Bool {
   slot == ancestor or (parent_of(nodes, slot) is some(parent) and leads_to(nodes, parent, ancestor))
 }
 
+spec fn has_usable_rules(nodes: [Node]) -> Bool {
+  every node in nodes {
+    if node.is_used { is_usable(node.rule) }
+  }
+}
+
+// What holds of the nodes even in the middle of a call.
+spec fn is_sound(nodes: [Node]) -> Bool { is_forest(nodes) and has_usable_rules(nodes) }
+
+// What `deviation_of` would return if it applied every rule from the root down.
+spec fn uncached_deviation(nodes: [Node], slot: Slot) -> Estimate {
+  decreases depth_limit(nodes, slot)
+
+  if slot >= nodes.size { return Estimate { mean: 0.0, variance: 0.0 } }
+  parent = parent_of(nodes, slot) else return nodes[slot].as_root()
+  gaussian.predict(uncached_deviation(nodes, parent), nodes[slot].rule)
+}
+
+// No cache that would be read is stale, and none is from an epoch that's still to come.
+spec fn has_true_caches(nodes: [Node], epoch: Int) -> Bool {
+  every slot: Slot {
+    if is_used(nodes, slot) {
+      nodes[slot].cached_epoch <= epoch
+        and if nodes[slot].cached_epoch == epoch and nodes[slot].parent is not none {
+          identical(nodes[slot].cached, uncached_deviation(nodes, slot))
+        }
+    }
+  }
+}
+
+spec fn has_no_caches(nodes: [Node], epoch: Int) -> Bool {
+  every node in nodes {
+    if node.is_used { node.cached_epoch < epoch }
+  }
+}
+
 // The same slots are in use, for the same quantities.
 spec fn same_quantities(nodes: [Node], before: [Node]) -> Bool {
   nodes.size == before.size and every at in 0..nodes.size {
     nodes[at].is_used == before[at].is_used and nodes[at].serial == before[at].serial
+  }
+}
+
+// The nodes differ only in their links and marks.
+spec fn same_but_links_and_marks(nodes: [Node], before: [Node]) -> Bool {
+  same_quantities(nodes, before) and every at in 0..nodes.size {
+    identical(nodes[at].center, before[at].center)
+      and nodes[at].cached_epoch == before[at].cached_epoch
   }
 }
 

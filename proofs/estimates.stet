@@ -1,0 +1,46 @@
+// The reasons why estimates are sound, and why an edit to the nodes leaves them alone.
+
+part of forget
+
+// Each node that was in use has the link that it had.
+spec fn keeps_links(nodes: [Node], before: [Node]) -> Bool {
+  nodes.size >= before.size and every at, node in before {
+    if node.is_used {
+      nodes[at].parent == node.parent
+        and identical(nodes[at].rule, node.rule)
+        and nodes[at].rank == node.rank
+    }
+  }
+}
+
+proof fn deviation_is_same(nodes: [Node], before: [Node], slot: Slot) {
+  require is_forest(before), keeps_links(nodes, before), is_used(before, slot)
+  decreases depth_limit(before, slot)
+  claim identical(uncached_deviation(nodes, slot), uncached_deviation(before, slot))
+
+  if before[slot].parent is some(parent) { deviation_is_same(nodes, before, parent) }
+}
+
+proof fn deviations_are_same(nodes: [Node], before: [Node]) {
+  require is_forest(before), keeps_links(nodes, before)
+  claim every slot: Slot {
+    if is_used(before, slot) {
+      identical(uncached_deviation(nodes, slot), uncached_deviation(before, slot))
+    }
+  } by {
+    deviation_is_same(nodes, before, slot)
+  }
+}
+
+proof fn variance_is_not_negative(nodes: [Node], slot: Slot) {
+  require is_forest(nodes), has_usable_rules(nodes), is_used(nodes, slot)
+  decreases depth_limit(nodes, slot)
+  claim not uncached_deviation(nodes, slot).variance < 0.0
+
+  if nodes[slot].parent is some(parent) { variance_is_not_negative(nodes, parent) }
+}
+
+proof fn opposite_cancels(x: F64) {
+  claim (-x).is_finite() == x.is_finite()
+  claim if x.is_finite() { identical(x + -x, 0.0) }
+}
