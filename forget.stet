@@ -144,10 +144,17 @@ pub fn Model.add(edit self, parent: Quantity, rule: Rule) -> Quantity fails Prob
 // Absorbs a reading that follows from `quantity` by `rule`, and turned out to be `value`. To
 // observe the quantity itself, pass a rule with no noise.
 pub fn Model.observe(edit self, quantity: Quantity, rule: Rule, value: F64) fails Problem {
+  spec is_valid = (old self).has(quantity) and is_usable(rule) and value.is_finite()
+
+  claim succeeds == (is_valid and (old self).can_observe(quantity, rule, value))
+
+  // The reading counts once toward this quantity's estimate, or not at all if it's refused.
   claim if succeeds {
-    (old self).has(quantity) and is_usable(rule) and value.is_finite()
+    identical(@belief(quantity), (old self).belief_given(quantity, rule, value))
   }
 
+  claim if fails and is_valid { identical(@belief(quantity), (old self).belief(quantity)) }
+  claim if not is_valid { identical(self, old self) }
   claim @has_same(old self)
   claim terminates
 
@@ -232,6 +239,28 @@ spec fn Model.has_one_more(self, before: Model, added: Quantity) -> Bool {
     and every quantity: Quantity {
       @has(quantity) == (before.has(quantity) or quantity == added)
     }
+}
+
+// A quantity's estimate once a reading has been absorbed.
+spec fn Model.belief_given(self, quantity: Quantity, rule: Rule, value: F64) -> Estimate {
+  require @has(quantity)
+
+  node = @nodes[quantity.slot]
+  surprise = value - (rule.slope * node.center + rule.offset)
+  deviation = uncached_deviation(@nodes, quantity.slot)
+  node.uncentered(gaussian.condition(deviation, Rule { ..rule, offset: 0.0 }, surprise))
+}
+
+// Whether a reading is uncertain, and all the numbers that it takes to absorb it fit in a float.
+spec fn Model.can_observe(self, quantity: Quantity, rule: Rule, value: F64) -> Bool {
+  require @has(quantity)
+
+  expected =
+    gaussian.predict(uncached_deviation(@nodes, quantity.slot), Rule { ..rule, offset: 0.0 })
+  can_be_root(@nodes, quantity.slot)
+    and expected.is_finite()
+    and expected.variance >= F64.smallest_normal()
+    and @belief_given(quantity, rule, value).is_finite()
 }
 
 spec fn is_usable(rule: Rule) -> Bool {
@@ -341,6 +370,8 @@ fn make_root(edit nodes: [Node], slot: Slot, edit path: List<Slot>) fails Proble
   }
 
   claim if succeeds { nodes[slot].parent is none }
+  claim succeeds == can_be_root(old nodes, slot)
+  claim identical(uncached_deviation(nodes, slot), uncached_deviation(old nodes, slot))
 
   var root = slot
   path.clear()
@@ -351,6 +382,8 @@ fn make_root(edit nodes: [Node], slot: Slot, edit path: List<Slot>) fails Proble
       if leads_to(nodes, root, at) { leads_to(nodes, slot, at) }
     }
 
+    invariant can_be_root(nodes, slot)
+      == (can_be_root(nodes, root) and every below in path { can_turn(nodes, below) })
     decreases depth_limit(nodes, root)
 
     path.push(root)
@@ -361,10 +394,14 @@ fn make_root(edit nodes: [Node], slot: Slot, edit path: List<Slot>) fails Proble
     invariant is_sound(nodes), same_but_links(nodes, old nodes)
     invariant is_path(nodes, slot, path[..left], root), nodes[root].parent is none
     invariant leads_to(old nodes, slot, root)
+    invariant identical(nodes[root].as_root(), uncached_deviation(old nodes, root))
+    invariant every i in 0..left { identical(nodes[path[i]].rule, (old nodes)[path[i]].rule) }
+    invariant every i in left..path.size { can_turn(old nodes, path[i]) }
     invariant every at in 0..nodes.size {
       identical(nodes[at], (old nodes)[at]) or leads_to(old nodes, slot, at)
     }
 
+    proof path_keeps_deviation(nodes, old nodes, slot, path[..left + 1], root)
     turn_link(edit nodes, root, child)
     root = child
   }
@@ -379,7 +416,13 @@ inline fn turn_link(edit nodes: [Node], root: Slot, child: Slot) fails Problem {
     at == root or at == child or identical(nodes[at], (old nodes)[at])
   }
 
-  claim if succeeds { nodes[child].parent is none } else { identical(nodes, old nodes) }
+  claim succeeds == can_turn(old nodes, child)
+  claim if succeeds {
+    nodes[child].parent is none
+      and identical(nodes[child].as_root(), uncached_deviation(old nodes, child))
+  } else {
+    identical(nodes, old nodes)
+  }
 
   from = nodes[root].as_root()
   forward = gaussian.predict(from, nodes[child].rule)

@@ -88,6 +88,22 @@ spec fn uncached_deviation(nodes: [Node], slot: Slot) -> Estimate {
   gaussian.predict(uncached_deviation(nodes, parent), nodes[slot].rule)
 }
 
+// Whether turning a node's rule around gives numbers that fit in a float.
+spec fn can_turn(nodes: [Node], slot: Slot) -> Bool {
+  parent = parent_of(nodes, slot) else return true
+  from = uncached_deviation(nodes, parent)
+  gaussian.predict(from, nodes[slot].rule).is_finite()
+    and gaussian.invert(from, nodes[slot].rule).is_finite()
+}
+
+// Whether each rule between a node and its root can be turned around.
+spec fn can_be_root(nodes: [Node], slot: Slot) -> Bool {
+  decreases depth_limit(nodes, slot)
+
+  parent = parent_of(nodes, slot) else return true
+  can_turn(nodes, slot) and can_be_root(nodes, parent)
+}
+
 // No cache that would be read is stale, and none is from an epoch that's still to come.
 spec fn has_true_caches(nodes: [Node], epoch: Int) -> Bool {
   every slot: Slot {

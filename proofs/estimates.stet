@@ -32,6 +32,28 @@ proof fn deviations_are_same(nodes: [Node], before: [Node]) {
   }
 }
 
+// An estimate stays the same if one above it does, and so do the links between them.
+proof fn path_keeps_deviation(
+  nodes: [Node],
+  before: [Node],
+  bottom: Slot,
+  path: [Slot],
+  top: Slot,
+) {
+  require is_forest(nodes),
+    is_forest(before),
+    is_path(nodes, bottom, path, top),
+    is_path(before, bottom, path, top)
+  require every slot in path { identical(nodes[slot].rule, before[slot].rule) }
+  require identical(uncached_deviation(nodes, top), uncached_deviation(before, top))
+  decreases path.size
+  claim identical(uncached_deviation(nodes, bottom), uncached_deviation(before, bottom))
+
+  if path.size > 0 {
+    path_keeps_deviation(nodes, before, path.get(1) else top, path[1..], top)
+  }
+}
+
 proof fn variance_is_not_negative(nodes: [Node], slot: Slot) {
   require is_forest(nodes), has_usable_rules(nodes), is_used(nodes, slot)
   decreases depth_limit(nodes, slot)
