@@ -14,8 +14,13 @@ type Mark = unreached | on_chain | junction | untraced | held
 // Forgets every quantity that isn't in `held`, and keeps the estimates of those that are. The order
 // doesn't matter, and nor do repeats.
 pub fn Model.collect(edit self, held: [Quantity]) fails Problem {
-  claim if succeeds {
-    every quantity in held { (old self).has(quantity) }
+  spec is_valid = every quantity in held { (old self).has(quantity) }
+
+  // It's only refused for a quantity that it doesn't have, or a rule that really overflows.
+  claim if is_valid {
+    succeeds or (fails :overflow and has_stuck_rule(@nodes))
+  } else {
+    fails :forgotten and identical(self, old self)
   }
 
   // It keeps every quantity that's held, and forgets all the others.
@@ -30,11 +35,27 @@ pub fn Model.collect(edit self, held: [Quantity]) fails Problem {
 
   claim if succeeds { @size() <= 2 * held.size }
 
+  // No mean that was in range changes, even if the collection is refused.
+  claim every quantity: Quantity {
+    if @has(quantity)
+        and (old self).has(quantity)
+        and (old self).belief(quantity).mean.is_finite() {
+      @belief(quantity).mean == (old self).belief(quantity).mean
+    }
+  }
+
   claim if fails { @has_same(old self) }
   claim terminates
 
   if not held.all(quantity => @has(quantity)) { fail :forgotten }
   @recenter()
+  spec centered = @nodes
+  prove every quantity: Quantity {
+    if (old self).has(quantity) {
+      identical(centered[quantity.slot].center, (old self).belief(quantity).mean)
+    }
+  }
+
   mark_held(edit @nodes, @occupied, held)
 
   // These two passes don't change what the model believes, so it's safe for them to fail partway.
@@ -42,6 +63,7 @@ pub fn Model.collect(edit self, held: [Quantity]) fails Problem {
   shorten_chains(edit @nodes, @occupied)
 
   @sweep()
+  proof means_are_centers(@nodes)
   proof only_junctions_remain(@nodes, @occupied, held)
 }
 
@@ -50,10 +72,22 @@ pub fn Model.collect(edit self, held: [Quantity]) fails Problem {
 fn Model.recenter(edit self) {
   claim same_quantities(@nodes, old @nodes), @occupied == old @occupied
   claim has_no_caches(@nodes, @epoch)
+  claim is_centered(@nodes)
+  claim every slot: Slot {
+    if is_used(@nodes, slot) { is_recentered(@nodes, old @nodes, slot) }
+  }
 
-  for slot in @occupied {
+  for done, slot in @occupied {
     invariant is_sound(@nodes), same_quantities(@nodes, old @nodes)
     invariant has_true_caches(@nodes, @epoch)
+    invariant same_deviations(@nodes, old @nodes)
+    invariant every i, other in @occupied {
+      if i < done {
+        is_recentered(@nodes, old @nodes, other)
+      } else {
+        identical(@nodes[other].center, (old @nodes)[other].center)
+      }
+    }
 
     deviation = deviation_of(edit @nodes, slot, @epoch, edit @path)
     spec before = @nodes
@@ -62,10 +96,12 @@ fn Model.recenter(edit self) {
   }
 
   // This has to wait until all the deviations are known, since they're worked out from the offsets.
-  for slot in @occupied {
+  for done, slot in @occupied {
     invariant is_sound(@nodes), same_quantities(@nodes, old @nodes)
 
     invariant has_no_caches(@nodes, @epoch + 1)
+    invariant every other in @occupied { is_recentered(@nodes, old @nodes, other) }
+    invariant every i in 0..done { @nodes[@occupied[i]].rule.offset == 0.0 }
 
     @nodes[slot].rule.offset = 0.0
   }
@@ -98,13 +134,24 @@ fn mark_held(edit nodes: [Node], occupied: [Slot], held: [Quantity]) {
 }
 
 fn trace_held(edit nodes: [Node], occupied: [Slot], edit path: List<Slot>) fails Problem {
-  proved require is_sound(nodes), lists_used(occupied, nodes), is_traced_upward(nodes)
+  proved require is_sound(nodes),
+    is_centered(nodes),
+    lists_used(occupied, nodes),
+    is_traced_upward(nodes)
   proved require has_branches(nodes)
-  claim is_sound(nodes), same_but_links_and_marks(nodes, old nodes), same_held(nodes, old nodes)
+  claim is_sound(nodes),
+    is_centered(nodes),
+    same_but_links_and_marks(nodes, old nodes),
+    same_held(nodes, old nodes)
+  claim if fails { fails :overflow and has_stuck_rule(nodes) }
+  claim has_means_at_centers(nodes) by { means_are_centers(nodes) }
   claim if succeeds { is_traced(nodes) and has_branches(nodes) }
 
   for done, slot in occupied {
-    invariant is_sound(nodes), same_but_links_and_marks(nodes, old nodes), is_traced_upward(nodes)
+    invariant is_sound(nodes),
+      is_centered(nodes),
+      same_but_links_and_marks(nodes, old nodes),
+      is_traced_upward(nodes)
     invariant every i in 0..done { nodes[occupied[i]].mark != :untraced }
     invariant same_held(nodes, old nodes), has_branches(nodes)
 
@@ -115,13 +162,17 @@ fn trace_held(edit nodes: [Node], occupied: [Slot], edit path: List<Slot>) fails
 // Marks the nodes above a held one, as far as the first that's already marked. If none of them is,
 // the held node becomes the root.
 fn trace_from(edit nodes: [Node], slot: Slot, edit path: List<Slot>) fails Problem {
-  proved require is_sound(nodes), is_traced_upward(nodes), has_branches(nodes)
+  proved require is_sound(nodes), is_centered(nodes), is_traced_upward(nodes), has_branches(nodes)
   proved require is_used(nodes, slot), nodes[slot].mark == :untraced
-  claim is_sound(nodes), same_but_links_and_marks(nodes, old nodes), same_held(nodes, old nodes)
+  claim is_sound(nodes),
+    is_centered(nodes),
+    same_but_links_and_marks(nodes, old nodes),
+    same_held(nodes, old nodes)
   claim every at, node in nodes {
     (node.mark == :untraced) == (at != slot and (old nodes)[at].mark == :untraced)
   }
 
+  claim if fails { fails :overflow and has_stuck_rule(nodes) }
   claim if succeeds { is_traced_upward(nodes) and has_branches(nodes) }
 
   nodes[slot].mark = :held
@@ -170,13 +221,18 @@ fn trace_from(edit nodes: [Node], slot: Slot, edit path: List<Slot>) fails Probl
 }
 
 fn shorten_chains(edit nodes: [Node], occupied: [Slot]) fails Problem {
-  proved require is_sound(nodes), lists_used(occupied, nodes), is_traced(nodes)
+  proved require is_sound(nodes), is_centered(nodes), lists_used(occupied, nodes), is_traced(nodes)
   proved require has_branches(nodes)
-  claim is_sound(nodes), is_traced(nodes), same_but_links(nodes, old nodes)
+  claim is_sound(nodes), is_centered(nodes), is_traced(nodes), same_but_links(nodes, old nodes)
+  claim if fails { fails :overflow and has_stuck_rule(nodes) }
+  claim has_means_at_centers(nodes) by { means_are_centers(nodes) }
   claim if succeeds { is_shortened(nodes) and junctions_fork(nodes) }
 
   for done, slot in occupied {
-    invariant is_sound(nodes), same_but_links(nodes, old nodes), is_traced(nodes)
+    invariant is_sound(nodes),
+      is_centered(nodes),
+      same_but_links(nodes, old nodes),
+      is_traced(nodes)
     invariant every i in 0..done {
       if nodes[occupied[i]].mark.survives() {
         has_surviving_parent(nodes, occupied[i]) and skips_chain(nodes, old nodes, occupied[i])
@@ -204,23 +260,28 @@ fn shorten_chains(edit nodes: [Node], occupied: [Slot]) fails Problem {
 
 // Links a node straight to its nearest surviving ancestor, by combining the rules between them.
 fn shorten_chain(edit nodes: [Node], slot: Slot) fails Problem {
-  proved require is_sound(nodes), is_traced(nodes)
+  proved require is_sound(nodes), is_centered(nodes), is_traced(nodes)
   proved require is_used(nodes, slot), nodes[slot].mark.survives()
-  claim is_sound(nodes), is_traced(nodes), same_but_links(nodes, old nodes)
+  claim is_sound(nodes), is_centered(nodes), is_traced(nodes), same_but_links(nodes, old nodes)
   claim every at in 0..nodes.size { at == slot or identical(nodes[at], (old nodes)[at]) }
+  claim if fails { fails :overflow and has_stuck_rule(nodes) }
   claim if succeeds {
     has_surviving_parent(nodes, slot) and skips_chain(nodes, old nodes, slot)
   }
 
   spec var skipped = slot
   while nodes[slot].parent is some(parent) and nodes[parent].mark == :on_chain {
-    invariant is_sound(nodes), is_traced(nodes), same_but_links(nodes, old nodes)
+    invariant is_sound(nodes),
+      is_centered(nodes),
+      is_traced(nodes),
+      same_but_links(nodes, old nodes)
     invariant every at in 0..nodes.size { at == slot or identical(nodes[at], (old nodes)[at]) }
     invariant is_used(nodes, skipped), nodes[slot].parent == (old nodes)[skipped].parent
     invariant chain_top(old nodes, skipped) == chain_top(old nodes, slot)
     decreases depth_limit(old nodes, skipped)
 
     rule = gaussian.combine(nodes[parent].rule, nodes[slot].rule)
+    prove can_combine(nodes, slot) == rule.is_finite()
     if not rule.is_finite() { fail :overflow }
     grandparent = nodes[parent].parent
     nodes[slot].link(grandparent, rule)
@@ -233,7 +294,10 @@ fn Model.sweep(edit self) {
   proved require has_no_caches(@nodes, @epoch)
   claim @nodes.size == old @nodes.size
   claim is_swept(@nodes)
-  claim every at, node in @nodes { node.mark == (old @nodes)[at].mark }
+  claim every at, node in @nodes {
+    identical(node, Node { ..(old @nodes)[at], serial: node.serial, is_used: node.is_used })
+  }
+
   claim every at, before in old @nodes {
     @nodes[at].is_used == (before.is_used and before.mark.survives())
       and @nodes[at].serial == if before.mark == :held { before.serial } else { no_serial }

@@ -322,11 +322,7 @@ fn deviation_of(edit nodes: [Node], slot: Slot, epoch: Int, edit path: List<Slot
   proved require has_true_caches(nodes, epoch)
   claim identical(result, uncached_deviation(old nodes, slot))
   claim same_but_caches(nodes, old nodes), has_true_caches(nodes, epoch)
-  claim every other: Slot {
-    if is_used(nodes, other) {
-      identical(uncached_deviation(nodes, other), uncached_deviation(old nodes, other))
-    }
-  }
+  claim same_deviations(nodes, old nodes)
 
   var at = slot
   path.clear()
@@ -371,6 +367,8 @@ fn make_root(edit nodes: [Node], slot: Slot, edit path: List<Slot>) fails Proble
 
   claim if succeeds { nodes[slot].parent is none }
   claim succeeds == can_be_root(old nodes, slot)
+  claim if fails { fails :overflow and has_stuck_rule(nodes) }
+  claim if is_centered(old nodes) { is_centered(nodes) }
   claim identical(uncached_deviation(nodes, slot), uncached_deviation(old nodes, slot))
 
   var root = slot
@@ -393,6 +391,7 @@ fn make_root(edit nodes: [Node], slot: Slot, edit path: List<Slot>) fails Proble
   for left, child in reverse path {
     invariant is_sound(nodes), same_but_links(nodes, old nodes)
     invariant is_path(nodes, slot, path[..left], root), nodes[root].parent is none
+    invariant if is_centered(old nodes) { is_centered(nodes) }
     invariant leads_to(old nodes, slot, root)
     invariant identical(nodes[root].as_root(), uncached_deviation(old nodes, root))
     invariant every i in 0..left { identical(nodes[path[i]].rule, (old nodes)[path[i]].rule) }
@@ -417,6 +416,8 @@ inline fn turn_link(edit nodes: [Node], root: Slot, child: Slot) fails Problem {
   }
 
   claim succeeds == can_turn(old nodes, child)
+  claim succeeds or fails :overflow
+  claim if is_centered(old nodes) { is_centered(nodes) }
   claim if succeeds {
     nodes[child].parent is none
       and identical(nodes[child].as_root(), uncached_deviation(old nodes, child))

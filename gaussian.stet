@@ -40,6 +40,10 @@ const faintest_slope = 1e-318
 
 // Returns one rule that has the effect of `first` followed by `second`.
 pub fn combine(first: Rule, second: Rule) -> Rule {
+  claim if first.offset == 0.0 and second.offset == 0.0 and result.is_finite() {
+    result.offset == 0.0
+  }
+
   rest = predict(Estimate { mean: first.offset, variance: first.noise_variance }, second)
 
   // A fading slope would otherwise stick at the smallest subnormal float, where arithmetic is slow.
@@ -51,6 +55,7 @@ pub fn combine(first: Rule, second: Rule) -> Rule {
 // Turns a rule around by Bayes' theorem. The result says how the parent depends on the child.
 pub fn invert(parent: Estimate, rule: Rule) -> Rule {
   claim if parent.variance >= 0.0 and rule.noise_variance >= 0.0 { not result.noise_variance < 0.0 }
+  claim if parent.mean == 0.0 and rule.offset == 0.0 and result.is_finite() { result.offset == 0.0 }
 
   child = predict(parent, rule)
   if is_certain(child) { return standalone(parent) }

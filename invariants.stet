@@ -104,6 +104,50 @@ spec fn can_be_root(nodes: [Node], slot: Slot) -> Bool {
   can_turn(nodes, slot) and can_be_root(nodes, parent)
 }
 
+// Whether combining a node's rule with its parent's gives numbers that fit in a float.
+spec fn can_combine(nodes: [Node], slot: Slot) -> Bool {
+  parent = parent_of(nodes, slot) else return true
+  gaussian.combine(nodes[parent].rule, nodes[slot].rule).is_finite()
+}
+
+// Whether there's a rule that's too large to turn around or to combine.
+spec fn has_stuck_rule(nodes: [Node]) -> Bool {
+  any slot: Slot {
+    is_used(nodes, slot) and not (can_turn(nodes, slot) and can_combine(nodes, slot))
+  }
+}
+
+spec fn same_deviations(nodes: [Node], before: [Node]) -> Bool {
+  every slot: Slot {
+    if is_used(before, slot) {
+      identical(uncached_deviation(nodes, slot), uncached_deviation(before, slot))
+    }
+  }
+}
+
+// A node's center is the mean that it had before.
+spec fn is_recentered(nodes: [Node], before: [Node], slot: Slot) -> Bool {
+  slot < nodes.size
+    and slot < before.size
+    and identical(nodes[slot].center, before[slot].center + uncached_deviation(before, slot).mean)
+}
+
+// Every node's mean is its center.
+spec fn has_means_at_centers(nodes: [Node]) -> Bool {
+  every slot: Slot {
+    if is_used(nodes, slot) and nodes[slot].center.is_finite() {
+      nodes[slot].uncentered(uncached_deviation(nodes, slot)).mean == nodes[slot].center
+    }
+  }
+}
+
+// No rule has an offset.
+spec fn is_centered(nodes: [Node]) -> Bool {
+  every node in nodes {
+    if node.is_used { node.rule.offset == 0.0 }
+  }
+}
+
 // No cache that would be read is stale, and none is from an epoch that's still to come.
 spec fn has_true_caches(nodes: [Node], epoch: Int) -> Bool {
   every slot: Slot {

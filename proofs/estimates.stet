@@ -23,7 +23,9 @@ proof fn deviation_is_same(nodes: [Node], before: [Node], slot: Slot) {
 
 proof fn deviations_are_same(nodes: [Node], before: [Node]) {
   require is_forest(before), keeps_links(nodes, before)
-  claim every slot: Slot {
+  claim same_deviations(nodes, before)
+
+  prove every slot: Slot {
     if is_used(before, slot) {
       identical(uncached_deviation(nodes, slot), uncached_deviation(before, slot))
     }
@@ -60,6 +62,25 @@ proof fn variance_is_not_negative(nodes: [Node], slot: Slot) {
   claim not uncached_deviation(nodes, slot).variance < 0.0
 
   if nodes[slot].parent is some(parent) { variance_is_not_negative(nodes, parent) }
+}
+
+proof fn deviation_is_zero(nodes: [Node], slot: Slot) {
+  require is_sound(nodes), is_centered(nodes), is_used(nodes, slot)
+  decreases depth_limit(nodes, slot)
+  claim uncached_deviation(nodes, slot).mean == 0.0
+
+  if nodes[slot].parent is some(parent) { deviation_is_zero(nodes, parent) }
+}
+
+proof fn means_are_centers(nodes: [Node]) {
+  require is_sound(nodes), is_centered(nodes)
+  claim has_means_at_centers(nodes)
+
+  prove every slot: Slot {
+    if is_used(nodes, slot) { uncached_deviation(nodes, slot).mean == 0.0 }
+  } by {
+    deviation_is_zero(nodes, slot)
+  }
 }
 
 proof fn opposite_cancels(x: F64) {
