@@ -15,6 +15,18 @@ pub fn Rule.is_finite(self) -> Bool {
   @slope.is_finite() and @offset.is_finite() and @noise_variance.is_finite()
 }
 
+// The claims below show that no step overflows on such numbers. It isn't a limit on what's
+// accepted.
+spec fn is_ordinary(x: F64) -> Bool { x == 0.0 or 1e-15 <= x.abs() <= 1e15 }
+
+spec fn Estimate.is_ordinary(self) -> Bool {
+  @mean.abs() <= 1e15 and is_ordinary(@variance) and @variance >= 0.0
+}
+
+spec fn Rule.is_ordinary(self) -> Bool {
+  is_ordinary(@slope) and Estimate { mean: @offset, variance: @noise_variance }.is_ordinary()
+}
+
 // Whether no uncertainty is left. A variance below the smallest normal float has too few digits to
 // divide by, so it counts as 0.
 pub fn is_certain(estimate: Estimate) -> Bool { estimate.variance < F64.smallest_normal() }
@@ -27,6 +39,8 @@ pub fn standalone(estimate: Estimate) -> Rule {
 // Returns the child's estimate, given its parent's.
 pub fn predict(parent: Estimate, rule: Rule) -> Estimate {
   claim if not parent.variance < 0.0 and rule.noise_variance >= 0.0 { not result.variance < 0.0 }
+  claim if parent.variance >= 0.0 and result.is_finite() { result.variance >= rule.noise_variance }
+  claim if parent.is_ordinary() and rule.is_ordinary() { result.is_finite() }
 
   Estimate {
     mean: rule.slope * parent.mean + rule.offset,
@@ -44,6 +58,8 @@ pub fn combine(first: Rule, second: Rule) -> Rule {
     result.offset == 0.0
   }
 
+  claim if first.is_ordinary() and second.is_ordinary() { result.is_finite() }
+
   rest = predict(Estimate { mean: first.offset, variance: first.noise_variance }, second)
 
   // A fading slope would otherwise stick at the smallest subnormal float, where arithmetic is slow.
@@ -56,6 +72,7 @@ pub fn combine(first: Rule, second: Rule) -> Rule {
 pub fn invert(parent: Estimate, rule: Rule) -> Rule {
   claim if parent.variance >= 0.0 and rule.noise_variance >= 0.0 { not result.noise_variance < 0.0 }
   claim if parent.mean == 0.0 and rule.offset == 0.0 and result.is_finite() { result.offset == 0.0 }
+  claim if parent.is_ordinary() and rule.is_ordinary() { result.is_finite() }
 
   child = predict(parent, rule)
   if is_certain(child) { return standalone(parent) }
@@ -69,12 +86,30 @@ pub fn invert(parent: Estimate, rule: Rule) -> Rule {
   }
 
   noise_share = rule.noise_variance / child.variance
+  proof if parent.is_ordinary() and rule.is_ordinary() {
+    prove child.variance >= 1e-46 by {
+      cases rule.slope == 0.0, rule.slope > 0.0, parent.variance == 0.0, rule.noise_variance == 0.0
+    }
+
+    prove covariance.abs() <= 1e31
+    prove gain.abs() <= 1e78
+    prove 0.0 <= noise_share <= 1e62
+    prove if rule.slope == 0.0 { noise_share >= 0.5 }
+  }
 
   // The two forms are equal, but beside a very vague parent the noise's share can underflow.
   noise_variance = if noise_share >= 0.5 {
     parent.variance * noise_share
   } else {
     rule.noise_variance / rule.slope * gain
+  }
+
+  proof if parent.is_ordinary() and rule.is_ordinary() {
+    prove (parent.mean * noise_share).abs() <= 1e78
+    prove (gain * rule.offset).abs() <= 1e94
+    prove (parent.mean * noise_share - gain * rule.offset).is_finite()
+    prove if noise_share < 0.5 { (rule.noise_variance / rule.slope).abs() <= 1e31 }
+    prove noise_variance.is_finite()
   }
 
   Rule { slope: gain, offset: parent.mean * noise_share - gain * rule.offset, noise_variance }

@@ -69,3 +69,16 @@ test "a collection whose combined rule would overflow forgets nothing" {
   model.collect([last])
   expect model.size() == 1 and model.estimate(last) == Estimate { mean: 0.0, variance: 0.0 }
 }
+
+test "a mean that's out of range at a collection stays refused, and spoils no other" {
+  var model = Model.new()
+  small = model.start(0.0, 1.0)
+  large = model.add(small, Rule { ..walk, slope: 1e100 })
+  below = model.add(large, Rule { ..walk, slope: 1e-100 })
+  model.observe(small, walk, 2e300)
+  model.collect([small, large, below])
+  expect model.estimate(small) == Estimate { mean: 1e300, variance: 0.5 }
+  model.observe(small, Rule { noise_variance: 0.0 }, 0.0)
+  expect model.estimate(small) == Estimate { mean: 0.0, variance: 0.0 }
+  expect model.estimate(each(large, below)) fails :overflow
+}

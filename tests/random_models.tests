@@ -1,6 +1,6 @@
 // Builds random models in both the package and the exact reference, and compares them.
 
-import forget { Estimate, Model, Quantity, Rule }
+import forget { Estimate, Model, Problem, Quantity, Rule }
 import random { Rng }
 import ./exact { Reference }
 
@@ -63,15 +63,34 @@ fn Trial.observe(edit self) {
   }
 }
 
+// This reading turns rules around, and is only refused after that. The reference never hears of it.
+fn Trial.refuse_reading(edit self) {
+  at = @pick_quantity()
+  problem: Problem = if @reference.estimate(at).variance == 0.0 {
+    :already_known
+  } else {
+    :overflow
+  }
+
+  @model.observe(@quantities[at], Rule { slope: 1e-20, noise_variance: 0.0 }, 1e300) catch found {
+    expect found == problem
+    return
+  }
+
+  panic("a mean of 1e320 was accepted")
+}
+
 // Lets go of some quantities, and passes the rest in any order, with one of them twice.
 fn Trial.collect(edit self) {
   kept = @rng.sample(@held, @rng.between(max(1, @held.size / 2), @held.size))
   @held = kept
   var before = copy @model
   @model.collect((kept + [kept[0]]).map(at => @quantities[at]))
-  var after = copy @model
+  var after = copy @model, in_order = copy before
+  in_order.collect(kept.sorted().map(at => @quantities[at]))
   for at in kept {
     expect after.estimate(@quantities[at]).mean == before.estimate(@quantities[at]).mean
+    expect after.estimate(@quantities[at]) == in_order.estimate(@quantities[at])
   }
 
   remains = List.filled_by(@parents.size, at => kept.has(at) or @live_branches(at) >= 3)
@@ -116,11 +135,12 @@ fn Trial.compare(edit self) {
 }
 
 fn Trial.step(edit self) {
-  match @rng.below(14) {
+  match @rng.below(15) {
     0 => @start()
     1..=6 => @add()
     7 => _ = @model.estimate(@quantities[@pick_quantity()])
     8 | 9 => @collect()
+    10 => @refuse_reading()
     else => @observe()
   }
 }
@@ -129,7 +149,7 @@ test "every estimate agrees with exact arithmetic, and only junctions remain unh
   var trial = Trial { rng: random.new(seed) }
   trial.start()
   trial.compare()
-  for _ in 0..36 {
+  for _ in 0..39 {
     trial.step()
     trial.compare()
   }
