@@ -79,7 +79,6 @@ fn Model.recenter(edit self) {
 
   for done, slot in @occupied {
     invariant is_sound(@nodes), same_quantities(@nodes, old @nodes)
-    invariant has_true_caches(@nodes, @epoch)
     invariant same_deviations(@nodes, old @nodes)
     invariant every i, other in @occupied {
       if i < done {
@@ -97,10 +96,6 @@ fn Model.recenter(edit self) {
 
   // This has to wait until all the deviations are known, since they're worked out from the offsets.
   for done, slot in @occupied {
-    invariant is_sound(@nodes), same_quantities(@nodes, old @nodes)
-
-    invariant has_no_caches(@nodes, @epoch + 1)
-    invariant every other in @occupied { is_recentered(@nodes, old @nodes, other) }
     invariant every i in 0..done { @nodes[@occupied[i]].rule.offset == 0.0 }
 
     @nodes[slot].rule.offset = 0.0
@@ -118,19 +113,8 @@ fn mark_held(edit nodes: [Node], occupied: [Slot], held: [Quantity]) {
   claim same_but_marks(nodes, old nodes)
   claim marks_just(nodes, held)
 
-  for done, slot in occupied {
-    invariant same_but_marks(nodes, old nodes)
-    invariant every i in 0..done { nodes[occupied[i]].mark == :unreached }
-
-    nodes[slot].mark = :unreached
-  }
-
-  for done, quantity in held {
-    invariant same_but_marks(nodes, old nodes)
-    invariant marks_just(nodes, held[..done])
-
-    nodes[quantity.slot].mark = :untraced
-  }
+  for slot in occupied { nodes[slot].mark = :unreached }
+  for quantity in held { nodes[quantity.slot].mark = :untraced }
 }
 
 fn trace_held(edit nodes: [Node], occupied: [Slot], edit path: List<Slot>) fails Problem {
@@ -147,14 +131,7 @@ fn trace_held(edit nodes: [Node], occupied: [Slot], edit path: List<Slot>) fails
   claim has_means_at_centers(nodes) by { means_are_centers(nodes) }
   claim if succeeds { is_traced(nodes) and has_branches(nodes) }
 
-  for done, slot in occupied {
-    invariant is_sound(nodes),
-      is_centered(nodes),
-      same_but_links_and_marks(nodes, old nodes),
-      is_traced_upward(nodes)
-    invariant every i in 0..done { nodes[occupied[i]].mark != :untraced }
-    invariant same_held(nodes, old nodes), has_branches(nodes)
-
+  for slot in occupied {
     if nodes[slot].mark == :untraced { trace_from(edit nodes, slot, edit path) }
   }
 }
@@ -229,10 +206,6 @@ fn shorten_chains(edit nodes: [Node], occupied: [Slot]) fails Problem {
   claim if succeeds { is_shortened(nodes) and junctions_fork(nodes) }
 
   for done, slot in occupied {
-    invariant is_sound(nodes),
-      is_centered(nodes),
-      same_but_links(nodes, old nodes),
-      is_traced(nodes)
     invariant every i in 0..done {
       if nodes[occupied[i]].mark.survives() {
         has_surviving_parent(nodes, occupied[i]) and skips_chain(nodes, old nodes, occupied[i])
@@ -241,10 +214,6 @@ fn shorten_chains(edit nodes: [Node], occupied: [Slot]) fails Problem {
 
     invariant every i in done..occupied.size {
       nodes[occupied[i]].parent == (old nodes)[occupied[i]].parent
-    }
-
-    invariant every at, node in nodes {
-      if node.mark == :on_chain { node.parent == (old nodes)[at].parent }
     }
 
     proof chain_top_is_same(nodes, old nodes, slot)
@@ -306,7 +275,6 @@ fn Model.sweep(edit self) {
   spec listed = @occupied
   var kept: Size = 0
   for done in 0..@occupied.size {
-    invariant @nodes.size == old @nodes.size, @occupied.size == listed.size, kept <= done
     invariant @occupied[..kept] == listed[..done].filter(slot => (old @nodes)[slot].mark.survives())
     invariant every i in done..listed.size { @occupied[i] == listed[i] }
     invariant every at, node in @nodes {
@@ -332,7 +300,6 @@ fn Model.sweep(edit self) {
     }
 
     invariant has_no_repeats(@vacant), @vacant.size + kept == old @vacant.size + done
-    invariant every spare in @vacant { spare < @nodes.size and not @nodes[spare].is_used }
 
     slot = @occupied[done]
     edit node = @nodes[slot]

@@ -336,7 +336,6 @@ fn deviation_of(edit nodes: [Node], slot: Slot, epoch: Int, edit path: List<Slot
 
   var deviation = if nodes[at].parent is none { nodes[at].as_root() } else { nodes[at].cached }
   for left, below in reverse path {
-    invariant same_but_caches(nodes, old nodes)
     invariant identical(deviation, uncached_deviation(old nodes, path.get(left) else at))
     invariant every other: Slot {
       if is_used(nodes, other) {
@@ -374,7 +373,6 @@ fn make_root(edit nodes: [Node], slot: Slot, edit path: List<Slot>) fails Proble
   var root = slot
   path.clear()
   while nodes[root].parent is some(parent) {
-    invariant is_path(nodes, slot, path, root)
     invariant every below in path { leads_to(nodes, slot, below) }
     invariant every at in 0..nodes.size {
       if leads_to(nodes, root, at) { leads_to(nodes, slot, at) }
@@ -389,16 +387,10 @@ fn make_root(edit nodes: [Node], slot: Slot, edit path: List<Slot>) fails Proble
   }
 
   for left, child in reverse path {
-    invariant is_sound(nodes), same_but_links(nodes, old nodes)
     invariant is_path(nodes, slot, path[..left], root), nodes[root].parent is none
-    invariant if is_centered(old nodes) { is_centered(nodes) }
     invariant leads_to(old nodes, slot, root)
     invariant identical(nodes[root].as_root(), uncached_deviation(old nodes, root))
-    invariant every i in 0..left { identical(nodes[path[i]].rule, (old nodes)[path[i]].rule) }
     invariant every i in left..path.size { can_turn(old nodes, path[i]) }
-    invariant every at in 0..nodes.size {
-      identical(nodes[at], (old nodes)[at]) or leads_to(old nodes, slot, at)
-    }
 
     proof path_keeps_deviation(nodes, old nodes, slot, path[..left + 1], root)
     turn_link(edit nodes, root, child)

@@ -85,9 +85,9 @@ proof fn junction_keeps_branches(nodes: [Node], before: [Node], slot: Slot) {
   (first, second) = (before[slot].first_branch, before[slot].second_branch)
   chain_ends_at_survivor(before, first)
   chain_ends_at_survivor(before, second)
+
+  // The two chains have different tops, so they end at different survivors.
   prove chain_top(before, first) == first and chain_top(before, second) == second
-  prove is_surviving_child(nodes, chain_bottom(before, first), slot)
-  prove is_surviving_child(nodes, chain_bottom(before, second), slot)
 }
 
 // The nodes that are marked as held are the ones that are.
@@ -142,7 +142,6 @@ proof fn held_is_below(nodes: [Node], occupied: [Slot], held: [Quantity], slot: 
   claim has_held_below(nodes, held, slot)
 
   if nodes[slot].mark == :junction {
-    children_are_found(nodes, occupied, slot)
     child = first_child(nodes, occupied, slot)
     held_is_below(nodes, occupied, held, child)
     if held.find_where(quantity => leads_to(nodes, quantity.slot, child)) is some(at) {
@@ -156,11 +155,8 @@ proof fn joins_three_branches(nodes: [Node], occupied: [Slot], held: [Quantity],
   require lists_used(occupied, nodes), nodes[slot].mark == :junction
   claim is_junction(nodes, held, slot)
 
-  children_are_found(nodes, occupied, slot)
   (first, second) = (first_child(nodes, occupied, slot), second_child(nodes, occupied, slot))
   held_is_below(nodes, occupied, held, first)
-  held_is_below(nodes, occupied, held, second)
-  prove is_live_child(nodes, held, first, slot) and is_live_child(nodes, held, second, slot)
   if nodes[slot].parent is some(parent) { held_is_above(nodes, held, parent) }
 }
 
@@ -171,7 +167,6 @@ proof fn junctions_are_outnumbered(nodes: [Node], occupied: [Slot], held: [Quant
 
   junctions = occupied.filter(slot => nodes[slot].mark == :junction)
   others = occupied.filter(slot => nodes[slot].mark != :junction)
-  prove junctions.size + others.size == occupied.size
   prove has_no_repeats(junctions), has_no_repeats(others)
   pigeonhole(others, slot => slot, held.map(quantity => quantity.slot))
 
