@@ -11,6 +11,9 @@ part of forget
 // so a junction's parent is its third branch. A held node is `untraced` until its turn comes.
 type Mark = unreached | on_chain | junction | untraced | held
 
+// The link that takes a node straight to its nearest surviving ancestor.
+type Shortcut { slot: Slot, parent: Slot?, rule: Rule }
+
 // Forgets every quantity that isn't in `held`, and keeps the estimates of those that are. The order
 // doesn't matter, and nor do repeats.
 pub fn Model.collect(edit self, held: [Quantity]) fails Problem {
@@ -58,9 +61,9 @@ pub fn Model.collect(edit self, held: [Quantity]) fails Problem {
 
   mark_held(edit @nodes, @occupied, held)
 
-  // These two passes don't change what the model believes, so it's safe for them to fail partway.
+  // Tracing doesn't change what the model believes, so it's safe for it to fail partway.
   trace_held(edit @nodes, @occupied, edit @path)
-  shorten_chains(edit @nodes, @occupied)
+  shorten_chains(edit @nodes, @occupied, edit @shortcuts)
 
   @sweep()
   proof means_are_centers(@nodes)
@@ -197,27 +200,51 @@ fn trace_from(edit nodes: [Node], slot: Slot, edit path: List<Slot>) fails Probl
   }
 }
 
-fn shorten_chains(edit nodes: [Node], occupied: [Slot]) fails Problem {
+// A shortcut cuts a node off from those that it skips, which are still needed if the collection is
+// refused. So none is taken until all of them have been found.
+fn shorten_chains(edit nodes: [Node], occupied: [Slot], edit shortcuts: List<Shortcut>)
+    fails Problem {
   proved require is_sound(nodes), is_centered(nodes), lists_used(occupied, nodes), is_traced(nodes)
   proved require has_branches(nodes)
   claim is_sound(nodes), is_centered(nodes), is_traced(nodes), same_but_links(nodes, old nodes)
-  claim if fails { fails :overflow and has_stuck_rule(nodes) }
+  claim if fails {
+    fails :overflow and has_stuck_rule(nodes) and identical(nodes, old nodes)
+  }
+
   claim has_means_at_centers(nodes) by { means_are_centers(nodes) }
   claim if succeeds { is_shortened(nodes) and junctions_fork(nodes) }
 
+  shortcuts.clear()
   for done, slot in occupied {
+    invariant every shortcut in shortcuts { is_shortcut(nodes, shortcut) }
     invariant every i in 0..done {
-      if nodes[occupied[i]].mark.survives() {
-        has_surviving_parent(nodes, occupied[i]) and skips_chain(nodes, old nodes, occupied[i])
+      if is_below_chain(nodes, occupied[i]) {
+        any shortcut in shortcuts { shortcut.slot == occupied[i] }
       }
     }
 
-    invariant every i in done..occupied.size {
-      nodes[occupied[i]].parent == (old nodes)[occupied[i]].parent
+    if nodes[slot].mark.survives()
+        and nodes[slot].parent is some(parent)
+        and nodes[parent].mark == :on_chain {
+      shortcuts.push(find_shortcut(nodes, slot))
+    }
+  }
+
+  for done, shortcut in shortcuts {
+    invariant same_but_links(nodes, old nodes),
+      every at in 0..nodes.size { nodes[at].rank == (old nodes)[at].rank }
+    invariant every i in 0..done { has_shortcut(nodes, old nodes, shortcuts[i].slot) }
+    invariant every slot: Slot {
+      if slot < nodes.size {
+        identical(nodes[slot], (old nodes)[slot]) or has_shortcut(nodes, old nodes, slot)
+      }
     }
 
-    proof chain_top_is_same(nodes, old nodes, slot)
-    if nodes[slot].mark.survives() { shorten_chain(edit nodes, slot) }
+    nodes[shortcut.slot].link(shortcut.parent, shortcut.rule)
+  }
+
+  prove every slot: Slot {
+    if is_used(nodes, slot) and nodes[slot].mark.survives() { has_shortcut(nodes, old nodes, slot) }
   }
 
   prove every slot: Slot {
@@ -227,35 +254,29 @@ fn shorten_chains(edit nodes: [Node], occupied: [Slot]) fails Problem {
   }
 }
 
-// Links a node straight to its nearest surviving ancestor, by combining the rules between them.
-fn shorten_chain(edit nodes: [Node], slot: Slot) fails Problem {
+// Combines the rules between a node and its nearest surviving ancestor.
+fn find_shortcut(nodes: [Node], slot: Slot) -> Shortcut fails Problem {
   proved require is_sound(nodes), is_centered(nodes), is_traced(nodes)
   proved require is_used(nodes, slot), nodes[slot].mark.survives()
-  claim is_sound(nodes), is_centered(nodes), is_traced(nodes), same_but_links(nodes, old nodes)
-  claim every at in 0..nodes.size { at == slot or identical(nodes[at], (old nodes)[at]) }
-  claim if fails { fails :overflow and has_stuck_rule(nodes) }
-  claim if succeeds {
-    has_surviving_parent(nodes, slot) and skips_chain(nodes, old nodes, slot)
-  }
+  claim succeeds == can_shorten(nodes, slot, nodes[slot].rule)
+  claim if succeeds { result.slot == slot and is_shortcut(nodes, result) } else { fails :overflow }
 
-  spec var skipped = slot
-  while nodes[slot].parent is some(parent) and nodes[parent].mark == :on_chain {
-    invariant is_sound(nodes),
-      is_centered(nodes),
-      is_traced(nodes),
-      same_but_links(nodes, old nodes)
-    invariant every at in 0..nodes.size { at == slot or identical(nodes[at], (old nodes)[at]) }
-    invariant is_used(nodes, skipped), nodes[slot].parent == (old nodes)[skipped].parent
-    invariant chain_top(old nodes, skipped) == chain_top(old nodes, slot)
-    decreases depth_limit(old nodes, skipped)
+  var top = slot, rule = nodes[slot].rule
+  while nodes[top].parent is some(parent) and nodes[parent].mark == :on_chain {
+    invariant is_used(nodes, top),
+      nodes[top].mark.is_traced(),
+      nodes[top].rank.value <= nodes[slot].rank.value
+    invariant is_usable(rule), rule.offset == 0.0
+    invariant chain_top(nodes, top) == chain_top(nodes, slot)
+    invariant can_shorten(nodes, top, rule) == can_shorten(nodes, slot, nodes[slot].rule)
+    decreases depth_limit(nodes, top)
 
-    rule = gaussian.combine(nodes[parent].rule, nodes[slot].rule)
-    prove can_combine(nodes, slot) == rule.is_finite()
+    rule = gaussian.combine(nodes[parent].rule, rule)
     if not rule.is_finite() { fail :overflow }
-    grandparent = nodes[parent].parent
-    nodes[slot].link(grandparent, rule)
-    spec skipped = parent
+    top = parent
   }
+
+  Shortcut { slot, parent: nodes[top].parent, rule }
 }
 
 fn Model.sweep(edit self) {

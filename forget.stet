@@ -62,6 +62,7 @@ type Node {
   mark: Mark = :unreached,
   cached: Estimate,
   cached_epoch: Int,
+  // Only proofs use the rest.
   is_used: ProofOnly<Bool> = proof_only(true),
   rank: ProofOnly<Rank>,
   // The first two children through which a collection's tracing came to this node.
@@ -74,8 +75,10 @@ pub type Model {
   occupied: List<Slot> = [],
   vacant: List<Slot> = [],
   last_serial: Int = 0,
-  epoch: Int = 0,         // A cached estimate is only good in the epoch in which it was made.
-  path: List<Slot> = [],  // This is scratch space, which is kept to save allocating it.
+  epoch: Int = 0,  // A cached estimate is only good in the epoch in which it was made.
+  // These two are scratch space, which is kept to save allocating it.
+  path: List<Slot> = [],
+  shortcuts: List<Shortcut> = [],
 }
   claim is_forest(@nodes)
   claim has_usable_rules(@nodes)

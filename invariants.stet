@@ -104,16 +104,21 @@ spec fn can_be_root(nodes: [Node], slot: Slot) -> Bool {
   can_turn(nodes, slot) and can_be_root(nodes, parent)
 }
 
-// Whether combining a node's rule with its parent's gives numbers that fit in a float.
-spec fn can_combine(nodes: [Node], slot: Slot) -> Bool {
+// Whether combining `rule` with each rule of the chain above `slot` gives numbers that fit in a
+// float.
+spec fn can_shorten(nodes: [Node], slot: Slot, rule: Rule) -> Bool {
+  decreases depth_limit(nodes, slot)
+
   parent = parent_of(nodes, slot) else return true
-  gaussian.combine(nodes[parent].rule, nodes[slot].rule).is_finite()
+  combined = gaussian.combine(nodes[parent].rule, rule)
+  nodes[parent].mark != :on_chain or (combined.is_finite() and can_shorten(nodes, parent, combined))
 }
 
 // Whether there's a rule that's too large to turn around or to combine.
 spec fn has_stuck_rule(nodes: [Node]) -> Bool {
   any slot: Slot {
-    is_used(nodes, slot) and not (can_turn(nodes, slot) and can_combine(nodes, slot))
+    is_used(nodes, slot)
+      and not (can_turn(nodes, slot) and can_shorten(nodes, slot, nodes[slot].rule))
   }
 }
 

@@ -82,3 +82,17 @@ test "a mean that's out of range at a collection stays refused, and spoils no ot
   expect model.estimate(small) == Estimate { mean: 0.0, variance: 0.0 }
   expect model.estimate(each(large, below)) fails :overflow
 }
+
+// The first series has a chain that can be shortened, and the second has one that can't.
+test "after a refused collection, a quantity in a chain still informs the one below it" {
+  var model = Model.new()
+  first = model.start(0.0, 1.0)
+  middle = model.add(first, walk)
+  last = model.add(middle, walk)
+  zero = model.start(0.0, 0.0)
+  steep = Rule { slope: 1e200, noise_variance: 0.0 }
+  far = model.add(model.add(zero, steep), steep)
+  expect model.collect([first, last, zero, far]) fails :overflow
+  model.observe(middle, Rule { noise_variance: 0.0 }, 6.0)
+  expect model.estimate(last) == Estimate { mean: 6.0, variance: 1.0 }
+}

@@ -80,6 +80,16 @@ fn Trial.refuse_reading(edit self) {
   panic("a mean of 1e320 was accepted")
 }
 
+// Adds a series that can't be shortened, so that a collection is refused after it has traced the
+// others. The reference never hears of that series, and the next collection drops it.
+fn Trial.refuse_collection(edit self) {
+  steep = Rule { slope: 1e200, noise_variance: 0.0 }
+  zero = @model.start(0.0, 0.0)
+  far = @model.add(@model.add(zero, steep), steep)
+  kept = @rng.sample(@held, @held.size / 2).map(at => @quantities[at])
+  expect @model.collect(kept + [zero, far]) fails :overflow
+}
+
 // Lets go of some quantities, and passes the rest in any order, with one of them twice.
 fn Trial.collect(edit self) {
   kept = @rng.sample(@held, @rng.between(max(1, @held.size / 2), @held.size))
@@ -135,12 +145,13 @@ fn Trial.compare(edit self) {
 }
 
 fn Trial.step(edit self) {
-  match @rng.below(15) {
+  match @rng.below(16) {
     0 => @start()
     1..=6 => @add()
     7 => _ = @model.estimate(@quantities[@pick_quantity()])
     8 | 9 => @collect()
     10 => @refuse_reading()
+    11 => @refuse_collection()
     else => @observe()
   }
 }
@@ -149,7 +160,7 @@ test "every estimate agrees with exact arithmetic, and only junctions remain unh
   var trial = Trial { rng: random.new(seed) }
   trial.start()
   trial.compare()
-  for _ in 0..39 {
+  for _ in 0..42 {
     trial.step()
     trial.compare()
   }
