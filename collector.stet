@@ -47,7 +47,8 @@ pub fn Model.collect(edit self, held: [Quantity]) fails Problem {
     }
   }
 
-  claim if fails { @has_same(old self) }
+  // A refusal forgets no quantity, and cuts none off from another.
+  claim if fails { @has_same(old self) and keeps_neighbors(@nodes, old @nodes) }
   claim terminates
 
   if not held.all(quantity => @has(quantity)) { fail :forgotten }
@@ -76,6 +77,7 @@ fn Model.recenter(edit self) {
   claim same_quantities(@nodes, old @nodes), @occupied == old @occupied
   claim has_no_caches(@nodes, @epoch)
   claim is_centered(@nodes)
+  claim every at, node in @nodes { node.parent == (old @nodes)[at].parent }
   claim every slot: Slot {
     if is_used(@nodes, slot) { is_recentered(@nodes, old @nodes, slot) }
   }
@@ -130,11 +132,14 @@ fn trace_held(edit nodes: [Node], occupied: [Slot], edit path: List<Slot>) fails
     is_centered(nodes),
     same_but_links_and_marks(nodes, old nodes),
     same_held(nodes, old nodes)
+  claim keeps_neighbors(nodes, old nodes)
   claim if fails { fails :overflow and has_stuck_rule(nodes) }
   claim has_means_at_centers(nodes) by { means_are_centers(nodes) }
   claim if succeeds { is_traced(nodes) and has_branches(nodes) }
 
   for slot in occupied {
+    invariant keeps_neighbors(nodes, old nodes)
+
     if nodes[slot].mark == :untraced { trace_from(edit nodes, slot, edit path) }
   }
 }
@@ -152,6 +157,7 @@ fn trace_from(edit nodes: [Node], slot: Slot, edit path: List<Slot>) fails Probl
     (node.mark == :untraced) == (at != slot and (old nodes)[at].mark == :untraced)
   }
 
+  claim keeps_neighbors(nodes, old nodes)
   claim if fails { fails :overflow and has_stuck_rule(nodes) }
   claim if succeeds { is_traced_upward(nodes) and has_branches(nodes) }
 

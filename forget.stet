@@ -158,6 +158,7 @@ pub fn Model.observe(edit self, quantity: Quantity, rule: Rule, value: F64) fail
 
   claim if fails and is_valid { identical(@belief(quantity), (old self).belief(quantity)) }
   claim if not is_valid { identical(self, old self) }
+  claim keeps_neighbors(@nodes, old @nodes)
   claim @has_same(old self)
   claim terminates
 
@@ -362,7 +363,7 @@ fn deviation_of(edit nodes: [Node], slot: Slot, epoch: Int, edit path: List<Slot
 // it's safe to fail partway.
 fn make_root(edit nodes: [Node], slot: Slot, edit path: List<Slot>) fails Problem {
   proved require is_sound(nodes), is_used(nodes, slot)
-  claim is_sound(nodes), same_but_links(nodes, old nodes)
+  claim is_sound(nodes), same_but_links(nodes, old nodes), keeps_neighbors(nodes, old nodes)
   claim every at in 0..nodes.size {
     identical(nodes[at], (old nodes)[at]) or leads_to(old nodes, slot, at)
   }
@@ -391,6 +392,7 @@ fn make_root(edit nodes: [Node], slot: Slot, edit path: List<Slot>) fails Proble
 
   for left, child in reverse path {
     invariant is_path(nodes, slot, path[..left], root), nodes[root].parent is none
+    invariant keeps_neighbors(nodes, old nodes)
     invariant leads_to(old nodes, slot, root)
     invariant identical(nodes[root].as_root(), uncached_deviation(old nodes, root))
     invariant every i in left..path.size { can_turn(old nodes, path[i]) }
@@ -405,7 +407,7 @@ fn make_root(edit nodes: [Node], slot: Slot, edit path: List<Slot>) fails Proble
 inline fn turn_link(edit nodes: [Node], root: Slot, child: Slot) fails Problem {
   proved require is_sound(nodes), is_used(nodes, root), is_used(nodes, child)
   proved require nodes[root].parent is none, nodes[child].parent == root
-  claim is_sound(nodes), same_but_links(nodes, old nodes)
+  claim is_sound(nodes), same_but_links(nodes, old nodes), keeps_neighbors(nodes, old nodes)
   claim every at in 0..nodes.size {
     at == root or at == child or identical(nodes[at], (old nodes)[at])
   }

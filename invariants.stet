@@ -171,6 +171,15 @@ spec fn has_no_caches(nodes: [Node], epoch: Int) -> Bool {
   }
 }
 
+// Nodes that were linked still are, though the link may have been turned around.
+spec fn keeps_neighbors(nodes: [Node], before: [Node]) -> Bool {
+  nodes.size == before.size and every slot: Slot {
+    if is_used(before, slot) and before[slot].parent is some(parent) {
+      parent < nodes.size and (nodes[slot].parent == parent or nodes[parent].parent == slot)
+    }
+  }
+}
+
 // The same slots are in use, for the same quantities.
 spec fn same_quantities(nodes: [Node], before: [Node]) -> Bool {
   nodes.size == before.size and every at in 0..nodes.size {
