@@ -7,7 +7,7 @@ pub module
 
 must only panic explicitly
 
-part collector, invariants, proofs/estimates, proofs/junctions
+part collector, invariants, proofs/estimates, proofs/junctions, proofs/marks
 
 import ./gaussian
 

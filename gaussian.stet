@@ -15,8 +15,7 @@ pub fn Rule.is_finite(self) -> Bool {
   @slope.is_finite() and @offset.is_finite() and @noise_variance.is_finite()
 }
 
-// The claims below show that no step overflows on such numbers. It isn't a limit on what's
-// accepted.
+// The claims below show that no step overflows on such numbers. Others are accepted too.
 spec fn is_ordinary(x: F64) -> Bool { x == 0.0 or 1e-15 <= x.abs() <= 1e15 }
 
 spec fn Estimate.is_ordinary(self) -> Bool {
