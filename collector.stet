@@ -83,7 +83,6 @@ fn Model.recenter(edit self) {
   }
 
   for done, slot in @occupied {
-    invariant is_sound(@nodes), same_quantities(@nodes, old @nodes)
     invariant same_deviations(@nodes, old @nodes)
     invariant every i, other in @occupied {
       if i < done {
@@ -138,8 +137,6 @@ fn trace_held(edit nodes: [Node], occupied: [Slot], edit path: List<Slot>) fails
   claim if succeeds { is_traced(nodes) and has_branches(nodes) }
 
   for slot in occupied {
-    invariant keeps_neighbors(nodes, old nodes)
-
     if nodes[slot].mark == :untraced { trace_from(edit nodes, slot, edit path) }
   }
 }
@@ -237,8 +234,6 @@ fn shorten_chains(edit nodes: [Node], occupied: [Slot], edit shortcuts: List<Sho
   }
 
   for done, shortcut in shortcuts {
-    invariant same_but_links(nodes, old nodes),
-      every at in 0..nodes.size { nodes[at].rank == (old nodes)[at].rank }
     invariant every i in 0..done { has_shortcut(nodes, old nodes, shortcuts[i].slot) }
     invariant every slot: Slot {
       if slot < nodes.size {

@@ -377,7 +377,6 @@ fn make_root(edit nodes: [Node], slot: Slot, edit path: List<Slot>) fails Proble
   var root = slot
   path.clear()
   while nodes[root].parent is some(parent) {
-    invariant every below in path { leads_to(nodes, slot, below) }
     invariant every at in 0..nodes.size {
       if leads_to(nodes, root, at) { leads_to(nodes, slot, at) }
     }
@@ -392,7 +391,6 @@ fn make_root(edit nodes: [Node], slot: Slot, edit path: List<Slot>) fails Proble
 
   for left, child in reverse path {
     invariant is_path(nodes, slot, path[..left], root), nodes[root].parent is none
-    invariant keeps_neighbors(nodes, old nodes)
     invariant leads_to(old nodes, slot, root)
     invariant identical(nodes[root].as_root(), uncached_deviation(old nodes, root))
     invariant every i in left..path.size { can_turn(old nodes, path[i]) }

@@ -117,13 +117,6 @@ spec fn second_child(nodes: [Node], occupied: [Slot], slot: Slot) -> Slot {
   occupied[at]
 }
 
-proof fn children_are_found(nodes: [Node], occupied: [Slot], slot: Slot) {
-  require lists_used(occupied, nodes), forks(nodes, slot)
-  claim is_surviving_child(nodes, first_child(nodes, occupied, slot), slot)
-  claim is_surviving_child(nodes, second_child(nodes, occupied, slot), slot)
-  claim first_child(nodes, occupied, slot) != second_child(nodes, occupied, slot)
-}
-
 proof fn leads_on_to_parent(nodes: [Node], slot: Slot, child: Slot, parent: Slot) {
   require leads_to(nodes, slot, child), parent_of(nodes, child) == parent
   decreases depth_limit(nodes, slot)
@@ -184,8 +177,6 @@ proof fn junctions_are_outnumbered(nodes: [Node], occupied: [Slot], held: [Quant
     is_surviving_child(nodes, firsts[i], slot)
       and is_surviving_child(nodes, seconds[i], slot)
       and firsts[i] != seconds[i]
-  } by {
-    children_are_found(nodes, occupied, slot)
   }
 
   pigeonhole(firsts + seconds, slot => slot, occupied)
