@@ -21,7 +21,8 @@
 4. A running series stays in constant memory.
 5. A quantity that I let go of is refused, and is never mistaken for another one.
 6. I never get a negative variance, an infinity or a NaN as an answer.
-7. A call that's refused adds nothing, absorbs nothing and forgets nothing.
+7. A call that's refused adds nothing, absorbs nothing and forgets nothing, not even how one
+   quantity depends on another.
 
 ## Other rules
 - A noiseless reading that the model could already predict exactly is refused even if it agrees,
@@ -31,4 +32,5 @@
 - Asking for an estimate never changes a later answer, even in its last digit.
 - A refused `observe` or `collect` may change the last digits of later answers, within the tolerance.
 - `add` and `observe` don't look at the estimates of other quantities. If an observation pushes
-  another's mean out of range, it's that quantity's calls that fail with `overflow`.
+  another's mean out of range, it's calls on that quantity, and on those that are worked out through
+  it, that fail with `overflow`. If a collection comes while it's out of range, they fail for good.
