@@ -70,17 +70,31 @@ test "a collection whose combined rule would overflow forgets nothing" {
   expect model.size() == 1 and model.estimate(last) == Estimate { mean: 0.0, variance: 0.0 }
 }
 
-test "a mean that's out of range at a collection stays refused, and spoils no other" {
+// The interest just equals the payment. The combined slope passes 1e308 after 3,180 months.
+test "a balance that's known exactly stays in constant memory" {
+  var model = Model.new()
+  first = model.start(100.0, 0.0)
+  var last = first
+  for _ in 0..5000 {
+    last = model.add(last, Rule { slope: 1.25, offset: -25.0, noise_variance: 0.0 })
+    model.collect([first, last])
+  }
+
+  expect model.size() == 2 and model.estimate(last) == Estimate { mean: 100.0, variance: 0.0 }
+}
+
+test "a mean that's out of range at a collection can come back, and spoils no other" {
   var model = Model.new()
   small = model.start(0.0, 1.0)
-  large = model.add(small, Rule { ..walk, slope: 1e100 })
-  below = model.add(large, Rule { ..walk, slope: 1e-100 })
-  model.observe(small, walk, 2e300)
+  large = model.add(small, Rule { ..walk, slope: 4.0 })
+  below = model.add(large, Rule { ..walk, slope: 0.25 })
+  model.observe(small, walk, 1e308)
   model.collect([small, large, below])
-  expect model.estimate(small) == Estimate { mean: 1e300, variance: 0.5 }
-  model.observe(small, Rule { noise_variance: 0.0 }, 0.0)
-  expect model.estimate(small) == Estimate { mean: 0.0, variance: 0.0 }
-  expect model.estimate(each(large, below)) fails :overflow
+  expect model.estimate(small) == Estimate { mean: 5e307, variance: 0.5 }
+  expect model.estimate(large) fails :overflow
+  expect model.estimate(below) == Estimate { mean: 5e307, variance: 1.5625 }
+  model.observe(small, Rule { noise_variance: 0.0 }, 2.5e307)
+  expect model.estimate(large) == Estimate { mean: 1e308, variance: 1.0 }
 }
 
 // The first series has a chain that can be shortened, and the second has one that can't.

@@ -174,23 +174,37 @@ test "a reading moves a mean even if their covariance underflows" {
   expect is_close(model.estimate(first), 1e-250, 1e-200)
 }
 
-// Random models found the next two, where a result underflows and a steep rule then scales it back
-// up. README.md leaves those out of the tolerance. What's lost is under 1e-308 before it's scaled.
-test "turning a steep rule around loses only noise that underflows in its parent's units" {
-  (noise_variance, wanted) = each((1e-100, 1e-100), (1e-150, 0.0))
+test "a variance that shrinks out of the range of floats and grows back is kept" {
+  months = each(540, 1100)
+  var model = Model.new()
+  first = model.start(0.0, 1.0)
+  var last = first
+  for slope in [0.5, 2.0] {
+    for _ in 0..months { last = model.add(last, Rule { slope, noise_variance: 0.0 }) }
+  }
+
+  expect model.estimate(last) == Estimate { mean: 0.0, variance: 1.0 }
+  model.collect([first, last])
+  expect model.estimate(last) == Estimate { mean: 0.0, variance: 1.0 }
+}
+
+// In the parent's units, the noise variance is 1e-300 or 1e-350.
+test "turning a steep rule around keeps its noise" {
+  noise_variance = each(1e-100, 1e-150)
   var model = Model.new()
   parent = model.start(0.0, 1.0)
   child = model.add(parent, Rule { slope: 1e100, noise_variance })
   model.observe(child, Rule { noise_variance: 1e200 }, 0.0)
   model.observe(parent, Rule { noise_variance: 0.0 }, 0.0)
-  expect is_close(model.estimate(child), 0.0, wanted)
+  expect is_close(model.estimate(child), 0.0, noise_variance)
 }
 
-test "a reading's effect on other means is lost only if it underflows in its own quantity's" {
-  (value, wanted) = each((1e-100, 1e-200), (1e-250, 0.0))
+// The child's mean moves by 1e-300, 1e-350 or 1e-450.
+test "a reading moves other means, however little it moves its own quantity's" {
+  value = each(1e-100, 1e-150, 1e-250)
   var model = Model.new()
   parent = model.start(0.0, 1.0)
   child = model.add(parent, Rule { slope: 1e-100, noise_variance: 0.0 })
   model.observe(child, Rule { noise_variance: 1.0 }, value)
-  expect is_close(model.estimate(parent), wanted, 1.0)
+  expect is_close(model.estimate(parent), 1e-100 * value, 1.0)
 }
