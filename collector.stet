@@ -19,12 +19,8 @@ type Shortcut { slot: Slot, parent: Slot?, rule: Rule }
 pub fn Model.collect(edit self, held: [Quantity]) fails Problem {
   spec is_valid = every quantity in held { (old self).has(quantity) }
 
-  // It's only refused for a quantity that it doesn't have, or a rule that really overflows.
-  claim if is_valid {
-    succeeds or (fails :overflow and has_stuck_rule(@nodes))
-  } else {
-    fails :forgotten and identical(self, old self)
-  }
+  // Nothing that a model has been told can stop it from being collected.
+  claim if is_valid { succeeds } else { fails :forgotten and identical(self, old self) }
 
   // It keeps every quantity that's held, and forgets all the others.
   claim if succeeds {

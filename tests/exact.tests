@@ -39,7 +39,14 @@ fn Fraction.over(self, other: Fraction) -> Fraction {
 }
 
 fn Fraction.rounded(self) -> F64 {
-  @top.divide_to_float(@bottom) else panic("it fits in a float")
+  @top.divide_to_float(@bottom) else F64.infinity().copysign(F64(@top.sign() * @bottom.sign()))
+}
+
+// Returns the base-2 logarithm of its size, which a float can hold however large or small that is.
+fn Fraction.log_size(self) -> F64 {
+  bits = @top.magnitude.bit_length() - @bottom.magnitude.bit_length()
+  near_one = Fraction { top: @top.shl(max(-bits, 0)), bottom: @bottom.shl(max(bits, 0)) }
+  near_one.rounded().abs().log2() + F64(bits)
 }
 
 // Quantities are numbered from 0, in the order in which they were added. Row i of `covariances` has
@@ -85,45 +92,13 @@ pub fn Reference.estimate(self, quantity: Int) -> Estimate {
   Estimate { mean: @means[quantity].rounded(), variance: @covariance(quantity, quantity).rounded() }
 }
 
-// Returns the size of the slope of the rule that would lead straight from `other` to `quantity`.
-pub fn Reference.steepness(self, quantity: Int, other: Int) -> F64 {
-  if @covariance(other, other).top.is_zero() { return 0.0 }
-  @covariance(quantity, other).unreduced_over(@covariance(other, other)).rounded().abs()
-}
+pub fn Reference.log_mean(self, quantity: Int) -> F64 { @means[quantity].log_size() }
 
-// Whether a float can hold each mean and variance, and the slope and the noise variance of the rule
-// that would lead straight from any quantity to any other.
-pub fn Reference.fits_floats(self) -> Bool {
-  every a, mean in @means {
-    mean.fits_float() and @covariance(a, a).fits_float() and every b in 0..a { @rules_fit(a, b) }
-  }
-}
-
-fn Reference.rules_fit(self, a: Int, b: Int) -> Bool {
-  shared = @covariance(a, b)
-  if shared.top.is_zero() { return true }
-  (first, second) = (@covariance(a, a), @covariance(b, b))
-  tops = first.top.mul(second.top).mul(shared.bottom.pow(2))
-  bottoms = first.bottom.mul(second.bottom)
-  determinant = Fraction {
-    top: tops.sub(shared.top.pow(2).mul(bottoms)),
-    bottom: bottoms.mul(shared.bottom.pow(2)),
-  }
-
-  [first, second].all(variance => {
-    shared.unreduced_over(variance).fits_float()
-      and determinant.unreduced_over(variance).fits_float()
-  })
-}
-
-// This is much faster than `over`, for a result that's only going to be measured.
-fn Fraction.unreduced_over(self, other: Fraction) -> Fraction {
-  Fraction { top: @top.mul(other.bottom), bottom: @bottom.mul(other.top) }
-}
-
-// Whether it's 0, or has a size from about 1e-307 to 1e307.
-fn Fraction.fits_float(self) -> Bool {
-  @top.is_zero() or (@top.magnitude.bit_length() - @bottom.magnitude.bit_length()).abs() <= 1020
+// Returns the log size of the slope of the rule that would lead straight from `other` to
+// `quantity`.
+pub fn Reference.log_steepness(self, quantity: Int, other: Int) -> F64 {
+  if @covariance(other, other).top.is_zero() { return -F64.infinity() }
+  @covariance(quantity, other).log_size() - @covariance(other, other).log_size()
 }
 
 fn Reference.covariance(self, a: Int, b: Int) -> read Fraction {

@@ -1,13 +1,13 @@
-// Compares the package with the exact reference on numbers from all over the range of floats. A
-// step is only taken if a float can hold its exact results and their terms, so the package has to
-// accept it. extremes.tests tries the other steps.
+// Compares the package with the exact reference on numbers from all over the range of floats.
+// Whatever it has to work out on the way, a result that fits in a float has to be right, and one
+// that's too large has to be refused.
 
 import forget { Estimate, Model, Quantity, Rule }
 import random { Rng }
 import ./exact { Reference }
 
 const tolerance = 1e-9
-const largest_term = 1e307
+const smallest_float = 5e-324  // A result that's below 1e-308 is rounded to a multiple of this.
 
 // Quantities go by their numbers in the reference, which index the lists below `held`.
 type Trial {
@@ -16,7 +16,8 @@ type Trial {
   reference: Reference = Reference.new(),
   held: List<Int> = [],
   quantities: List<Quantity> = [],
-  scales: List<F64> = [],  // The largest size that each mean, or one of its terms, has had.
+  // The base-2 logarithm of the largest size that each mean, or one of its terms, has had.
+  log_scales: List<F64> = [],
 }
 
 // Returns a number from about 2^-limit to 2^limit, or quite often 0 or 1.
@@ -34,39 +35,44 @@ fn Trial.pick_mean(edit self) -> F64 {
   if @rng.below(4) == 0 { @pick_signed(1010) } else { 0.0 }
 }
 
+fn log_size(x: F64) -> F64 { x.abs().log2() }
+
 // Picks a quantity and a rule, and returns them with a reference that has that child as well.
 fn Trial.pick_child(edit self) -> (Int, Rule, Reference) {
-  loop {
-    parent = @held[@rng.below(@held.size)]
-    rule = Rule {
-      slope: @pick_signed(1010),
-      offset: @pick_mean(),
-      noise_variance: @pick_size(1010),
-    }
-
-    if rule.slope.abs() * @scales[parent] > largest_term { continue }
-    var extended = copy @reference
-    extended.add(parent, rule)
-    if extended.fits_floats() { return (parent, rule, extended) }
-  }
+  parent = @held[@rng.below(@held.size)]
+  rule = Rule { slope: @pick_signed(1010), offset: @pick_mean(), noise_variance: @pick_size(1010) }
+  var extended = copy @reference
+  extended.add(parent, rule)
+  (parent, rule, extended)
 }
 
-fn Trial.record(edit self, quantity: Quantity, scale: F64) {
+fn Trial.record(edit self, quantity: Quantity, log_scale: F64) {
   @held.push(@quantities.size)
   @quantities.push(quantity)
-  @scales.push(scale)
+  @log_scales.push(log_scale)
 }
 
 fn Trial.start(edit self) {
   (mean, variance) = (@pick_mean(), @pick_size(1010))
   @reference.start(mean, variance)
-  @record(@model.start(mean, variance), 0.0)
+  @record(@model.start(mean, variance), log_size(0.0))
 }
+
+// A step is left out if this overflows, since any mean would then be right, and so would a refusal.
+// extremes.tests tries those steps.
+fn mean_tolerance(log_scale: F64) -> F64 { (log_scale + log_size(tolerance)).exp2() }
 
 fn Trial.add(edit self) {
   (parent, rule, extended) = @pick_child()
+  log_scale = log_size(rule.slope) + @log_scales[parent]
+  if not mean_tolerance(log_scale).is_finite() { return }
+  if not extended.estimate(@quantities.size).is_finite() {
+    expect @model.add(@quantities[parent], rule) fails :overflow
+    return
+  }
+
   @reference = extended
-  @record(@model.add(@quantities[parent], rule), rule.slope.abs() * @scales[parent])
+  @record(@model.add(@quantities[parent], rule), log_scale)
 }
 
 fn Trial.observe(edit self) {
@@ -74,47 +80,50 @@ fn Trial.observe(edit self) {
   reading = @quantities.size
   expected = extended.estimate(reading)
   value = expected.mean + @rng.normal() * expected.variance.sqrt()
+  inherited = log_size(rule.slope) + @log_scales[at]
+  if not mean_tolerance(inherited).is_finite() { return }
+  if not expected.is_finite() {
+    expect @model.observe(@quantities[at], rule, 0.0) fails :overflow
+    return
+  }
+
   var after = copy @reference
   if not after.observe(at, rule, value) {
     expect @model.observe(@quantities[at], rule, value) fails :already_known
     return
   }
 
-  term = max(max(value.abs(), rule.offset.abs()), rule.slope.abs() * @scales[at])
-  terms = List.filled_by(reading, other => extended.steepness(other, reading) * term)
-  if terms.any(size => size > largest_term) or not after.fits_floats() { return }
-  @reference = after
-  @model.observe(@quantities[at], rule, value)
-  for other, edit scale in @scales { scale = max(scale, terms[other]) }
-}
-
-fn Trial.collect(edit self) {
-  kept = @rng.sample(@held, @held.size - 1)
-  @model.collect(kept.map(at => @quantities[at])) catch :overflow {
-    // The covariances don't limit the slopes below a quantity that's known exactly, so only there
-    // can a combined rule be too large.
-    expect any at in 0..@quantities.size { @reference.estimate(at).variance == 0.0 }
+  term = max(inherited, log_size(max(value.abs(), rule.offset.abs())))
+  terms = List.filled_by(reading, other => extended.log_steepness(other, reading) + term)
+  if terms.any(size => not mean_tolerance(size).is_finite()) { return }
+  if not after.estimate(at).is_finite() {
+    expect @model.observe(@quantities[at], rule, value) fails :overflow
     return
   }
 
-  @held = kept
+  @reference = after
+  @model.observe(@quantities[at], rule, value)
+  for other, edit log_scale in @log_scales { log_scale = max(log_scale, terms[other]) }
+}
+
+fn Trial.collect(edit self) {
+  @held = @rng.sample(@held, @held.size - 1)
+  @model.collect(@held.map(at => @quantities[at]))
 }
 
 fn Trial.compare(edit self) {
   var model = copy @model
   for at in @held {
     exact = @reference.estimate(at)
-    @scales[at] = max(@scales[at], exact.mean.abs())
-
-    // A shift in any mean may underflow, and that reaches this one by the slope between them.
-    for other in 0..@quantities.size {
-      lost = F64.smallest_normal() * @reference.steepness(at, other)
-      @scales[at] = max(@scales[at], lost / tolerance)
+    @log_scales[at] = max(@log_scales[at], @reference.log_mean(at))
+    if not exact.is_finite() {
+      expect model.estimate(@quantities[at]) fails :overflow
+      continue
     }
 
     found = model.estimate(@quantities[at])
-    expect found.mean.is_near(exact.mean, tolerance * @scales[at])
-    expect found.variance.is_near(exact.variance, tolerance * exact.variance)
+    expect found.mean.is_near(exact.mean, mean_tolerance(@log_scales[at]) + smallest_float)
+    expect found.variance.is_near(exact.variance, tolerance * exact.variance + smallest_float)
   }
 }
 
