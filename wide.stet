@@ -1,0 +1,105 @@
+// Numbers that have the digits of an F64, and round like one, but don't underflow or overflow.
+//
+// A model multiplies slopes over its whole history, so ordinary inputs soon lead to numbers that an
+// F64 can't hold, and a later rule may scale those back into range.
+
+// The number `digits * unit^scale`. Each has just one form, and those from about 1e-29 to 1e29 have
+// a scale of 0. The scale saturates as a float's exponent does, but a rule only moves it by about a
+// dozen, so no history is long enough to get there.
+pub type Wide { digits: F64, scale: Int }
+  claim is_in_band(@digits) or (identical(@digits, 0.0) and @scale == 0)
+
+// The unit is 2^192, and the band is from 2^-96 up to 2^96. Scaling by a power of 2 changes no
+// digit.
+const unit_bits = 192
+const unit = 6.277101735386681e57
+const band_top = 7.922816251426434e28
+const band_bottom = 1.0 / band_top
+
+fn is_in_band(digits: F64) -> Bool { band_bottom <= digits.abs() < band_top }
+
+pub const zero = Wide { digits: 0.0, scale: 0 }
+
+pub fn Wide.of(x: F64) -> Wide {
+  proved require x.is_finite()
+  claim result.sign() == sign_of(x)
+
+  if is_in_band(x) { return Wide { digits: x, scale: 0 } }
+  if x == 0.0 { return zero }
+  (fraction, exponent) = x.frexp()
+  prove 0.5 <= fraction.abs() < 1.0, sign_of(fraction) == sign_of(x)
+  scale = (exponent + unit_bits / 2 - 1).floor_div(unit_bits)
+  normalized(fraction * power_of_two(exponent - scale * unit_bits), scale)
+}
+
+fn power_of_two(n: Int) -> F64 {
+  proved require n.abs() <= unit_bits / 2
+  claim 1e-29 <= result <= 1e29
+
+  F64.from_bits(u64(n + 1023) << 52)
+}
+
+// Returns the nearest F64, or an infinity if the number is too large for one.
+pub fn Wide.rounded(self) -> F64 {
+  claim if @sign() >= 0 { not result < 0.0 }
+
+  // Every number whose scale is beyond 7 either way rounds to 0 or to an infinity.
+  if @scale == 0 { @digits } else { @digits.ldexp(@scale.clamp(-7, 7) * unit_bits) }
+}
+
+pub fn Wide.is_zero(self) -> Bool { @digits == 0.0 }
+
+pub spec fn Wide.sign(self) -> Int { sign_of(@digits) }
+
+spec fn sign_of(x: F64) -> Int {
+  if x > 0.0 { 1 } else if x < 0.0 { -1 } else { 0 }
+}
+
+pub fn Wide.plus(self, other: Wide) -> Wide {
+  claim if other.is_zero() { identical(result, self) }
+  claim if @is_zero() { identical(result, other) }
+  claim if @sign() == other.sign() { result.sign() == @sign() }
+
+  if other.is_zero() { return self }
+  if @is_zero() { return other }
+  if @scale == other.scale { return normalized(@digits + other.digits, @scale) }
+
+  (larger, smaller) = if @scale > other.scale { (self, other) } else { (other, self) }
+  if smaller.scale < larger.scale - 1 { return larger }
+  normalized(larger.digits + smaller.digits / unit, larger.scale)
+}
+
+pub fn Wide.minus(self, other: Wide) -> Wide {
+  claim if identical(self, other) { result.is_zero() }
+
+  if other.is_zero() { self } else { @plus(Wide { ..other, digits: -other.digits }) }
+}
+
+pub fn Wide.times(self, other: Wide) -> Wide {
+  claim result.sign() == @sign() * other.sign()
+
+  normalized(@digits * other.digits, @scale.saturating_add(other.scale))
+}
+
+pub fn Wide.over(self, other: Wide) -> Wide {
+  proved require not other.is_zero()
+  claim result.sign() == @sign() * other.sign()
+
+  normalized(@digits / other.digits, @scale.saturating_sub(other.scale))
+}
+
+// A sum, a product or a quotient of digits is either 0, or within one unit of the band.
+fn normalized(digits: F64, scale: Int) -> Wide {
+  proved require digits.abs() <= 1e58
+  claim result.sign() == if digits.abs() < 1e-58 { 0 } else { sign_of(digits) }
+
+  if is_in_band(digits) {
+    Wide { digits, scale }
+  } else if digits.abs() < 1e-58 {
+    zero
+  } else if digits.abs() < 1.0 {
+    Wide { digits: digits * unit, scale: scale.saturating_sub(1) }
+  } else {
+    Wide { digits: digits / unit, scale: scale.saturating_add(1) }
+  }
+}
