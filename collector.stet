@@ -12,7 +12,7 @@ part of forget
 type Mark = unreached | on_chain | junction | untraced | held
 
 // The link that takes a node straight to its nearest surviving ancestor.
-type Shortcut { slot: Slot, parent: Slot?, rule: Rule }
+type Shortcut { slot: Slot, parent: Slot?, rule: Link }
 
 // Forgets every quantity that isn't in `held`, and keeps the estimates of those that are. The order
 // doesn't matter, and nor do repeats.
@@ -34,17 +34,13 @@ pub fn Model.collect(edit self, held: [Quantity]) fails Problem {
 
   claim if succeeds { @size() <= 2 * held.size }
 
-  // No mean that was in range changes, even if the collection is refused.
+  // No mean changes, even in its last digit.
   claim every quantity: Quantity {
-    if @has(quantity)
-        and (old self).has(quantity)
-        and (old self).belief(quantity).mean.is_finite() {
-      @belief(quantity).mean == (old self).belief(quantity).mean
+    if @has(quantity) and (old self).has(quantity) {
+      identical(@belief(quantity).mean, (old self).belief(quantity).mean)
     }
   }
 
-  // A refusal forgets no quantity, and cuts none off from another.
-  claim if fails { @has_same(old self) and keeps_neighbors(@nodes, old @nodes) }
   claim terminates
 
   if not held.all(quantity => @has(quantity)) { fail :forgotten }
@@ -57,11 +53,8 @@ pub fn Model.collect(edit self, held: [Quantity]) fails Problem {
   }
 
   mark_held(edit @nodes, @occupied, held)
-
-  // Tracing doesn't change what the model believes, so it's safe for it to fail partway.
   trace_held(edit @nodes, @occupied, edit @path)
   shorten_chains(edit @nodes, @occupied, edit @shortcuts)
-
   @sweep()
   proof means_are_centers(@nodes)
   proof only_junctions_remain(@nodes, @occupied, held)
@@ -90,15 +83,15 @@ fn Model.recenter(edit self) {
 
     deviation = deviation_of(edit @nodes, slot, @epoch, edit @path)
     spec before = @nodes
-    @nodes[slot].center += deviation.mean
+    @nodes[slot].center = @nodes[slot].center.plus(deviation.mean)
     proof deviations_are_same(@nodes, before)
   }
 
   // This has to wait until all the deviations are known, since they're worked out from the offsets.
   for done, slot in @occupied {
-    invariant every i in 0..done { @nodes[@occupied[i]].rule.offset == 0.0 }
+    invariant every i in 0..done { @nodes[@occupied[i]].rule.offset.is_zero() }
 
-    @nodes[slot].rule.offset = 0.0
+    @nodes[slot].rule = @nodes[slot].rule.with_offset(wide.zero)
   }
 
   @epoch += 1
@@ -117,20 +110,17 @@ fn mark_held(edit nodes: [Node], occupied: [Slot], held: [Quantity]) {
   for quantity in held { nodes[quantity.slot].mark = :untraced }
 }
 
-fn trace_held(edit nodes: [Node], occupied: [Slot], edit path: List<Slot>) fails Problem {
-  proved require is_sound(nodes),
+fn trace_held(edit nodes: [Node], occupied: [Slot], edit path: List<Slot>) {
+  proved require is_forest(nodes),
     is_centered(nodes),
     lists_used(occupied, nodes),
     is_traced_upward(nodes)
   proved require has_branches(nodes)
-  claim is_sound(nodes),
+  claim is_forest(nodes),
     is_centered(nodes),
     same_but_links_and_marks(nodes, old nodes),
     same_held(nodes, old nodes)
-  claim keeps_neighbors(nodes, old nodes)
-  claim if fails { fails :overflow and has_stuck_rule(nodes) }
-  claim has_means_at_centers(nodes) by { means_are_centers(nodes) }
-  claim if succeeds { is_traced(nodes) and has_branches(nodes) }
+  claim is_traced(nodes), has_branches(nodes)
 
   for slot in occupied {
     if nodes[slot].mark == :untraced { trace_from(edit nodes, slot, edit path) }
@@ -139,10 +129,10 @@ fn trace_held(edit nodes: [Node], occupied: [Slot], edit path: List<Slot>) fails
 
 // Marks the nodes above a held one, as far as the first that's already marked. If none of them is,
 // the held node becomes the root.
-fn trace_from(edit nodes: [Node], slot: Slot, edit path: List<Slot>) fails Problem {
-  proved require is_sound(nodes), is_centered(nodes), is_traced_upward(nodes), has_branches(nodes)
+fn trace_from(edit nodes: [Node], slot: Slot, edit path: List<Slot>) {
+  proved require is_forest(nodes), is_centered(nodes), is_traced_upward(nodes), has_branches(nodes)
   proved require is_used(nodes, slot), nodes[slot].mark == :untraced
-  claim is_sound(nodes),
+  claim is_forest(nodes),
     is_centered(nodes),
     same_but_links_and_marks(nodes, old nodes),
     same_held(nodes, old nodes)
@@ -150,9 +140,7 @@ fn trace_from(edit nodes: [Node], slot: Slot, edit path: List<Slot>) fails Probl
     (node.mark == :untraced) == (at != slot and (old nodes)[at].mark == :untraced)
   }
 
-  claim keeps_neighbors(nodes, old nodes)
-  claim if fails { fails :overflow and has_stuck_rule(nodes) }
-  claim if succeeds { is_traced_upward(nodes) and has_branches(nodes) }
+  claim is_traced_upward(nodes), has_branches(nodes)
 
   nodes[slot].mark = :held
   var at = nodes[slot].parent else return
@@ -199,19 +187,11 @@ fn trace_from(edit nodes: [Node], slot: Slot, edit path: List<Slot>) fails Probl
   }
 }
 
-// A shortcut cuts a node off from those that it skips, which are still needed if the collection is
-// refused. So none is taken until all of them have been found.
-fn shorten_chains(edit nodes: [Node], occupied: [Slot], edit shortcuts: List<Shortcut>)
-    fails Problem {
-  proved require is_sound(nodes), is_centered(nodes), lists_used(occupied, nodes), is_traced(nodes)
+fn shorten_chains(edit nodes: [Node], occupied: [Slot], edit shortcuts: List<Shortcut>) {
+  proved require is_forest(nodes), is_centered(nodes), lists_used(occupied, nodes), is_traced(nodes)
   proved require has_branches(nodes)
-  claim is_sound(nodes), is_centered(nodes), is_traced(nodes), same_but_links(nodes, old nodes)
-  claim if fails {
-    fails :overflow and has_stuck_rule(nodes) and identical(nodes, old nodes)
-  }
-
-  claim has_means_at_centers(nodes) by { means_are_centers(nodes) }
-  claim if succeeds { is_shortened(nodes) and junctions_fork(nodes) }
+  claim is_forest(nodes), is_centered(nodes), is_traced(nodes), same_but_links(nodes, old nodes)
+  claim is_shortened(nodes), junctions_fork(nodes)
 
   shortcuts.clear()
   for done, slot in occupied {
@@ -252,24 +232,21 @@ fn shorten_chains(edit nodes: [Node], occupied: [Slot], edit shortcuts: List<Sho
 }
 
 // Combines the rules between a node and its nearest surviving ancestor.
-fn find_shortcut(nodes: [Node], slot: Slot) -> Shortcut fails Problem {
-  proved require is_sound(nodes), is_centered(nodes), is_traced(nodes)
+fn find_shortcut(nodes: [Node], slot: Slot) -> Shortcut {
+  proved require is_forest(nodes), is_centered(nodes), is_traced(nodes)
   proved require is_used(nodes, slot), nodes[slot].mark.survives()
-  claim succeeds == can_shorten(nodes, slot, nodes[slot].rule)
-  claim if succeeds { result.slot == slot and is_shortcut(nodes, result) } else { fails :overflow }
+  claim result.slot == slot, is_shortcut(nodes, result)
 
   var top = slot, rule = nodes[slot].rule
   while nodes[top].parent is some(parent) and nodes[parent].mark == :on_chain {
     invariant is_used(nodes, top),
       nodes[top].mark.is_traced(),
       nodes[top].rank.value <= nodes[slot].rank.value
-    invariant is_usable(rule), rule.offset == 0.0
+    invariant rule.offset.is_zero()
     invariant chain_top(nodes, top) == chain_top(nodes, slot)
-    invariant can_shorten(nodes, top, rule) == can_shorten(nodes, slot, nodes[slot].rule)
     decreases depth_limit(nodes, top)
 
     rule = gaussian.combine(nodes[parent].rule, rule)
-    if not rule.is_finite() { fail :overflow }
     top = parent
   }
 

@@ -9,7 +9,8 @@ must only panic explicitly
 
 part collector, invariants, proofs/estimates, proofs/junctions, proofs/marks
 
-import ./gaussian
+import ./gaussian { Curve, Link }
+import ./wide { Wide }
 
 // The mean and the variance of a quantity, given all the observations so far.
 pub type Estimate = gaussian.Estimate
@@ -56,11 +57,11 @@ const no_serial = 0
 // uncertainty around a large mean, which are needed to turn its rule around.
 type Node {
   parent: Slot?,
-  rule: Rule,
-  center: F64,
+  rule: Link,
+  center: Wide,
   serial: Int,  // This is `no_serial` once the quantity has been forgotten.
   mark: Mark = :unreached,
-  cached: Estimate,
+  cached: Curve,
   cached_epoch: Int,
   // Only proofs use the rest.
   is_used: ProofOnly<Bool> = proof_only(true),
@@ -81,7 +82,6 @@ pub type Model {
   shortcuts: List<Shortcut> = [],
 }
   claim is_forest(@nodes)
-  claim has_usable_rules(@nodes)
   claim has_true_caches(@nodes, @epoch)
   // Every slot is either occupied or vacant, so none is lost or handed out twice.
   claim lists_used(@occupied, @nodes)
@@ -113,21 +113,27 @@ pub fn Model.size(self) -> Size { @occupied.size }
 pub fn Model.start(edit self, mean: F64, variance: F64) -> Quantity fails Problem {
   claim succeeds == (mean.is_finite() and variance.is_finite() and variance >= 0.0)
   claim if succeeds { @has_one_more(old self, result) } else { @has_same(old self) }
-  claim if succeeds { @belief(result) == Estimate { mean, variance } }
+  claim if succeeds {
+    identical(@belief(result), Curve.of(Estimate { mean, variance }))
+  }
+
   claim @keeps_beliefs(old self)
   claim terminates
 
-  check_rule(gaussian.standalone(Estimate { mean, variance }))
-  deviation = Estimate { mean: 0.0, variance }
-  @insert(none, gaussian.standalone(deviation), mean, deviation)
+  check_rule(Rule { offset: mean, noise_variance: variance })
+  prior = Curve.of(Estimate { mean, variance })
+  deviation = prior.with_mean(wide.zero)
+  @insert(none, gaussian.standalone(deviation), prior.mean, deviation)
 }
 
 // Adds a quantity that follows from `parent` by `rule`.
 pub fn Model.add(edit self, parent: Quantity, rule: Rule) -> Quantity fails Problem {
   claim succeeds
-    == ((old self).has(parent) and is_usable(rule) and (old self).can_add(parent, rule))
+    == ((old self).has(parent)
+      and is_usable(rule)
+      and (old self).forecast(parent, rule).fits_floats())
   claim if succeeds {
-    @belief(result) == gaussian.predict((old self).belief(parent), rule)
+    identical(@belief(result), (old self).forecast(parent, rule))
   }
 
   claim @keeps_beliefs(old self)
@@ -137,11 +143,11 @@ pub fn Model.add(edit self, parent: Quantity, rule: Rule) -> Quantity fails Prob
   check_rule(rule)
   slot = @slot_of(parent)
   from = deviation_of(edit @nodes, slot, @epoch, edit @path)
-  prior = gaussian.predict(@nodes[slot].uncentered(from), rule)
-  centered = Rule { ..rule, offset: -(rule.slope * from.mean) }
-  proof opposite_cancels(rule.slope * from.mean)
-  if not (prior.is_finite() and centered.is_finite()) { fail :overflow }
-  @insert(slot, centered, prior.mean, Estimate { mean: 0.0, variance: prior.variance })
+  link = Link.of(rule)
+  prior = gaussian.predict(@nodes[slot].uncentered(from), link)
+  if not prior.fits_floats() { fail :overflow }
+  centered = link.with_offset(wide.zero.minus(link.slope.times(from.mean)))
+  @insert(slot, centered, prior.mean, prior.with_mean(wide.zero))
 }
 
 // Absorbs a reading that follows from `quantity` by `rule`, and turned out to be `value`. To
@@ -169,39 +175,37 @@ pub fn Model.observe(edit self, quantity: Quantity, rule: Rule, value: F64) fail
   make_root(edit @nodes, slot, edit @path)
 
   edit node = @nodes[slot]
-  centered = Rule { ..rule, offset: 0.0 }
-  expected = gaussian.predict(node.as_root(), centered)
-  if not expected.is_finite() { fail :overflow }
+  link = Link.of(rule)
+  expected = gaussian.predict(node.uncentered(node.as_root()), link)
+  if not expected.fits_floats() { fail :overflow }
 
   // Such a reading either says nothing or is impossible, and rounding can hide which.
-  if gaussian.is_certain(expected) { fail :already_known }
+  if expected.is_certain() { fail :already_known }
 
-  surprise = value - (rule.slope * node.center + rule.offset)
-  updated = gaussian.condition(node.as_root(), centered, surprise)
-  if not node.uncentered(updated).is_finite() { fail :overflow }
+  updated = node.deviation_given(node.as_root(), link, value)
+  if not node.uncentered(updated).fits_floats() { fail :overflow }
   node.rule = gaussian.standalone(updated)
 }
 
 // Returns a quantity's mean and variance. It edits the model only to cache its work, which never
 // affects an answer.
 pub fn Model.estimate(edit self, quantity: Quantity) -> Estimate fails Problem {
-  claim succeeds == ((old self).has(quantity) and (old self).belief(quantity).is_finite())
-  claim if succeeds { identical(result, (old self).belief(quantity)) }
+  claim succeeds == ((old self).has(quantity) and (old self).belief(quantity).fits_floats())
+  claim if succeeds { identical(result, (old self).belief(quantity).rounded()) }
   claim if succeeds { result.mean.is_finite() and result.variance.is_finite() }
   claim if succeeds { result.variance >= 0.0 }
   claim @has_same(old self), @keeps_beliefs(old self)
   claim terminates
 
   slot = @slot_of(quantity)
-  proof variance_is_not_negative(@nodes, slot)
   deviation = deviation_of(edit @nodes, slot, @epoch, edit @path)
-  estimate = @nodes[slot].uncentered(deviation)
+  estimate = @nodes[slot].uncentered(deviation).rounded()
   if not estimate.is_finite() { fail :overflow }
   estimate
 }
 
 // A quantity's estimate, worked out from the rules alone, with no cache.
-spec fn Model.belief(self, quantity: Quantity) -> Estimate {
+spec fn Model.belief(self, quantity: Quantity) -> Curve {
   require @has(quantity)
 
   @nodes[quantity.slot].uncentered(uncached_deviation(@nodes, quantity.slot))
@@ -216,12 +220,11 @@ spec fn Model.keeps_beliefs(self, before: Model) -> Bool {
   }
 }
 
-// Whether a child's estimate fits in a float, and so does the shift that it inherits.
-spec fn Model.can_add(self, parent: Quantity, rule: Rule) -> Bool {
-  require @has(parent)
+// The estimate of a new child or a reading.
+spec fn Model.forecast(self, parent: Quantity, rule: Rule) -> Curve {
+  require @has(parent), is_usable(rule)
 
-  gaussian.predict(@belief(parent), rule).is_finite()
-    and (rule.slope * uncached_deviation(@nodes, parent.slot).mean).is_finite()
+  gaussian.predict(@belief(parent), Link.of(rule))
 }
 
 // Whether the model has handed out a quantity with this serial number.
@@ -246,25 +249,23 @@ spec fn Model.has_one_more(self, before: Model, added: Quantity) -> Bool {
 }
 
 // A quantity's estimate once a reading has been absorbed.
-spec fn Model.belief_given(self, quantity: Quantity, rule: Rule, value: F64) -> Estimate {
-  require @has(quantity)
+spec fn Model.belief_given(self, quantity: Quantity, rule: Rule, value: F64) -> Curve {
+  require @has(quantity), is_usable(rule), value.is_finite()
 
   node = @nodes[quantity.slot]
-  surprise = value - (rule.slope * node.center + rule.offset)
-  deviation = uncached_deviation(@nodes, quantity.slot)
-  node.uncentered(gaussian.condition(deviation, Rule { ..rule, offset: 0.0 }, surprise))
+  node.uncentered(
+    node.deviation_given(uncached_deviation(@nodes, quantity.slot), Link.of(rule), value)
+  )
 }
 
-// Whether a reading is uncertain, and all the numbers that it takes to absorb it fit in a float.
+// Whether a reading is uncertain, and floats can hold its forecast and the estimate that it leads
+// to.
 spec fn Model.can_observe(self, quantity: Quantity, rule: Rule, value: F64) -> Bool {
-  require @has(quantity)
+  require @has(quantity), is_usable(rule), value.is_finite()
 
-  expected =
-    gaussian.predict(uncached_deviation(@nodes, quantity.slot), Rule { ..rule, offset: 0.0 })
-  can_be_root(@nodes, quantity.slot)
-    and expected.is_finite()
-    and expected.variance >= F64.smallest_normal()
-    and @belief_given(quantity, rule, value).is_finite()
+  @forecast(quantity, rule).fits_floats()
+    and not @forecast(quantity, rule).is_certain()
+    and @belief_given(quantity, rule, value).fits_floats()
 }
 
 spec fn is_usable(rule: Rule) -> Bool {
@@ -289,17 +290,16 @@ fn Model.slot_of(self, quantity: Quantity) -> Slot fails Problem {
   quantity.slot
 }
 
-fn Model.insert(edit self, parent: Slot?, rule: Rule, center: F64, cached: Estimate) -> Quantity {
-  proved require is_usable(rule)
+fn Model.insert(edit self, parent: Slot?, rule: Link, center: Wide, cached: Curve) -> Quantity {
   proved require if parent is some(above) {
     is_used(@nodes, above)
       and identical(cached, gaussian.predict(uncached_deviation(@nodes, above), rule))
   } else {
-    identical(cached, Estimate { mean: rule.offset, variance: rule.noise_variance })
+    identical(cached, rule.own_part())
   }
 
   claim @has_one_more(old self, result), @keeps_beliefs(old self)
-  claim identical(@belief(result), Estimate { ..cached, mean: center + cached.mean })
+  claim identical(@belief(result), cached.with_mean(center.plus(cached.mean)))
   claim @nodes.size == max(old @nodes.size, @size())
 
   @last_serial += 1
@@ -321,8 +321,8 @@ fn Model.insert(edit self, parent: Slot?, rule: Rule, center: F64, cached: Estim
 
 // Returns the estimate of how far a quantity is from its center. It works down from the nearest
 // ancestor whose estimate is cached, or else from the root.
-fn deviation_of(edit nodes: [Node], slot: Slot, epoch: Int, edit path: List<Slot>) -> Estimate {
-  proved require is_sound(nodes), is_used(nodes, slot)
+fn deviation_of(edit nodes: [Node], slot: Slot, epoch: Int, edit path: List<Slot>) -> Curve {
+  proved require is_forest(nodes), is_used(nodes, slot)
   proved require has_true_caches(nodes, epoch)
   claim identical(result, uncached_deviation(old nodes, slot))
   claim same_but_caches(nodes, old nodes), has_true_caches(nodes, epoch)
@@ -359,18 +359,15 @@ fn deviation_of(edit nodes: [Node], slot: Slot, epoch: Int, edit path: List<Slot
   deviation
 }
 
-// Turns around each rule between a node and its root. No step changes what the model believes, so
-// it's safe to fail partway.
-fn make_root(edit nodes: [Node], slot: Slot, edit path: List<Slot>) fails Problem {
-  proved require is_sound(nodes), is_used(nodes, slot)
-  claim is_sound(nodes), same_but_links(nodes, old nodes), keeps_neighbors(nodes, old nodes)
+// Turns around each rule between a node and its root, which doesn't change what the model believes.
+fn make_root(edit nodes: [Node], slot: Slot, edit path: List<Slot>) {
+  proved require is_forest(nodes), is_used(nodes, slot)
+  claim is_forest(nodes), same_but_links(nodes, old nodes), keeps_neighbors(nodes, old nodes)
   claim every at in 0..nodes.size {
     identical(nodes[at], (old nodes)[at]) or leads_to(old nodes, slot, at)
   }
 
-  claim if succeeds { nodes[slot].parent is none }
-  claim succeeds == can_be_root(old nodes, slot)
-  claim if fails { fails :overflow and has_stuck_rule(nodes) }
+  claim nodes[slot].parent is none
   claim if is_centered(old nodes) { is_centered(nodes) }
   claim identical(uncached_deviation(nodes, slot), uncached_deviation(old nodes, slot))
 
@@ -381,8 +378,6 @@ fn make_root(edit nodes: [Node], slot: Slot, edit path: List<Slot>) fails Proble
       if leads_to(nodes, root, at) { leads_to(nodes, slot, at) }
     }
 
-    invariant can_be_root(nodes, slot)
-      == (can_be_root(nodes, root) and every below in path { can_turn(nodes, below) })
     decreases depth_limit(nodes, root)
 
     path.push(root)
@@ -393,7 +388,6 @@ fn make_root(edit nodes: [Node], slot: Slot, edit path: List<Slot>) fails Proble
     invariant is_path(nodes, slot, path[..left], root), nodes[root].parent is none
     invariant leads_to(old nodes, slot, root)
     invariant identical(nodes[root].as_root(), uncached_deviation(old nodes, root))
-    invariant every i in left..path.size { can_turn(old nodes, path[i]) }
 
     proof path_keeps_deviation(nodes, old nodes, slot, path[..left + 1], root)
     turn_link(edit nodes, root, child)
@@ -402,42 +396,41 @@ fn make_root(edit nodes: [Node], slot: Slot, edit path: List<Slot>) fails Proble
 }
 
 // Makes a root's child the root.
-inline fn turn_link(edit nodes: [Node], root: Slot, child: Slot) fails Problem {
-  proved require is_sound(nodes), is_used(nodes, root), is_used(nodes, child)
+inline fn turn_link(edit nodes: [Node], root: Slot, child: Slot) {
+  proved require is_forest(nodes), is_used(nodes, root), is_used(nodes, child)
   proved require nodes[root].parent is none, nodes[child].parent == root
-  claim is_sound(nodes), same_but_links(nodes, old nodes), keeps_neighbors(nodes, old nodes)
+  claim is_forest(nodes), same_but_links(nodes, old nodes), keeps_neighbors(nodes, old nodes)
   claim every at in 0..nodes.size {
     at == root or at == child or identical(nodes[at], (old nodes)[at])
   }
 
-  claim succeeds == can_turn(old nodes, child)
-  claim succeeds or fails :overflow
   claim if is_centered(old nodes) { is_centered(nodes) }
-  claim if succeeds {
-    nodes[child].parent is none
-      and identical(nodes[child].as_root(), uncached_deviation(old nodes, child))
-  } else {
-    identical(nodes, old nodes)
-  }
+  claim nodes[child].parent is none
+  claim identical(nodes[child].as_root(), uncached_deviation(old nodes, child))
 
   from = nodes[root].as_root()
   forward = gaussian.predict(from, nodes[child].rule)
   backward = gaussian.invert(from, nodes[child].rule)
-  if not (forward.is_finite() and backward.is_finite()) { fail :overflow }
   nodes[root].link(child, backward)
   nodes[child].link(none, gaussian.standalone(forward))
   nodes[child].rank = proof_only(Rank { value: nodes[root].rank.value - 1 })
 }
 
-fn Node.link(edit self, parent: Slot?, rule: Rule) {
+fn Node.link(edit self, parent: Slot?, rule: Link) {
   @parent = parent
   @rule = rule
 }
 
-fn Node.as_root(self) -> Estimate {
-  Estimate { mean: @rule.offset, variance: @rule.noise_variance }
+fn Node.as_root(self) -> Curve { @rule.own_part() }
+
+fn Node.uncentered(self, deviation: Curve) -> Curve {
+  deviation.with_mean(@center.plus(deviation.mean))
 }
 
-fn Node.uncentered(self, deviation: Estimate) -> Estimate {
-  Estimate { ..deviation, mean: @center + deviation.mean }
+// Returns what a node's deviation becomes, once a reading has come out as `value`.
+fn Node.deviation_given(self, deviation: Curve, reading: Link, value: F64) -> Curve {
+  proved require value.is_finite()
+
+  surprise = Wide.of(value).minus(reading.slope.times(@center).plus(reading.offset))
+  gaussian.condition(deviation, reading.with_offset(wide.zero), surprise)
 }

@@ -98,14 +98,13 @@ test "a reading that would push its own quantity's mean out of range isn't absor
   expect model.estimate(twin) == Estimate { mean: 1e308, variance: 1.0 }
 }
 
-test "a reading that's refused while rules are being turned around spoils no estimate" {
+test "a reading of a quantity that's out of range, far from the root, spoils no estimate" {
   var model = Model.new()
   first = model.start(0.0, 1.0)
   second = model.add(first, walk)
   large = model.add(second, Rule { ..walk, slope: 1e100 })
   model.observe(first, walk, 2e300)
   expect model.observe(large, walk, 0.0) fails :overflow
-  expect model.nodes[second.slot].parent is none  // It got this far.
   expect is_about(model.estimate(first), 1e300, 0.5)
   expect is_about(model.estimate(second), 1e300, 1.5)
 }

@@ -1,7 +1,9 @@
 // The arithmetic of bell curves that are joined by straight-line rules.
 //
 // No variance is ever found by subtracting, so rounding can't make one negative, and a small one
-// keeps its precision beside a large one.
+// keeps its precision beside a large one. All the working is in wide numbers, so no step can fail.
+
+import ./wide { Wide }
 
 // The bell curve that describes a quantity.
 pub data Estimate { mean: F64, variance: F64 }
@@ -15,106 +17,98 @@ pub fn Rule.is_finite(self) -> Bool {
   @slope.is_finite() and @offset.is_finite() and @noise_variance.is_finite()
 }
 
-// The claims below show that no step overflows on such numbers. Others are accepted too.
-spec fn is_ordinary(x: F64) -> Bool { x == 0.0 or 1e-15 <= x.abs() <= 1e15 }
+// An Estimate, in wide numbers.
+pub type Curve { pub readonly mean: Wide, pub readonly variance: Wide }
+  claim @variance.sign() >= 0
 
-spec fn Estimate.is_ordinary(self) -> Bool {
-  @mean.abs() <= 1e15 and is_ordinary(@variance) and @variance >= 0.0
+// A Rule, in wide numbers.
+pub type Link {
+  pub readonly slope: Wide,
+  pub readonly offset: Wide,
+  pub readonly noise_variance: Wide,
+}
+  claim @noise_variance.sign() >= 0
+
+pub fn Curve.of(estimate: Estimate) -> Curve {
+  proved require estimate.is_finite(), estimate.variance >= 0.0
+
+  Curve { mean: Wide.of(estimate.mean), variance: Wide.of(estimate.variance) }
 }
 
-spec fn Rule.is_ordinary(self) -> Bool {
-  is_ordinary(@slope) and Estimate { mean: @offset, variance: @noise_variance }.is_ordinary()
-}
+pub fn Link.of(rule: Rule) -> Link {
+  proved require rule.is_finite(), rule.noise_variance >= 0.0
 
-// Whether no uncertainty is left. A variance below the smallest normal float has too few digits to
-// divide by, so it counts as 0.
-pub fn is_certain(estimate: Estimate) -> Bool { estimate.variance < F64.smallest_normal() }
-
-// Returns the rule of a quantity that depends on nothing.
-pub fn standalone(estimate: Estimate) -> Rule {
-  Rule { slope: 0.0, offset: estimate.mean, noise_variance: estimate.variance }
-}
-
-// Returns the child's estimate, given its parent's.
-pub fn predict(parent: Estimate, rule: Rule) -> Estimate {
-  claim if not parent.variance < 0.0 and rule.noise_variance >= 0.0 { not result.variance < 0.0 }
-  claim if parent.variance >= 0.0 and result.is_finite() { result.variance >= rule.noise_variance }
-  claim if parent.is_ordinary() and rule.is_ordinary() { result.is_finite() }
-
-  Estimate {
-    mean: rule.slope * parent.mean + rule.offset,
-    variance: rule.slope * (rule.slope * parent.variance) + rule.noise_variance,
+  Link {
+    slope: Wide.of(rule.slope),
+    offset: Wide.of(rule.offset),
+    noise_variance: Wide.of(rule.noise_variance),
   }
 }
 
-// A slope below this leaves a correlation of under 1e-10, even between a parent with the largest
-// variance and a child with the smallest normal one.
-const faintest_slope = 1e-318
-
-// Returns one rule that has the effect of `first` followed by `second`.
-pub fn combine(first: Rule, second: Rule) -> Rule {
-  claim if first.offset == 0.0 and second.offset == 0.0 and result.is_finite() {
-    result.offset == 0.0
-  }
-
-  claim if first.is_ordinary() and second.is_ordinary() { result.is_finite() }
-
-  rest = predict(Estimate { mean: first.offset, variance: first.noise_variance }, second)
-
-  // A fading slope would otherwise stick at the smallest subnormal float, where arithmetic is slow.
-  product = first.slope * second.slope
-  slope = if product.abs() < faintest_slope { 0.0 } else { product }
-  Rule { slope, offset: rest.mean, noise_variance: rest.variance }
+pub fn Curve.rounded(self) -> Estimate {
+  Estimate { mean: @mean.rounded(), variance: @variance.rounded() }
 }
 
-// Turns a rule around by Bayes' theorem. The result says how the parent depends on the child.
-pub fn invert(parent: Estimate, rule: Rule) -> Rule {
-  claim if parent.variance >= 0.0 and rule.noise_variance >= 0.0 { not result.noise_variance < 0.0 }
-  claim if parent.mean == 0.0 and rule.offset == 0.0 and result.is_finite() { result.offset == 0.0 }
-  claim if parent.is_ordinary() and rule.is_ordinary() { result.is_finite() }
+pub fn Curve.fits_floats(self) -> Bool { @rounded().is_finite() }
 
-  child = predict(parent, rule)
-  if is_certain(child) { return standalone(parent) }
+pub fn Curve.is_certain(self) -> Bool { @variance.is_zero() }
 
-  // The two forms are equal, but the covariance can underflow where the gain doesn't.
-  covariance = rule.slope * parent.variance
-  gain = if covariance.abs() < F64.smallest_normal() and rule.slope.abs() < 1.0 {
-    rule.slope / child.variance * parent.variance
-  } else {
-    covariance / child.variance
-  }
+pub fn Curve.with_mean(self, mean: Wide) -> Curve { Curve { ..self, mean } }
 
-  noise_share = rule.noise_variance / child.variance
-  proof if parent.is_ordinary() and rule.is_ordinary() {
-    prove child.variance >= 1e-46 by {
-      cases rule.slope == 0.0, rule.slope > 0.0, parent.variance == 0.0, rule.noise_variance == 0.0
-    }
+pub fn Link.with_offset(self, offset: Wide) -> Link { Link { ..self, offset } }
 
-    prove covariance.abs() <= 1e31
-    prove gain.abs() <= 1e78
-    prove 0.0 <= noise_share <= 1e62
-    prove if rule.slope == 0.0 { noise_share >= 0.5 }
-  }
-
-  // The two forms are equal, but beside a very vague parent the noise's share can underflow.
-  noise_variance = if noise_share >= 0.5 {
-    parent.variance * noise_share
-  } else {
-    rule.noise_variance / rule.slope * gain
-  }
-
-  proof if parent.is_ordinary() and rule.is_ordinary() {
-    prove (parent.mean * noise_share).abs() <= 1e78
-    prove (gain * rule.offset).abs() <= 1e94
-    prove (parent.mean * noise_share - gain * rule.offset).is_finite()
-    prove if noise_share < 0.5 { (rule.noise_variance / rule.slope).abs() <= 1e31 }
-    prove noise_variance.is_finite()
-  }
-
-  Rule { slope: gain, offset: parent.mean * noise_share - gain * rule.offset, noise_variance }
+// Returns the link of a quantity that depends on nothing.
+pub fn standalone(curve: Curve) -> Link {
+  Link { slope: wide.zero, offset: curve.mean, noise_variance: curve.variance }
 }
 
-// Returns the parent's estimate once its child is known to be `value`.
-pub fn condition(parent: Estimate, rule: Rule, value: F64) -> Estimate {
-  predict(Estimate { mean: value, variance: 0.0 }, invert(parent, rule))
+// Returns what's left of a link without its parent's part, which undoes `standalone`.
+pub fn Link.own_part(self) -> Curve { Curve { mean: @offset, variance: @noise_variance } }
+
+// Returns the child's curve, given its parent's.
+pub fn predict(parent: Curve, link: Link) -> Curve {
+  // Rounding never loses the last of an uncertainty.
+  claim result.is_certain()
+    == (link.noise_variance.is_zero() and (link.slope.is_zero() or parent.is_certain()))
+
+  Curve {
+    mean: link.slope.times(parent.mean).plus(link.offset),
+    variance: link.slope.times(link.slope.times(parent.variance)).plus(link.noise_variance),
+  }
+}
+
+// Returns one link that has the effect of `first` followed by `second`.
+pub fn combine(first: Link, second: Link) -> Link {
+  claim if first.offset.is_zero() and second.offset.is_zero() { result.offset.is_zero() }
+
+  // Rounding never cuts a quantity off from its ancestor.
+  claim result.slope.is_zero() == (first.slope.is_zero() or second.slope.is_zero())
+
+  Link { ..standalone(predict(first.own_part(), second)), slope: first.slope.times(second.slope) }
+}
+
+// Turns a link around by Bayes' theorem. The result says how the parent depends on the child.
+pub fn invert(parent: Curve, link: Link) -> Link {
+  claim if parent.mean.is_zero() and link.offset.is_zero() { result.offset.is_zero() }
+
+  // Rounding never cuts a parent off from its child, or ties it exactly to a noisy one.
+  claim result.slope.is_zero() == (link.slope.is_zero() or parent.is_certain())
+  claim result.noise_variance.is_zero()
+    == (parent.is_certain() or (link.noise_variance.is_zero() and not link.slope.is_zero()))
+
+  child = predict(parent, link)
+  if child.is_certain() { return standalone(parent) }
+
+  gain = link.slope.times(parent.variance).over(child.variance)
+  noise_share = link.noise_variance.over(child.variance)
+  Link {
+    slope: gain,
+    offset: parent.mean.times(noise_share).minus(gain.times(link.offset)),
+    noise_variance: parent.variance.times(noise_share),
+  }
+}
+
+// Returns the parent's curve once its child is known to be `value`.
+pub fn condition(parent: Curve, link: Link, value: Wide) -> Curve {
+  predict(Curve { mean: value, variance: wide.zero }, invert(parent, link))
 }

@@ -70,56 +70,13 @@ spec fn leads_to(nodes: [Node], slot: Slot, ancestor: Int) -> Bool {
   slot == ancestor or (parent_of(nodes, slot) is some(parent) and leads_to(nodes, parent, ancestor))
 }
 
-spec fn has_usable_rules(nodes: [Node]) -> Bool {
-  every node in nodes {
-    if node.is_used { is_usable(node.rule) }
-  }
-}
-
-// What holds of the nodes even in the middle of a call.
-spec fn is_sound(nodes: [Node]) -> Bool { is_forest(nodes) and has_usable_rules(nodes) }
-
 // What `deviation_of` would return if it applied every rule from the root down.
-spec fn uncached_deviation(nodes: [Node], slot: Slot) -> Estimate {
+spec fn uncached_deviation(nodes: [Node], slot: Slot) -> Curve {
   decreases depth_limit(nodes, slot)
 
-  if slot >= nodes.size { return Estimate { mean: 0.0, variance: 0.0 } }
+  if slot >= nodes.size { return Curve.of(Estimate { mean: 0.0, variance: 0.0 }) }
   parent = parent_of(nodes, slot) else return nodes[slot].as_root()
   gaussian.predict(uncached_deviation(nodes, parent), nodes[slot].rule)
-}
-
-// Whether turning a node's rule around gives numbers that fit in a float.
-spec fn can_turn(nodes: [Node], slot: Slot) -> Bool {
-  parent = parent_of(nodes, slot) else return true
-  from = uncached_deviation(nodes, parent)
-  gaussian.predict(from, nodes[slot].rule).is_finite()
-    and gaussian.invert(from, nodes[slot].rule).is_finite()
-}
-
-// Whether each rule between a node and its root can be turned around.
-spec fn can_be_root(nodes: [Node], slot: Slot) -> Bool {
-  decreases depth_limit(nodes, slot)
-
-  parent = parent_of(nodes, slot) else return true
-  can_turn(nodes, slot) and can_be_root(nodes, parent)
-}
-
-// Whether combining `rule` with each rule of the chain above `slot` gives numbers that fit in a
-// float.
-spec fn can_shorten(nodes: [Node], slot: Slot, rule: Rule) -> Bool {
-  decreases depth_limit(nodes, slot)
-
-  parent = parent_of(nodes, slot) else return true
-  combined = gaussian.combine(nodes[parent].rule, rule)
-  nodes[parent].mark != :on_chain or (combined.is_finite() and can_shorten(nodes, parent, combined))
-}
-
-// Whether there's a rule that's too large to turn around or to combine.
-spec fn has_stuck_rule(nodes: [Node]) -> Bool {
-  any slot: Slot {
-    is_used(nodes, slot)
-      and not (can_turn(nodes, slot) and can_shorten(nodes, slot, nodes[slot].rule))
-  }
 }
 
 spec fn same_deviations(nodes: [Node], before: [Node]) -> Bool {
@@ -134,22 +91,23 @@ spec fn same_deviations(nodes: [Node], before: [Node]) -> Bool {
 spec fn is_recentered(nodes: [Node], before: [Node], slot: Slot) -> Bool {
   slot < nodes.size
     and slot < before.size
-    and identical(nodes[slot].center, before[slot].center + uncached_deviation(before, slot).mean)
+    and identical(
+      nodes[slot].center,
+      before[slot].center.plus(uncached_deviation(before, slot).mean),
+    )
 }
 
 // Every node's mean is its center.
 spec fn has_means_at_centers(nodes: [Node]) -> Bool {
   every slot: Slot {
-    if is_used(nodes, slot) and nodes[slot].center.is_finite() {
-      nodes[slot].uncentered(uncached_deviation(nodes, slot)).mean == nodes[slot].center
-    }
+    if is_used(nodes, slot) { uncached_deviation(nodes, slot).mean.is_zero() }
   }
 }
 
 // No rule has an offset.
 spec fn is_centered(nodes: [Node]) -> Bool {
   every node in nodes {
-    if node.is_used { node.rule.offset == 0.0 }
+    if node.is_used { node.rule.offset.is_zero() }
   }
 }
 

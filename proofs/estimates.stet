@@ -56,34 +56,21 @@ proof fn path_keeps_deviation(
   }
 }
 
-proof fn variance_is_not_negative(nodes: [Node], slot: Slot) {
-  require is_forest(nodes), has_usable_rules(nodes), is_used(nodes, slot)
-  decreases depth_limit(nodes, slot)
-  claim not uncached_deviation(nodes, slot).variance < 0.0
-
-  if nodes[slot].parent is some(parent) { variance_is_not_negative(nodes, parent) }
-}
-
 proof fn deviation_is_zero(nodes: [Node], slot: Slot) {
-  require is_sound(nodes), is_centered(nodes), is_used(nodes, slot)
+  require is_forest(nodes), is_centered(nodes), is_used(nodes, slot)
   decreases depth_limit(nodes, slot)
-  claim uncached_deviation(nodes, slot).mean == 0.0
+  claim uncached_deviation(nodes, slot).mean.is_zero()
 
   if nodes[slot].parent is some(parent) { deviation_is_zero(nodes, parent) }
 }
 
 proof fn means_are_centers(nodes: [Node]) {
-  require is_sound(nodes), is_centered(nodes)
+  require is_forest(nodes), is_centered(nodes)
   claim has_means_at_centers(nodes)
 
   prove every slot: Slot {
-    if is_used(nodes, slot) { uncached_deviation(nodes, slot).mean == 0.0 }
+    if is_used(nodes, slot) { uncached_deviation(nodes, slot).mean.is_zero() }
   } by {
     deviation_is_zero(nodes, slot)
   }
-}
-
-proof fn opposite_cancels(x: F64) {
-  claim (-x).is_finite() == x.is_finite()
-  claim if x.is_finite() { identical(x + -x, 0.0) }
 }

@@ -52,8 +52,7 @@ spec fn is_shortcut(nodes: [Node], shortcut: Shortcut) -> Bool {
     and nodes[shortcut.slot].mark.survives()
     and is_used(nodes, top)
     and shortcut.parent == nodes[top].parent
-    and is_usable(shortcut.rule)
-    and shortcut.rule.offset == 0.0
+    and shortcut.rule.offset.is_zero()
     and if shortcut.parent is some(parent) {
       is_used(nodes, parent)
         and nodes[parent].mark.survives()

@@ -58,14 +58,13 @@ test "a forgotten parent remains for three children, but not for two, which stil
   expect model.estimate(regions[0]) == Estimate { mean: 12.0, variance: 1.5 }
 }
 
-test "a collection whose combined rule would overflow forgets nothing" {
+test "a chain is shortened even if a float can't hold its combined slope" {
   var model = Model.new()
   zero = model.start(0.0, 0.0)
   steep = Rule { slope: 1e200, noise_variance: 0.0 }
-  middle = model.add(zero, steep)
-  last = model.add(middle, steep)
-  expect model.collect([zero, last]) fails :overflow
-  expect model.size() == 3 and model.estimate(middle) == Estimate { mean: 0.0, variance: 0.0 }
+  last = model.add(model.add(zero, steep), steep)
+  model.collect([zero, last])
+  expect model.size() == 2 and model.estimate(last) == Estimate { mean: 0.0, variance: 0.0 }
   model.collect([last])
   expect model.size() == 1 and model.estimate(last) == Estimate { mean: 0.0, variance: 0.0 }
 }
@@ -97,16 +96,14 @@ test "a mean that's out of range at a collection can come back, and spoils no ot
   expect model.estimate(large) == Estimate { mean: 1e308, variance: 1.0 }
 }
 
-// The first series has a chain that can be shortened, and the second has one that can't.
 test "after a refused collection, a quantity in a chain still informs the one below it" {
   var model = Model.new()
   first = model.start(0.0, 1.0)
   middle = model.add(first, walk)
   last = model.add(middle, walk)
-  zero = model.start(0.0, 0.0)
-  steep = Rule { slope: 1e200, noise_variance: 0.0 }
-  far = model.add(model.add(zero, steep), steep)
-  expect model.collect([first, last, zero, far]) fails :overflow
+  gone = model.start(0.0, 0.0)
+  model.collect([first, middle, last])
+  expect model.collect([first, last, gone]) fails :forgotten
   model.observe(middle, Rule { noise_variance: 0.0 }, 6.0)
   expect model.estimate(last) == Estimate { mean: 6.0, variance: 1.0 }
 }

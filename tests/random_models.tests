@@ -80,14 +80,16 @@ fn Trial.refuse_reading(edit self) {
   panic("a mean of 1e320 was accepted")
 }
 
-// Adds a series that can't be shortened, so that a collection is refused after it has traced the
-// others. The reference never hears of that series, and the next collection drops it.
+// Collects a very steep series, and then passes its forgotten middle to another collection. The
+// reference never hears of that series, and the next collection drops it.
 fn Trial.refuse_collection(edit self) {
   steep = Rule { slope: 1e200, noise_variance: 0.0 }
   zero = @model.start(0.0, 0.0)
-  far = @model.add(@model.add(zero, steep), steep)
+  middle = @model.add(zero, steep)
+  far = @model.add(middle, steep)
+  @model.collect(@held.map(at => @quantities[at]) + [zero, far])
   kept = @rng.sample(@held, @held.size / 2).map(at => @quantities[at])
-  expect @model.collect(kept + [zero, far]) fails :overflow
+  expect @model.collect(kept + [middle]) fails :forgotten
 }
 
 // Lets go of some quantities, and passes the rest in any order, with one of them twice.
