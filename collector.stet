@@ -11,9 +11,6 @@ part of forget
 // so a junction's parent is its third branch. A held node is `untraced` until its turn comes.
 type Mark = unreached | on_chain | junction | untraced | held
 
-// The link that takes a node straight to its nearest surviving ancestor.
-type Shortcut { slot: Slot, parent: Slot?, rule: Link }
-
 // Forgets every quantity that isn't in `held`, and keeps the estimates of those that are. The order
 // doesn't matter, and nor do repeats.
 pub fn Model.collect(edit self, held: [Quantity]) fails Problem {
@@ -54,7 +51,7 @@ pub fn Model.collect(edit self, held: [Quantity]) fails Problem {
 
   mark_held(edit @nodes, @occupied, held)
   trace_held(edit @nodes, @occupied, edit @path)
-  shorten_chains(edit @nodes, @occupied, edit @shortcuts)
+  shorten_chains(edit @nodes, @occupied)
   @sweep()
   proof means_are_centers(@nodes)
   proof only_junctions_remain(@nodes, @occupied, held)
@@ -187,41 +184,25 @@ fn trace_from(edit nodes: [Node], slot: Slot, edit path: List<Slot>) {
   }
 }
 
-fn shorten_chains(edit nodes: [Node], occupied: [Slot], edit shortcuts: List<Shortcut>) {
+fn shorten_chains(edit nodes: [Node], occupied: [Slot]) {
   proved require is_forest(nodes), is_centered(nodes), lists_used(occupied, nodes), is_traced(nodes)
   proved require has_branches(nodes)
   claim is_forest(nodes), is_centered(nodes), is_traced(nodes), same_but_links(nodes, old nodes)
   claim is_shortened(nodes), junctions_fork(nodes)
 
-  shortcuts.clear()
   for done, slot in occupied {
-    invariant every shortcut in shortcuts { is_shortcut(nodes, shortcut) }
     invariant every i in 0..done {
-      if is_below_chain(nodes, occupied[i]) {
-        any shortcut in shortcuts { shortcut.slot == occupied[i] }
+      if nodes[occupied[i]].mark.survives() {
+        has_surviving_parent(nodes, occupied[i]) and skips_chain(nodes, old nodes, occupied[i])
       }
     }
 
-    if nodes[slot].mark.survives()
-        and nodes[slot].parent is some(parent)
-        and nodes[parent].mark == :on_chain {
-      shortcuts.push(find_shortcut(nodes, slot))
-    }
-  }
-
-  for done, shortcut in shortcuts {
-    invariant every i in 0..done { has_shortcut(nodes, old nodes, shortcuts[i].slot) }
-    invariant every slot: Slot {
-      if slot < nodes.size {
-        identical(nodes[slot], (old nodes)[slot]) or has_shortcut(nodes, old nodes, slot)
-      }
+    invariant every i in done..occupied.size {
+      nodes[occupied[i]].parent == (old nodes)[occupied[i]].parent
     }
 
-    nodes[shortcut.slot].link(shortcut.parent, shortcut.rule)
-  }
-
-  prove every slot: Slot {
-    if is_used(nodes, slot) and nodes[slot].mark.survives() { has_shortcut(nodes, old nodes, slot) }
+    proof chain_top_is_same(nodes, old nodes, slot)
+    if nodes[slot].mark.survives() { shorten_chain(edit nodes, slot) }
   }
 
   prove every slot: Slot {
@@ -231,11 +212,13 @@ fn shorten_chains(edit nodes: [Node], occupied: [Slot], edit shortcuts: List<Sho
   }
 }
 
-// Combines the rules between a node and its nearest surviving ancestor.
-fn find_shortcut(nodes: [Node], slot: Slot) -> Shortcut {
+// Links a node straight to its nearest surviving ancestor, by combining the rules between them.
+fn shorten_chain(edit nodes: [Node], slot: Slot) {
   proved require is_forest(nodes), is_centered(nodes), is_traced(nodes)
   proved require is_used(nodes, slot), nodes[slot].mark.survives()
-  claim result.slot == slot, is_shortcut(nodes, result)
+  claim is_forest(nodes), is_centered(nodes), is_traced(nodes), same_but_links(nodes, old nodes)
+  claim every at in 0..nodes.size { at == slot or identical(nodes[at], (old nodes)[at]) }
+  claim has_surviving_parent(nodes, slot), skips_chain(nodes, old nodes, slot)
 
   var top = slot, rule = nodes[slot].rule
   while nodes[top].parent is some(parent) and nodes[parent].mark == :on_chain {
@@ -250,7 +233,7 @@ fn find_shortcut(nodes: [Node], slot: Slot) -> Shortcut {
     top = parent
   }
 
-  Shortcut { slot, parent: nodes[top].parent, rule }
+  nodes[slot].link(nodes[top].parent, rule)
 }
 
 fn Model.sweep(edit self) {

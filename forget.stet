@@ -76,10 +76,8 @@ pub type Model {
   occupied: List<Slot> = [],
   vacant: List<Slot> = [],
   last_serial: Int = 0,
-  epoch: Int = 0,  // A cached estimate is only good in the epoch in which it was made.
-  // These two are scratch space, which is kept to save allocating it.
-  path: List<Slot> = [],
-  shortcuts: List<Shortcut> = [],
+  epoch: Int = 0,         // A cached estimate is only good in the epoch in which it was made.
+  path: List<Slot> = [],  // This is scratch space, which is kept to save allocating it.
 }
   claim is_forest(@nodes)
   claim has_true_caches(@nodes, @epoch)

@@ -136,7 +136,7 @@ test "a running series reuses its memory" {
     last = model.add(last, walk)
     model.observe(model.add(last, walk), walk, F64(month))
     model.collect([first, last])
-    expect model.nodes.size <= 4 and model.path.size <= 4 and model.shortcuts.size <= 1
+    expect model.nodes.size <= 4 and model.path.size <= 4
     expect model.occupied.size + model.vacant.size == model.nodes.size
   }
 }

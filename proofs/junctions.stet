@@ -38,34 +38,28 @@ spec fn chain_bottom(nodes: [Node], slot: Slot) -> Slot {
   }
 }
 
-spec fn is_below_chain(nodes: [Node], slot: Slot) -> Bool {
-  is_used(nodes, slot)
-    and nodes[slot].mark.survives()
-    and parent_of(nodes, slot) is some(parent)
-    and nodes[parent].mark == :on_chain
-}
-
-// Whether it's a sound link from a survivor to the parent of its chain's top.
-spec fn is_shortcut(nodes: [Node], shortcut: Shortcut) -> Bool {
-  top = chain_top(nodes, shortcut.slot)
-  is_used(nodes, shortcut.slot)
-    and nodes[shortcut.slot].mark.survives()
-    and is_used(nodes, top)
-    and shortcut.parent == nodes[top].parent
-    and shortcut.rule.offset.is_zero()
-    and if shortcut.parent is some(parent) {
-      is_used(nodes, parent)
-        and nodes[parent].mark.survives()
-        and nodes[parent].rank.value < nodes[shortcut.slot].rank.value
-    } else {
-      nodes[shortcut.slot].mark == :held
-    }
-}
-
-// Whether a node's link is a shortcut through the nodes as they were before.
-spec fn has_shortcut(nodes: [Node], before: [Node], slot: Slot) -> Bool {
+// Whether the node has the parent that the top of its chain had before.
+spec fn skips_chain(nodes: [Node], before: [Node], slot: Slot) -> Bool {
   slot < nodes.size
-    and is_shortcut(before, Shortcut { slot, parent: nodes[slot].parent, rule: nodes[slot].rule })
+    and chain_top(before, slot) < before.size
+    and nodes[slot].parent == before[chain_top(before, slot)].parent
+}
+
+proof fn chain_top_is_same(nodes: [Node], before: [Node], slot: Slot) {
+  require same_but_links(nodes, before), is_forest(nodes), is_forest(before), is_used(nodes, slot)
+  require nodes[slot].parent == before[slot].parent
+  require every at, node in nodes {
+    if node.mark == :on_chain { node.parent == before[at].parent }
+  }
+
+  decreases depth_limit(nodes, slot)
+  claim chain_top(nodes, slot) == chain_top(before, slot)
+  claim is_used(nodes, chain_top(nodes, slot))
+  claim nodes[chain_top(nodes, slot)].parent == before[chain_top(nodes, slot)].parent
+
+  if nodes[slot].parent is some(parent) and nodes[parent].mark == :on_chain {
+    chain_top_is_same(nodes, before, parent)
+  }
 }
 
 proof fn chain_ends_at_survivor(nodes: [Node], slot: Slot) {
@@ -82,7 +76,7 @@ proof fn chain_ends_at_survivor(nodes: [Node], slot: Slot) {
 proof fn junction_keeps_branches(nodes: [Node], before: [Node], slot: Slot) {
   require is_forest(before), has_branches(before), same_but_links(nodes, before)
   require every at: Slot {
-    if is_used(nodes, at) and nodes[at].mark.survives() { has_shortcut(nodes, before, at) }
+    if is_used(nodes, at) and nodes[at].mark.survives() { skips_chain(nodes, before, at) }
   }
 
   require is_used(nodes, slot), nodes[slot].mark == :junction
