@@ -141,3 +141,26 @@ test "a series that grows with no noise keeps its forecast when its start is hel
     expect is_close(model.estimate(next), wanted)
   }
 }
+
+// The surveys pin the first month down to a variance of 1e-52, so a reading of it says nothing new.
+test "a late reading of the first month leaves the latest one alone" {
+  is_refused = each(false, true)
+  interest = Rule { slope: 1.05, offset: -5.0, noise_variance: 0.0 }
+  survey = Rule { noise_variance: 1.0 }
+  var model = Model.new()
+  first = model.start(100.0, 25.0)
+  var last = first
+  for month in 0..1200 {
+    last = model.add(last, interest)
+    model.observe(last, survey, F64(98 + month % 5))
+  }
+
+  before = model.estimate(last)
+  if is_refused {
+    expect model.observe(first, Rule { slope: 1e-20, noise_variance: 0.0 }, 1e300) fails :overflow
+  } else {
+    model.observe(first, survey, 101.0)
+  }
+
+  expect is_close(model.estimate(last), before)
+}
