@@ -160,7 +160,7 @@ pub fn Model.observe(edit self, quantity: Quantity, rule: Rule, value: F64) fail
     identical(@belief(quantity), (old self).belief_given(quantity, rule, value))
   }
 
-  claim if fails and is_valid { identical(@belief(quantity), (old self).belief(quantity)) }
+  claim if fails { @keeps_beliefs(old self) }
   claim if not is_valid { identical(self, old self) }
   claim keeps_neighbors(@nodes, old @nodes)
   claim @has_same(old self)
@@ -368,6 +368,9 @@ fn make_root(edit nodes: [Node], slot: Slot, edit path: List<Slot>) {
   claim nodes[slot].parent is none
   claim if is_centered(old nodes) { is_centered(nodes) }
   claim identical(uncached_deviation(nodes, slot), uncached_deviation(old nodes, slot))
+
+  // Steep slopes would multiply even the smallest change in a mean.
+  claim same_means(nodes, old nodes)
 
   var root = slot
   path.clear()

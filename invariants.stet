@@ -87,6 +87,14 @@ spec fn same_deviations(nodes: [Node], before: [Node]) -> Bool {
   }
 }
 
+spec fn same_means(nodes: [Node], before: [Node]) -> Bool {
+  every slot: Slot {
+    if is_used(before, slot) {
+      identical(uncached_deviation(nodes, slot).mean, uncached_deviation(before, slot).mean)
+    }
+  }
+}
+
 // A node's center is the mean that it had before.
 spec fn is_recentered(nodes: [Node], before: [Node], slot: Slot) -> Bool {
   slot < nodes.size
