@@ -57,8 +57,9 @@ pub fn Model.collect(edit self, held: [Quantity]) fails Problem {
   proof only_junctions_remain(@nodes, @occupied, held)
 }
 
-// Moves each node's center to its mean. Every offset is then 0, and stays 0 when rules are combined
-// or turned around, so the rest of the collection can't change a mean by even its last digit.
+// Moves each node's center to its mean. Every offset and anchor is then 0, and stays 0 when rules
+// are combined or turned around, so the rest of the collection can't change a mean by even its last
+// digit.
 fn Model.recenter(edit self) {
   claim same_quantities(@nodes, old @nodes), @occupied == old @occupied
   claim has_no_caches(@nodes, @epoch)
@@ -86,9 +87,9 @@ fn Model.recenter(edit self) {
 
   // This has to wait until all the deviations are known, since they're worked out from the offsets.
   for done, slot in @occupied {
-    invariant every i in 0..done { @nodes[@occupied[i]].rule.offset.is_zero() }
+    invariant every i in 0..done { @nodes[@occupied[i]].rule.is_centered() }
 
-    @nodes[slot].rule = @nodes[slot].rule.with_offset(wide.zero)
+    @nodes[slot].rule = @nodes[slot].rule.centered_on(wide.zero)
   }
 
   @epoch += 1
@@ -225,7 +226,7 @@ fn shorten_chain(edit nodes: [Node], slot: Slot) {
     invariant is_used(nodes, top),
       nodes[top].mark.is_traced(),
       nodes[top].rank.value <= nodes[slot].rank.value
-    invariant rule.offset.is_zero()
+    invariant rule.is_centered()
     invariant chain_top(nodes, top) == chain_top(nodes, slot)
     decreases depth_limit(nodes, top)
 

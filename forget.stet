@@ -144,8 +144,7 @@ pub fn Model.add(edit self, parent: Quantity, rule: Rule) -> Quantity fails Prob
   link = Link.of(rule)
   prior = gaussian.predict(@nodes[slot].uncentered(from), link)
   if not prior.fits_floats() { fail :overflow }
-  centered = link.with_offset(wide.zero.minus(link.slope.times(from.mean)))
-  @insert(slot, centered, prior.mean, prior.with_mean(wide.zero))
+  @insert(slot, link.centered_on(from.mean), prior.mean, prior.with_mean(wide.zero))
 }
 
 // Absorbs a reading that follows from `quantity` by `rule`, and turned out to be `value`. To
@@ -169,20 +168,20 @@ pub fn Model.observe(edit self, quantity: Quantity, rule: Rule, value: F64) fail
   check_rule(rule)
   if not value.is_finite() { fail :not_finite }
   slot = @slot_of(quantity)
-  @epoch += 1
-  make_root(edit @nodes, slot, edit @path)
-
-  edit node = @nodes[slot]
+  deviation = deviation_of(edit @nodes, slot, @epoch, edit @path)
   link = Link.of(rule)
-  expected = gaussian.predict(node.uncentered(node.as_root()), link)
+  expected = gaussian.predict(@nodes[slot].uncentered(deviation), link)
   if not expected.fits_floats() { fail :overflow }
 
   // Such a reading either says nothing or is impossible, and rounding can hide which.
   if expected.is_certain() { fail :already_known }
 
-  updated = node.deviation_given(node.as_root(), link, value)
-  if not node.uncentered(updated).fits_floats() { fail :overflow }
-  node.rule = gaussian.standalone(updated)
+  updated = @nodes[slot].deviation_given(deviation, link, value)
+  if not @nodes[slot].uncentered(updated).fits_floats() { fail :overflow }
+
+  @epoch += 1
+  make_root(edit @nodes, slot, edit @path)
+  @nodes[slot].rule = gaussian.standalone(updated)
 }
 
 // Returns a quantity's mean and variance. It edits the model only to cache its work, which never
@@ -387,7 +386,7 @@ fn make_root(edit nodes: [Node], slot: Slot, edit path: List<Slot>) {
 
   for left, child in reverse path {
     invariant is_path(nodes, slot, path[..left], root), nodes[root].parent is none
-    invariant leads_to(old nodes, slot, root)
+    invariant leads_to(old nodes, slot, root), same_means(nodes, old nodes)
     invariant identical(nodes[root].as_root(), uncached_deviation(old nodes, root))
 
     proof path_keeps_deviation(nodes, old nodes, slot, path[..left + 1], root)
@@ -406,7 +405,7 @@ inline fn turn_link(edit nodes: [Node], root: Slot, child: Slot) {
   }
 
   claim if is_centered(old nodes) { is_centered(nodes) }
-  claim nodes[child].parent is none
+  claim nodes[child].parent is none, same_means(nodes, old nodes)
   claim identical(nodes[child].as_root(), uncached_deviation(old nodes, child))
 
   from = nodes[root].as_root()
@@ -415,6 +414,7 @@ inline fn turn_link(edit nodes: [Node], root: Slot, child: Slot) {
   nodes[root].link(child, backward)
   nodes[child].link(none, gaussian.standalone(forward))
   nodes[child].rank = proof_only(Rank { value: nodes[root].rank.value - 1 })
+  proof turning_keeps_means(nodes, old nodes, root, child)
 }
 
 fn Node.link(edit self, parent: Slot?, rule: Link) {
@@ -433,5 +433,5 @@ fn Node.deviation_given(self, deviation: Curve, reading: Link, value: F64) -> Cu
   proved require value.is_finite()
 
   surprise = Wide.of(value).minus(reading.slope.times(@center).plus(reading.offset))
-  gaussian.condition(deviation, reading.with_offset(wide.zero), surprise)
+  gaussian.condition(deviation, reading.centered_on(wide.zero), surprise)
 }

@@ -21,9 +21,12 @@ pub fn Rule.is_finite(self) -> Bool {
 pub type Curve { pub readonly mean: Wide, pub readonly variance: Wide }
   claim @variance.sign() >= 0
 
-// A Rule, in wide numbers.
+// A Rule, in wide numbers. It says that a child is `slope * (parent - anchor) + offset`, plus
+// noise. The anchor could be folded into the offset, but that would round, and a long run of steep
+// slopes would multiply the error. This way, a parent that's at the anchor gives just the offset.
 pub type Link {
   pub readonly slope: Wide,
+  pub readonly anchor: Wide = wide.zero,
   pub readonly offset: Wide,
   pub readonly noise_variance: Wide,
 }
@@ -55,7 +58,11 @@ pub fn Curve.is_certain(self) -> Bool { @variance.is_zero() }
 
 pub fn Curve.with_mean(self, mean: Wide) -> Curve { Curve { ..self, mean } }
 
-pub fn Link.with_offset(self, offset: Wide) -> Link { Link { ..self, offset } }
+// Returns a link with the same slope and noise, which gives a mean of 0 for a parent at `anchor`.
+pub fn Link.centered_on(self, anchor: Wide) -> Link { Link { ..self, anchor, offset: wide.zero } }
+
+// Whether a parent's mean of 0 gives its child a mean of 0, with no term to round.
+pub spec fn Link.is_centered(self) -> Bool { @anchor.is_zero() and @offset.is_zero() }
 
 // Returns the link of a quantity that depends on nothing.
 pub fn standalone(curve: Curve) -> Link {
@@ -72,24 +79,26 @@ pub fn predict(parent: Curve, link: Link) -> Curve {
     == (link.noise_variance.is_zero() and (link.slope.is_zero() or parent.is_certain()))
 
   Curve {
-    mean: link.slope.times(parent.mean).plus(link.offset),
+    mean: link.slope.times(parent.mean.minus(link.anchor)).plus(link.offset),
     variance: link.slope.times(link.slope.times(parent.variance)).plus(link.noise_variance),
   }
 }
 
 // Returns one link that has the effect of `first` followed by `second`.
 pub fn combine(first: Link, second: Link) -> Link {
-  claim if first.offset.is_zero() and second.offset.is_zero() { result.offset.is_zero() }
+  claim if first.is_centered() and second.is_centered() { result.is_centered() }
 
   // Rounding never cuts a quantity off from its ancestor.
   claim result.slope.is_zero() == (first.slope.is_zero() or second.slope.is_zero())
 
-  Link { ..standalone(predict(first.own_part(), second)), slope: first.slope.times(second.slope) }
+  rest = standalone(predict(first.own_part(), second))
+  Link { ..rest, slope: first.slope.times(second.slope), anchor: first.anchor }
 }
 
 // Turns a link around by Bayes' theorem. The result says how the parent depends on the child.
 pub fn invert(parent: Curve, link: Link) -> Link {
-  claim if parent.mean.is_zero() and link.offset.is_zero() { result.offset.is_zero() }
+  claim if parent.mean.is_zero() and link.is_centered() { result.is_centered() }
+  claim identical(predict(predict(parent, link), result).mean, parent.mean)
 
   // Rounding never cuts a parent off from its child, or ties it exactly to a noisy one.
   claim result.slope.is_zero() == (link.slope.is_zero() or parent.is_certain())
@@ -99,12 +108,11 @@ pub fn invert(parent: Curve, link: Link) -> Link {
   child = predict(parent, link)
   if child.is_certain() { return standalone(parent) }
 
-  gain = link.slope.times(parent.variance).over(child.variance)
-  noise_share = link.noise_variance.over(child.variance)
   Link {
-    slope: gain,
-    offset: parent.mean.times(noise_share).minus(gain.times(link.offset)),
-    noise_variance: parent.variance.times(noise_share),
+    slope: link.slope.times(parent.variance).over(child.variance),
+    anchor: child.mean,
+    offset: parent.mean,
+    noise_variance: parent.variance.times(link.noise_variance.over(child.variance)),
   }
 }
 

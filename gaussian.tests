@@ -16,7 +16,7 @@ test "an inverted rule leads back to the parent, and inverts to the first rule" 
   backward = invert(parent, doubling)
   expect predict(child, backward) == parent
   expect invert(child, backward).slope.rounded().is_near(2.0, 1e-15)
-  expect invert(child, backward).offset.rounded().is_near(1.0, 1e-14)
+  expect predict(curve(0.0, 0.0), invert(child, backward)).mean.rounded().is_near(1.0, 1e-14)
   expect invert(child, backward).noise_variance.rounded().is_near(4.0, 1e-15)
 }
 

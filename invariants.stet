@@ -112,10 +112,10 @@ spec fn has_means_at_centers(nodes: [Node]) -> Bool {
   }
 }
 
-// No rule has an offset.
+// No rule has an offset or an anchor.
 spec fn is_centered(nodes: [Node]) -> Bool {
   every node in nodes {
-    if node.is_used { node.rule.offset.is_zero() }
+    if node.is_used { node.rule.is_centered() }
   }
 }
 

@@ -71,7 +71,6 @@ pub fn Wide.plus(self, other: Wide) -> Wide {
 
 pub fn Wide.minus(self, other: Wide) -> Wide {
   claim if identical(self, other) { result.is_zero() }
-  claim if @is_zero() { other.plus(result).is_zero() }
 
   if other.is_zero() { self } else { @plus(Wide { ..other, digits: -other.digits }) }
 }

@@ -56,6 +56,41 @@ proof fn path_keeps_deviation(
   }
 }
 
+// Only the link between `first` and `second` has changed, and both have the means that they had.
+spec fn is_turned(nodes: [Node], before: [Node], first: Slot, second: Slot) -> Bool {
+  nodes.size == before.size and every slot: Slot {
+    if slot == first or slot == second {
+      identical(uncached_deviation(nodes, slot).mean, uncached_deviation(before, slot).mean)
+    } else {
+      slot >= nodes.size or identical(nodes[slot], before[slot])
+    }
+  }
+}
+
+proof fn turning_keeps_mean(nodes: [Node], before: [Node], first: Slot, second: Slot, slot: Slot) {
+  require is_forest(nodes), is_forest(before), is_turned(nodes, before, first, second)
+  require is_used(before, slot)
+  decreases depth_limit(before, slot)
+  claim identical(uncached_deviation(nodes, slot).mean, uncached_deviation(before, slot).mean)
+
+  if before[slot].parent is some(parent) {
+    turning_keeps_mean(nodes, before, first, second, parent)
+  }
+}
+
+proof fn turning_keeps_means(nodes: [Node], before: [Node], first: Slot, second: Slot) {
+  require is_forest(nodes), is_forest(before), is_turned(nodes, before, first, second)
+  claim same_means(nodes, before)
+
+  prove every slot: Slot {
+    if is_used(before, slot) {
+      identical(uncached_deviation(nodes, slot).mean, uncached_deviation(before, slot).mean)
+    }
+  } by {
+    turning_keeps_mean(nodes, before, first, second, slot)
+  }
+}
+
 proof fn deviation_is_zero(nodes: [Node], slot: Slot) {
   require is_forest(nodes), is_centered(nodes), is_used(nodes, slot)
   decreases depth_limit(nodes, slot)
