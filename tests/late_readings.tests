@@ -1,26 +1,33 @@
 // Series with no noise, in which a slope multiplies any error in a mean month after month. The
-// other random tests allow for that. Here each month is surveyed, which keeps the means well
-// defined, so each has to be within the tolerance of its own size.
+// tolerance of the other random tests grows with that, and this one's doesn't.
 
 import forget { Model, Quantity, Rule }
 import random
 import ./exact { Reference }
 
 const tolerance = 1e-9
+
+// A reading's shift in an early month is rounded to that month's digits before the slopes multiply
+// it. The error is greatest where the shift is about one last digit, and is then half of the
+// digits.
+const mean_tolerance = 1e-8
+
 const level = 100.0
 const survey = Rule { noise_variance: 1.0 }
 const slopes: List<F64> = [1.05, 7.0, -30.0, 1000.0, 0.125, -0.001]
 
-test "readings of any month, in any order, leave every mean as exact arithmetic does" (seed: u32) {
+test "readings of any month, in any order, don't multiply the error in a mean" (seed: u32) {
   var rng = random.new(seed), model = Model.new(), reference = Reference.new()
   slope = slopes[rng.below(slopes.size)]
   rule = Rule { slope, offset: level - slope * level, noise_variance: 0.0 }
   var months: List<Quantity> = [model.start(level, 25.0)], held: List<Int> = [0]
+  var largest = level  // The largest size that a mean has had.
   reference.start(level, 25.0)
 
   for latest in 1..=14 {
     months.push(model.add(months[latest - 1], rule))
     reference.add(latest - 1, rule)
+    largest = max(largest, reference.estimate(latest).mean.abs())
     late = rng.sample(held, rng.below(2))
     for month in [latest] + late {
       value = level + F64(rng.between(-20, 20)) / 8.0
@@ -36,7 +43,7 @@ test "readings of any month, in any order, leave every mean as exact arithmetic 
     held.push(latest)
     for month in held {
       (found, exact) = (model.estimate(months[month]), reference.estimate(month))
-      expect found.mean.is_near(exact.mean, tolerance * exact.mean.abs())
+      expect found.mean.is_near(exact.mean, mean_tolerance * largest)
       expect found.variance.is_near(exact.variance, tolerance * exact.variance)
     }
   }
