@@ -176,7 +176,8 @@ pub fn Model.observe(edit self, quantity: Quantity, rule: Rule, value: F64) fail
   // Such a reading either says nothing or is impossible, and rounding can hide which.
   if expected.is_certain() { fail :already_known }
 
-  updated = @nodes[slot].deviation_given(deviation, link, value)
+  surprise = Wide.of(value).minus(link.slope.times(@nodes[slot].center).plus(link.offset))
+  updated = gaussian.condition(deviation, link.centered_on(wide.zero), surprise)
   if not @nodes[slot].uncentered(updated).fits_floats() { fail :overflow }
 
   @epoch += 1
@@ -250,9 +251,10 @@ spec fn Model.belief_given(self, quantity: Quantity, rule: Rule, value: F64) -> 
   require @has(quantity), is_usable(rule), value.is_finite()
 
   node = @nodes[quantity.slot]
-  node.uncentered(
-    node.deviation_given(uncached_deviation(@nodes, quantity.slot), Link.of(rule), value)
-  )
+  link = Link.of(rule)
+  surprise = Wide.of(value).minus(link.slope.times(node.center).plus(link.offset))
+  deviation = uncached_deviation(@nodes, quantity.slot)
+  node.uncentered(gaussian.condition(deviation, link.centered_on(wide.zero), surprise))
 }
 
 // Whether a reading is uncertain, and floats can hold its forecast and the estimate that it leads
@@ -426,12 +428,4 @@ fn Node.as_root(self) -> Curve { @rule.own_part() }
 
 fn Node.uncentered(self, deviation: Curve) -> Curve {
   deviation.with_mean(@center.plus(deviation.mean))
-}
-
-// Returns what a node's deviation becomes, once a reading has come out as `value`.
-fn Node.deviation_given(self, deviation: Curve, reading: Link, value: F64) -> Curve {
-  proved require value.is_finite()
-
-  surprise = Wide.of(value).minus(reading.slope.times(@center).plus(reading.offset))
-  gaussian.condition(deviation, reading.centered_on(wide.zero), surprise)
 }
