@@ -164,3 +164,54 @@ test "a late reading of the first month leaves the latest one alone" {
 
   expect is_close(model.estimate(last), before)
 }
+
+const rounding_per_step = 1e-15
+
+// Each month's change is just under half of the last digit, so all of it is lost.
+test "rounding that always goes the same way grows by under 1e-15 a step" {
+  (added, reading_variance) = each((1.1e-16, 1e300), (0.0, 1e16))
+  var model = Model.new()
+  var last = model.start(1.0, 1.0)
+  for _ in 0..months {
+    last = model.add(last, Rule { offset: added, noise_variance: added })
+    model.observe(last, Rule { noise_variance: reading_variance }, 0.0)
+    model.collect([last])
+  }
+
+  wanted = 1.0 + F64(months) * (added - 1.0 / reading_variance)
+  expect model.estimate(last).mean.is_near(wanted, rounding_per_step * F64(months))
+  expect model.estimate(last).variance.is_near(wanted, rounding_per_step * F64(months))
+}
+
+test "so does the rounding in a rule that's turned around again and again" (seed: u32) {
+  steps = 2000
+  says_nothing = Rule { slope: 0.0, noise_variance: 1.0 }
+  var model = Model.new(), rng = random.new(seed)
+  first = model.start(rng.normal(), rng.normal().exp())
+  noise_variance = F64(rng.below(2)) * (8.0 * rng.normal()).exp()
+  pair = [first, model.add(first, Rule { slope: rng.normal(), offset: 1.0, noise_variance })]
+  before = pair.map(quantity => model.estimate(quantity))
+  for step in 0..steps { model.observe(pair[step % 2], says_nothing, 0.0) }
+  for i, wanted in before {
+    found = model.estimate(pair[i])
+    expect found.mean == wanted.mean
+    expect found.variance.is_near(wanted.variance, rounding_per_step * F64(steps) * wanted.variance)
+  }
+}
+
+// The two are equal in exact arithmetic. README.md warns of this.
+test "a twin that grows with no noise, and isn't read, has only the precision of its terms" {
+  growth = Rule { slope: 1.7, noise_variance: 0.0 }
+  var model = Model.new(), largest_term = 1.0
+  var twins = List.filled(2, model.start(0.0, 1.0))
+  for _ in 0..100 {
+    for edit twin in twins { twin = model.add(twin, growth) }
+    model.observe(twins[0], Rule { noise_variance: 1.0 }, 0.7)
+    model.collect(twins)
+
+    largest_term *= growth.slope
+    (read_twin, other) = (model.estimate(twins[0]), model.estimate(twins[1]))
+    expect other.mean.is_near(read_twin.mean, rounding_per_step * largest_term)
+    expect other.variance.is_near(read_twin.variance, tolerance * read_twin.variance)
+  }
+}
