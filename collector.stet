@@ -226,7 +226,6 @@ fn shorten_chain(edit nodes: [Node], slot: Slot) {
     invariant is_used(nodes, top),
       nodes[top].mark.is_traced(),
       nodes[top].rank.value <= nodes[slot].rank.value
-    invariant rule.is_centered()
     invariant chain_top(nodes, top) == chain_top(nodes, slot)
     decreases depth_limit(nodes, top)
 
