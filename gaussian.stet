@@ -88,8 +88,11 @@ pub fn predict(parent: Curve, link: Link) -> Curve {
 pub fn combine(first: Link, second: Link) -> Link {
   claim if first.is_centered() and second.is_centered() { result.is_centered() }
 
-  // Rounding never cuts a quantity off from its ancestor.
+  // Rounding never cuts a quantity off from its ancestor, or loses the noise between them.
   claim result.slope.is_zero() == (first.slope.is_zero() or second.slope.is_zero())
+  claim result.noise_variance.is_zero()
+    == (second.noise_variance.is_zero()
+      and (second.slope.is_zero() or first.noise_variance.is_zero()))
 
   rest = standalone(predict(first.own_part(), second))
   Link { ..rest, slope: first.slope.times(second.slope), anchor: first.anchor }

@@ -8,7 +8,8 @@ expect condition(parent, doubling, Wide.of(29.0)) == curve(13.0, 0.75)
 
 test "a combined rule does the work of both" {
   second = Link.of(Rule { slope: -3.0, offset: 5.0, noise_variance: 0.5 })
-  expect predict(parent, combine(doubling, second)) == predict(predict(parent, doubling), second)
+  first = each(doubling, doubling.centered_on(Wide.of(4.0)))
+  expect predict(parent, combine(first, second)) == predict(predict(parent, first), second)
 }
 
 test "an inverted rule leads back to the parent, and inverts to the first rule" {
