@@ -1,20 +1,12 @@
 # Notes
 
 ## Open questions about the spec
-- **What is the rounding tolerance?** The spec asks for one and gives no number. We chose one part in
-  a billion, and README.md says of what. That holds for a million steps, and then loosens by up to
-  1e-15 a step. A fixed tolerance for longer runs would take numbers with more digits.
-- **Should a mean be refused when rounding has swamped it?** Long runs of steep slopes with no noise
-  multiply rounding errors, and README.md has a case that gives 743,353 where 1.11 is right. Today
-  that's returned, and README.md warns of it. Refusing it would take an error bound for each
-  quantity, and would also refuse some answers that are right.
-- **Should a model refuse another model's quantity?** The spec doesn't say. Today it may take one
-  for its own, and answer about the wrong quantity. Telling them apart would take an id for each
-  model, from the caller or from a source of random numbers.
-- **How does a program say what it holds?** The spec says that the package traces, so the program
-  passes the quantities that it holds to `collect`. Nothing is collected at any other time.
-- **When is an observation folded in?** The spec lists that among the collector's jobs. We do it as
-  the observation arrives, so an observation takes no memory and a collection can't count it again.
+- **May a save be refused for numbers that no real history reaches?** The ticket gives no limit. But
+  forged bytes could start a model at the very end of its 64-bit counts, where it would crash or give
+  wrong variances. So `restore` refuses, as damaged, a count of quantities or a total of exponents
+  past 1e17, which takes years of nonstop calls to reach. The price is that a model forged near that
+  limit can grow past it, and then its own saves are refused too. Closing that gap would take counts
+  of unlimited size, which would slow every call.
 
 ## Rules that must always hold
 1. Collecting doesn't change the mean or the variance of a quantity that I hold, beyond the stated
@@ -28,6 +20,15 @@
 7. A call that's refused adds nothing, absorbs nothing, changes no estimate and forgets nothing, not
    even how one quantity depends on another.
 8. I can always collect the quantities that I hold, whatever the model has been told.
+9. I can always save the quantities that I hold, and saving leaves the model unchanged.
+10. Stopping and restoring every month gives exactly the answers of a job that collects the same
+    quantities and keeps running, so each observation still counts once.
+11. A save with any one byte changed, or any part of its end missing, is always refused, and never
+    gives me a wrong estimate.
+12. A handle from before a save is never mistaken for a quantity of the restored model.
+13. No bytes can make `restore` crash, hang or take memory out of proportion to their length, and any
+    model that it gives keeps these rules.
+14. Every later version restores what an earlier one saved.
 
 ## Other rules
 - A noiseless reading that the model could already predict exactly is refused even if it agrees,
@@ -40,3 +41,8 @@
 - `add` and `observe` don't look at the estimates of other quantities. If an observation pushes
   another's mean out of range, only calls on that quantity can fail with `overflow`, and only until
   it comes back.
+- A save whose version has been altered is `damaged`. Only one that passes the damage check can be
+  of an `unknown_version`.
+- Names are compared byte for byte, and come back in the order of their bytes.
+- A handle that the original gives out after a save, or that comes from another restore of the same
+  bytes, is another model's, and keeping it apart is the caller's job.
