@@ -7,9 +7,12 @@ pub module
 
 must only panic explicitly
 
-part collector, invariants, proofs/estimates, proofs/junctions, proofs/marks
+part collector, saving, invariants, proofs/estimates, proofs/junctions, proofs/marks
 
+import bytes
+import ./envelope
 import ./gaussian { Curve, Link }
+import ./snapshot { SavedNode, Snapshot }
 import ./wide { Wide }
 
 // The mean and the variance of a quantity, given all the observations so far.
