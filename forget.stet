@@ -23,7 +23,14 @@ pub type Estimate = gaussian.Estimate
 pub type Rule = gaussian.Rule
 
 // Why a call was refused.
-pub type Problem = not_finite | negative_variance | forgotten | already_known | overflow
+pub type Problem =
+  | not_finite
+  | negative_variance
+  | forgotten
+  | already_known
+  | overflow
+  | damaged
+  | unknown_version
 
 Problem is Shown {
   fn text(self) -> Text {
@@ -33,6 +40,8 @@ Problem is Shown {
       :forgotten => "the model doesn't hold that quantity"
       :already_known => "the model already knows exactly what that reading must be"
       :overflow => "a result is too large for a 64-bit float"
+      :damaged => "the bytes aren't an intact save of a model"
+      :unknown_version => "the save is in a format version that this package doesn't know"
     }
   }
 }
@@ -47,7 +56,8 @@ Quantity is Equal
 // A position in `Model.nodes`.
 type Slot = u32
 
-// Serial numbers start at 1 and are never reused, so an old Quantity can't find a new node.
+// Serial numbers start at 1 and are never reused, even by a restored model, so an old Quantity
+// can't find a new node.
 const no_serial = 0
 
 // The nodes form a forest, with a tree for each series. A node's rule says how it depends on its

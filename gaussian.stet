@@ -48,6 +48,13 @@ pub fn Link.of(rule: Rule) -> Link {
   }
 }
 
+// Returns a link with no offset or anchor.
+pub fn Link.centered(slope: Wide, noise_variance: Wide) -> Link {
+  proved require noise_variance.sign() >= 0
+
+  Link { slope, offset: wide.zero, noise_variance }
+}
+
 pub fn Curve.rounded(self) -> Estimate {
   Estimate { mean: @mean.rounded(), variance: @variance.rounded() }
 }

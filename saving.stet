@@ -12,6 +12,44 @@ pub fn Model.save(self, names: Map<Text, Quantity>) -> List<u8> fails Problem {
   envelope.seal(snapshot.version, bytes.encode(kept.snapshot(held)))
 }
 
+// Returns a new model from what `save` returned, and the quantity for each name. The new model
+// refuses every quantity from before the save.
+pub fn Model.restore(saved: [u8]) -> (Model, Map<Text, Quantity>) fails Problem {
+  contents = envelope.open(saved) else fail :damaged
+  if contents.version != snapshot.version { fail :unknown_version }
+  found = bytes.try_decode<Snapshot>(contents.body) else fail :damaged
+
+  // Anyone can make a checksum match, so nothing that was read is taken on trust.
+  if not found.is_in_range() { fail :damaged }
+  depths = found.depths() else fail :damaged
+  first_serial = found.last_serial + 1
+  nodes = List.filled_by(
+    found.nodes.size,
+    at => Node.restored(found.nodes[at], first_serial + at, depths[at]),
+  )
+  var model = Model.of(nodes, found.last_serial + nodes.size)
+  var names = Map<Text, Quantity>()
+  for name, slot in found.names { names[name] = Quantity { slot, serial: first_serial + slot } }
+
+  // A real save has been collected already, so this only forgets the junctions' serial numbers.
+  model.collect(names.values())
+  if model.size() != found.nodes.size { fail :damaged }
+  (model, names)
+}
+
+fn Node.restored(saved: SavedNode, serial: Int, depth: Int) -> Node {
+  rule = Link.centered(saved.slope, saved.noise_variance)
+  Node {
+    parent: saved.parent,
+    rule,
+    center: saved.mean,
+    serial,
+    cached: rule.own_part(),
+    cached_epoch: 0,
+    rank: proof_only(Rank { value: depth }),
+  }
+}
+
 // Returns a copy that has no vacant slots, and the same names for its quantities. A plain copy
 // would take time in proportion to the largest size that the model has ever had.
 fn Model.packed(self, names: Map<Text, Quantity>) -> (Model, Map<Text, Quantity>) {

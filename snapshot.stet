@@ -8,6 +8,10 @@ import ./wide { Wide }
 
 pub const version: u32 = 1
 
+// A real model would take years of nonstop calls to count this far. A forged one that began much
+// further on could run out of serial numbers.
+const max_count = 100_000_000_000_000_000
+
 // A node's place in `Snapshot.nodes`.
 pub type Position = u32
 
@@ -23,3 +27,38 @@ pub data Snapshot {
 }
 
 pub Snapshot is Bytes
+
+// Whether each number is one that a model could have saved.
+pub fn Snapshot.is_in_range(self) -> Bool {
+  0 <= @last_serial <= max_count
+    and @nodes.size <= 1 << 32
+    and @nodes.all(node => node.is_in_range(@nodes.size))
+    and @names.all((_, position) => position < @nodes.size)
+}
+
+fn SavedNode.is_in_range(self, node_count: Size) -> Bool {
+  not @noise_variance.is_negative()
+    and if @parent is some(parent) { parent < node_count } else { @slope.is_zero() }
+}
+
+// Returns the number of links between each node and its root, or none if some links form a loop.
+pub fn Snapshot.depths(self) -> List<Int>? {
+  // A node with a parent has a depth of 0 until it has been worked out.
+  var depths = List.filled(@nodes.size, 0), path = List<Int>()
+  for first in 0..@nodes.size {
+    var at = first
+    path.clear()
+    while depths[at] == 0 and @nodes[at].parent is some(parent) {
+      if path.size == @nodes.size { return none }
+      path.push(at)
+      at = parent
+    }
+
+    for below in reverse path {
+      depths[below] = depths[at] + 1
+      at = below
+    }
+  }
+
+  depths
+}

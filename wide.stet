@@ -54,6 +54,8 @@ pub fn Wide.rounded(self) -> F64 {
 
 pub fn Wide.is_zero(self) -> Bool { @digits == 0.0 }
 
+pub fn Wide.is_negative(self) -> Bool { @digits < 0.0 }
+
 pub spec fn Wide.sign(self) -> Int { sign_of(@digits) }
 
 spec fn sign_of(x: F64) -> Int {

@@ -2,6 +2,12 @@ import forget { Estimate, Model, Quantity, Rule }
 
 const walk = Rule { noise_variance: 1.0 }
 
+const exactly = Rule { noise_variance: 0.0 }
+
+fn is_close(found: Estimate, mean: F64, variance: F64) -> Bool {
+  found.mean.is_near(mean, 1e-9 * mean.abs()) and found.variance.is_near(variance, 1e-9 * variance)
+}
+
 type Country { model: Model, nation: Quantity, regions: List<Quantity> }
 
 fn Country.new() -> Country {
@@ -53,4 +59,123 @@ test "a save takes at most 100 bytes, plus 200 and its length for each name" {
   }
 
   expect model.save(names).size <= allowed
+}
+
+test "a job that restores every month gives the answers of one that keeps running" {
+  growth = Rule { slope: 1.01, noise_variance: 0.25 }
+  survey = Rule { noise_variance: 4.0 }
+  var running = Model.new()
+  base = running.start(100.0, 25.0)
+  var latest = base, model = copy running, held = Map<Text, Quantity>()
+  held["base"] = base
+  held["latest"] = base
+  for reading in [102.0, 104.5, 103.9] {
+    latest = running.add(latest, growth)
+    running.observe(latest, survey, reading)
+    running.collect([base, latest])
+
+    held["latest"] = model.add(held["latest"], growth)
+    model.observe(held["latest"], survey, reading)
+    (model, held) = Model.restore(model.save(held))
+  }
+
+  expect model.size() == 2
+  expect is_close(model.estimate(held["base"]), 101.330355841, 1.552175775)
+  expect is_close(model.estimate(held["latest"]), 104.417343379, 1.433017339)
+  expect model.estimate(held["base"]) == running.estimate(base)
+  expect model.estimate(held["latest"]) == running.estimate(latest)
+}
+
+test "restored regions still share news through the nation that wasn't named" {
+  (count, size) = each((3, 4), (2, 2))
+  country = Country.new()
+  var (model, held) = Model.restore(country.model.save(Map.of_pairs(country.names()[..count])))
+  expect model.size() == size and held.size == count and held.has("côte ouest") == (count == 3)
+  model.observe(held["north"], walk, 106.0)
+  expect is_close(model.estimate(held["north"]), 105.0, 5.0 / 6.0)
+  expect is_close(model.estimate(held["south"]), 104.0, 7.0 / 3.0)
+}
+
+test "a restored model refuses every handle from before the save" {
+  country = Country.new()
+  var (model, _) = Model.restore(country.model.save(Map.of_pairs(country.names()[..each(2, 3)])))
+  for _ in 0..=10 {
+    for earlier in country.regions + [country.nation] {
+      expect model.estimate(earlier) fails :forgotten
+    }
+
+    _ = model.start(0.0, 1.0)
+  }
+}
+
+test "each restore gives a model of its own, in which a quantity keeps all its names" {
+  var original = Model.new()
+  first = original.start(0.0, 1.0)
+  original.observe(first, walk, 2.0)
+  second = original.start(5.0, 0.0)
+  saved = original.save(Map.of_pairs([("a", first), ("", first), ("b", second)]))
+  var restored = List.filled_by(2, _ => Model.restore(saved))
+  for edit (model, held) in restored {
+    expect model.size() == 2 and held["a"] == held[""]
+    expect model.observe(held["b"], exactly, 5.0) fails :already_known
+  }
+
+  restored[0].0.observe(restored[0].1["a"], walk, 4.0)
+  expect is_close(restored[0].0.estimate(restored[0].1["a"]), 2.0, 1.0 / 3.0)
+  expect is_close(restored[1].0.estimate(restored[1].1["a"]), 1.0, 0.5)
+}
+
+test "any text is a name" (name: Text) {
+  var model = Model.new()
+  names = Map.of_pairs([(name, model.start(0.0, 1.0))])
+  expect Model.restore(model.save(names)).1.keys() == [name]
+}
+
+test "a variance that's too small for a float is saved" {
+  var original = Model.new()
+  var last = original.start(3.0, 1.0)
+  for _ in 0..600 { last = original.add(last, Rule { ..exactly, slope: 0.5 }) }
+  expect original.estimate(last).variance == 0.0
+
+  var (model, held) = Model.restore(original.save(Map.of_pairs([("last", last)])))
+  last = held["last"]
+  for _ in 0..600 { last = model.add(last, Rule { ..exactly, slope: 2.0 }) }
+  expect model.estimate(last) == Estimate { mean: 3.0, variance: 1.0 }
+}
+
+test "a mean that's too large for a float is saved, and can come back" {
+  var original = Model.new()
+  x = original.start(0.0, 1.0)
+  y = original.add(x, Rule { ..walk, slope: 1e100 })
+  original.observe(x, walk, 2e300)
+
+  var (model, held) = Model.restore(original.save(Map.of_pairs([("x", x), ("y", y)])))
+  expect model.estimate(held["y"]) fails :overflow
+  model.observe(held["x"], exactly, 0.0)
+  expect model.estimate(held["y"]) == Estimate { mean: 0.0, variance: 1.0 }
+}
+
+test "a save with no names restores to an empty model" {
+  country = Country.new()
+  var (model, held) = Model.restore(country.model.save(Map()))
+  expect model.size() == 0 and held.is_empty()
+  fresh = model.start(1.0, 2.0)
+  expect model.estimate(fresh) == Estimate { mean: 1.0, variance: 2.0 }
+  expect not model.has(country.nation)
+}
+
+test "bytes that are cut short, extended, altered or never were a save are refused" {
+  country = Country.new()
+  saved = country.model.save(Map.of_pairs(country.names()))
+  for at in 0..saved.size {
+    expect Model.restore(saved[..at]) fails :damaged
+    for bit in 0..8 {
+      var flipped = copy saved
+      flipped[at] ^= u8(1 << bit)
+      expect Model.restore(flipped) fails :damaged
+    }
+  }
+
+  expect Model.restore(saved + [0]) fails :damaged
+  expect Model.restore("hello") fails :damaged
 }
