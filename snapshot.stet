@@ -9,7 +9,8 @@ import ./wide { Wide }
 pub const version: u32 = 1
 
 // A real model would take years of nonstop calls to count this far. A forged one that began much
-// further on could run out of serial numbers.
+// further on could run out of serial numbers, or saturate a wide number's scale and give wrong
+// answers.
 const max_count = 100_000_000_000_000_000
 
 // A node's place in `Snapshot.nodes`.
@@ -34,12 +35,27 @@ pub fn Snapshot.is_in_range(self) -> Bool {
     and @nodes.size <= 1 << 32
     and @nodes.all(node => node.is_in_range(@nodes.size))
     and @names.all((_, position) => position < @nodes.size)
+    and has_room_to_combine(@nodes)
 }
 
 fn SavedNode.is_in_range(self, node_count: Size) -> Bool {
-  not @noise_variance.is_negative()
+  scale_size(@mean) <= max_count
+    and not @noise_variance.is_negative()
     and if @parent is some(parent) { parent < node_count } else { @slope.is_zero() }
 }
+
+// Combining rules adds up their scales, so it's the total that has to be in range.
+fn has_room_to_combine(nodes: [SavedNode]) -> Bool {
+  var total: i128 = 0
+  for node in nodes {
+    total += scale_size(node.slope) + scale_size(node.noise_variance)
+    if total > max_count { return false }
+  }
+
+  true
+}
+
+fn scale_size(number: Wide) -> i128 { i128(number.scale).abs() }
 
 // Returns the number of links between each node and its root, or none if some links form a loop.
 pub fn Snapshot.depths(self) -> List<Int>? {

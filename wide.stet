@@ -8,7 +8,7 @@ import bytes { Bytes }
 // The number `digits * unit^scale`. Each has just one form, and those from about 1e-29 to 1e29 have
 // a scale of 0. The scale saturates as a float's exponent does, but a rule only moves it by about a
 // dozen, so no history is long enough to get there.
-pub type Wide { digits: F64, scale: Int }
+pub type Wide { digits: F64, pub readonly scale: Int }
   claim is_in_band(@digits) or (identical(@digits, 0.0) and @scale == 0)
 
 // Saves hold these fields, so a change to the unit or the band needs a new version of their format.
