@@ -1,3 +1,4 @@
+import codec
 import forget { Estimate, Model, Quantity, Rule }
 
 const walk = Rule { noise_variance: 1.0 }
@@ -178,4 +179,35 @@ test "bytes that are cut short, extended, altered or never were a save are refus
 
   expect Model.restore(saved + [0]) fails :damaged
   expect Model.restore("hello") fails :damaged
+}
+
+// The three regions, and a series with extreme numbers that's named "". Never change these bytes,
+// since every later version has to restore them.
+const first_version_hex = """
+  00666f726765740a320100000000000001000000836a9714c1f4e86840044b63c3b47465206f756573740345
+  6e6f7274680145736f75746802a50430163b5d8ab701d40182e69e92b600e29a9999999999e93f82e69e92b6
+  00e2000000000000594082e69e92b600e29a9999999999e93fe082e69e92b600e2000000000000144082e69e
+  92b600e2000000000000594082e69e92b600e200000000000000000082e69e92b600e2000000000000f03f82
+  e69e92b600e2000000000000594082e69e92b600e2000000000000f03f0082e69e92b600e2000000000000f0
+  3f82e69e92b600e2000000000000594082e69e92b600e2000000000000f03fe082e69e92b624e259f3f8c21f
+  6ea53d82e69e92b605e29c7500883ce437c282e69e92b600e200000000000000000598f23a12bf79a6dc
+  """
+
+fn first_version_save() -> List<u8> {
+  codec.from_hex(first_version_hex.replace("\n", "")) else panic("it's all hex digits")
+}
+
+test "a save from the first version is restored" {
+  var (model, held) = Model.restore(first_version_save())
+  expect model.size() == 5 and held.keys() == ["", "côte ouest", "north", "south"]
+  expect model.estimate(held[""]) == Estimate { mean: -1e300, variance: 1e-300 }
+  model.observe(held["north"], walk, 106.0)
+  expect is_close(model.estimate(held["north"]), 105.0, 5.0 / 6.0)
+  expect is_close(model.estimate(held["côte ouest"]), 104.0, 7.0 / 3.0)
+}
+
+test "the same calls give those bytes on any machine" {
+  var country = Country.new()
+  extreme = country.model.start(-1e300, 1e-300)
+  expect country.model.save(Map.of_pairs(country.names() + [("", extreme)])) == first_version_save()
 }
