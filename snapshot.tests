@@ -83,6 +83,13 @@ test "a negative variance is refused, and so is a root with a slope" {
   expect Model.restore(forge(named([root, node]))) fails :damaged
 }
 
+test "digits that no wide number has are refused" {
+  digits = each(F64.nan(), F64.infinity(), 1e300, 1e-323, -0.0)
+  body = bytes.encode(named([SavedNode { ..root, mean: Wide.of(7.0) }]))
+  changed = body.replace((7.0).bits().le_bytes(), digits.bits().le_bytes())
+  expect Model.restore(envelope.seal(version, changed)) fails :damaged
+}
+
 test "a name that leads nowhere is refused" {
   var found = named([root])
   found.names["lost"] = each(1, u32.max_value())

@@ -9,7 +9,7 @@ import bytes { Bytes }
 // a scale of 0. The scale saturates as a float's exponent does, but a rule only moves it by about a
 // dozen, so no history is long enough to get there.
 pub type Wide { digits: F64, pub readonly scale: Int }
-  claim is_in_band(@digits) or (identical(@digits, 0.0) and @scale == 0)
+  claim is_in_band(@digits) or (@digits.bits() == 0 and @scale == 0)
 
 // Saves hold these fields, so a change to the unit or the band needs a new version of their format.
 pub Wide is Bytes
