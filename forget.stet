@@ -98,7 +98,7 @@ pub type Model {
   claim lists_used(@occupied, @nodes)
   claim has_no_repeats(@vacant)
   claim every slot in @vacant { slot < @nodes.size and not @nodes[slot].is_used }
-  claim @occupied.size + @vacant.size == @nodes.size
+  claim @occupied.size + @vacant.size == @nodes.size, @nodes.size <= 1 << 32
   claim @last_serial >= no_serial
   claim every node in @nodes { node.is_used or node.serial == no_serial }
   claim every node in @nodes { node.serial <= @last_serial }

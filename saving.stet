@@ -5,6 +5,10 @@ part of forget
 // Returns the model as `collect` would leave it if just the named quantities were held. The order
 // of the names doesn't matter.
 pub fn Model.save(self, names: Map<Text, Quantity>) -> List<u8> fails Problem {
+  // Nothing that a model has been told can stop it from being saved.
+  claim if @has_all(names) { succeeds } else { fails :forgotten }
+  claim terminates
+
   if not names.all((_, quantity) => @has(quantity)) { fail :forgotten }
 
   var (kept, held) = @packed(names)
@@ -15,6 +19,19 @@ pub fn Model.save(self, names: Map<Text, Quantity>) -> List<u8> fails Problem {
 // Returns a new model from what `save` returned, and the quantity for each name. The new model
 // refuses every quantity from before the save.
 pub fn Model.restore(saved: [u8]) -> (Model, Map<Text, Quantity>) fails Problem {
+  claim if envelope.open(saved) is some(intact) {
+    (fails :unknown_version) == (intact.version != snapshot.version)
+  } else {
+    fails :damaged
+  }
+
+  claim succeeds or fails :damaged or fails :unknown_version
+  claim if succeeds {
+    result.0.has_all(result.1) and result.0.size() <= 2 * result.1.size
+  }
+
+  claim terminates
+
   contents = envelope.open(saved) else fail :damaged
   if contents.version != snapshot.version { fail :unknown_version }
   found = bytes.try_decode<Snapshot>(contents.body) else fail :damaged
@@ -29,7 +46,11 @@ pub fn Model.restore(saved: [u8]) -> (Model, Map<Text, Quantity>) fails Problem 
   )
   var model = Model.of(nodes, found.last_serial + nodes.size)
   var names = Map<Text, Quantity>()
-  for name, slot in found.names { names[name] = Quantity { slot, serial: first_serial + slot } }
+  for name, slot in found.names {
+    invariant model.has_all(names)
+
+    names[name] = Quantity { slot, serial: first_serial + slot }
+  }
 
   // A real save has been collected already, so this only forgets the junctions' serial numbers.
   model.collect(names.values())
@@ -38,6 +59,8 @@ pub fn Model.restore(saved: [u8]) -> (Model, Map<Text, Quantity>) fails Problem 
 }
 
 fn Node.restored(saved: SavedNode, serial: Int, depth: Int) -> Node {
+  proved require not saved.noise_variance.is_negative()
+
   rule = Link.centered(saved.slope, saved.noise_variance)
   Node {
     parent: saved.parent,
@@ -53,19 +76,28 @@ fn Node.restored(saved: SavedNode, serial: Int, depth: Int) -> Node {
 // Returns a copy that has no vacant slots, and the same names for its quantities. A plain copy
 // would take time in proportion to the largest size that the model has ever had.
 fn Model.packed(self, names: Map<Text, Quantity>) -> (Model, Map<Text, Quantity>) {
+  proved require @has_all(names)
+  claim result.0.has_all(result.1), result.0.last_serial == @last_serial
+
   positions = @positions()
   nodes = @occupied.map(slot => {
     node = @nodes[slot]
     Node { ..node, parent: node.parent.map(parent => positions[parent]), cached_epoch: 0 }
   })
 
-  var moved = copy names
-  for _, edit quantity in moved { quantity.slot = positions[quantity.slot] }
+  moved = Map.of(
+    names.keys(),
+    name => (name, Quantity { ..names[name], slot: positions[names[name].slot] }),
+  )
   (Model.of(nodes, @last_serial), moved)
 }
 
 // Returns each occupied slot's place in `occupied`.
 fn Model.positions(self) -> Map<Slot, Slot> {
+  claim every slot in @occupied {
+    result.get(slot) is some(at) and at < @occupied.size and @occupied[at] == slot
+  }
+
   var positions = Map<Slot, Slot>()
   positions.reserve(@size())
   for at, slot in @occupied { positions[slot] = Slot(at) }
@@ -74,11 +106,21 @@ fn Model.positions(self) -> Map<Slot, Slot> {
 
 // Returns a model in which all of these nodes are occupied, in this order.
 fn Model.of(take nodes: List<Node>, last_serial: Int) -> Model {
+  proved require is_forest(nodes), nodes.size <= 1 << 32, last_serial >= no_serial
+  proved require every node in nodes {
+    node.is_used and node.cached_epoch == 0 and node.serial <= last_serial
+  }
+
+  claim identical(result.nodes, nodes), result.last_serial == last_serial
+
   occupied = List.filled_by(nodes.size, at => Slot(at))
   Model { nodes, occupied, last_serial, epoch: 1 }
 }
 
 fn Model.snapshot(self, names: Map<Text, Quantity>) -> Snapshot {
+  proved require @has_all(names)
+  claim result.last_serial == @last_serial
+
   positions = @positions()
   nodes = @occupied.map(slot => {
     node = @nodes[slot]
@@ -95,4 +137,8 @@ fn Model.snapshot(self, names: Map<Text, Quantity>) -> Snapshot {
     names: Map.of(names.keys().sorted(), name => (name, positions[names[name].slot])),
     last_serial: @last_serial,
   }
+}
+
+spec fn Model.has_all(self, names: Map<Text, Quantity>) -> Bool {
+  every _, quantity in names { @has(quantity) }
 }

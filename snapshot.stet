@@ -58,23 +58,60 @@ fn has_room_to_combine(nodes: [SavedNode]) -> Bool {
 fn scale_size(number: Wide) -> i128 { i128(number.scale).abs() }
 
 // Returns the number of links between each node and its root, or none if some links form a loop.
-pub fn Snapshot.depths(self) -> List<Int>? {
+pub fn Snapshot.depths(self) -> List<u32>? {
+  proved require @is_in_range()
+  claim if result is some(depths) { @is_ranked_by(depths) }
+
   // A node with a parent has a depth of 0 until it has been worked out.
-  var depths = List.filled(@nodes.size, 0), path = List<Int>()
+  var depths = List.filled(@nodes.size, u32(0)), path = List<Position>()
   for first in 0..@nodes.size {
-    var at = first
+    invariant has_true_depths(@nodes, depths)
+    invariant every done in 0..first { depths[done] > 0 or @nodes[done].parent is none }
+
+    var at = Position(first)
     path.clear()
     while depths[at] == 0 and @nodes[at].parent is some(parent) {
+      invariant at < @nodes.size, (path.first() else at) == first, path.size <= @nodes.size
+      invariant every i, below in path {
+        below < @nodes.size and @nodes[below].parent == (path.get(i + 1) else at)
+      }
+
+      decreases @nodes.size - path.size
+
       if path.size == @nodes.size { return none }
       path.push(at)
       at = parent
     }
 
-    for below in reverse path {
-      depths[below] = depths[at] + 1
+    spec top = at
+    for left, below in reverse path {
+      invariant has_true_depths(@nodes, depths), at == (path.get(left) else top)
+      invariant depths[at] > 0 or @nodes[at].parent is none
+      invariant every done in 0..first { depths[done] > 0 or @nodes[done].parent is none }
+
+      depths[below] = try depths[at].checked_add(1)
       at = below
     }
   }
 
   depths
+}
+
+// Each depth that has been worked out is one more than its parent's, which has been too.
+spec fn has_true_depths(nodes: [SavedNode], depths: [u32]) -> Bool {
+  depths.size == nodes.size and every at, depth in depths {
+    depth == 0
+      or (depth > 0
+        and nodes[at].parent is some(parent)
+        and parent < nodes.size
+        and depth == depths[parent] + 1
+        and (depths[parent] > 0 or nodes[parent].parent is none))
+  }
+}
+
+// Each node's parent has a lower rank than it has.
+pub spec fn Snapshot.is_ranked_by(self, ranks: [u32]) -> Bool {
+  ranks.size == @nodes.size and every at, node in @nodes {
+    if node.parent is some(parent) { parent < ranks.size and ranks[parent] < ranks[at] }
+  }
 }
