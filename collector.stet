@@ -38,6 +38,7 @@ pub fn Model.collect(edit self, held: [Quantity]) fails Problem {
     }
   }
 
+  claim if succeeds { has_means_at_centers(@nodes) }
   claim terminates
 
   if not held.all(quantity => @has(quantity)) { fail :forgotten }

@@ -1,4 +1,4 @@
-// The terms that the claims use to describe a model's nodes. None of this is compiled.
+// The terms that the claims use to describe a model's nodes and saves. None of this is compiled.
 
 part of forget
 
@@ -221,4 +221,37 @@ spec fn is_junction(nodes: [Node], held: [Quantity], slot: Slot) -> Bool {
 
 spec fn is_live_child(nodes: [Node], held: [Quantity], child: Slot, slot: Slot) -> Bool {
   is_used(nodes, child) and nodes[child].parent == slot and has_held_below(nodes, held, child)
+}
+
+spec fn Model.has_all(self, names: Map<Text, Quantity>) -> Bool {
+  every _, quantity in names { @has(quantity) }
+}
+
+// The bytes are an intact save of this snapshot.
+spec fn is_save_of(saved: [u8], taken: Snapshot) -> Bool {
+  envelope.open(saved) is some(contents)
+    and contents.version == snapshot.version
+    and bytes.spells(contents.body, taken)
+}
+
+// The snapshot has just these names, each with exactly the mean of its quantity.
+spec fn Model.has_means_of(self, taken: Snapshot, names: Map<Text, Quantity>) -> Bool {
+  (every name: Text { taken.names.has(name) == names.has(name) })
+    and every name, quantity in names {
+      @has(quantity)
+        and taken.names.get(name) is some(at)
+        and at < taken.nodes.size
+        and identical(taken.nodes[at].mean, @belief(quantity).mean)
+    }
+}
+
+spec fn Model.is_kept_in(self, taken: Snapshot, names: Map<Text, Quantity>) -> Bool {
+  @has_means_of(taken, names) and taken.last_serial == @last_serial
+}
+
+// It has the snapshot's means, and has forgotten every quantity that was made before that.
+spec fn Model.is_made_from(self, taken: Snapshot, names: Map<Text, Quantity>) -> Bool {
+  @has_means_of(taken, names) and every quantity: Quantity {
+    if quantity.serial <= taken.last_serial { @has_forgotten(quantity) }
+  }
 }

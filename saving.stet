@@ -7,13 +7,20 @@ part of forget
 pub fn Model.save(self, names: Map<Text, Quantity>) -> List<u8> fails Problem {
   // Nothing that a model has been told can stop it from being saved.
   claim if @has_all(names) { succeeds } else { fails :forgotten }
+  claim if succeeds {
+    any taken: Snapshot { is_save_of(result, taken) and @is_kept_in(taken, names) }
+  }
+
   claim terminates
 
   if not names.all((_, quantity) => @has(quantity)) { fail :forgotten }
 
   var (kept, held) = @packed(names)
   kept.collect(held.values())
-  envelope.seal(snapshot.version, bytes.encode(kept.snapshot(held)))
+  taken = kept.snapshot(held)
+  saved = envelope.seal(snapshot.version, bytes.encode(taken))
+  prove is_save_of(saved, taken), @is_kept_in(taken, names)
+  saved
 }
 
 // Returns a new model from what `save` returned, and the quantity for each name. The new model
@@ -28,6 +35,10 @@ pub fn Model.restore(saved: [u8]) -> (Model, Map<Text, Quantity>) fails Problem 
   claim succeeds or fails :damaged or fails :unknown_version
   claim if succeeds {
     result.0.has_all(result.1) and result.0.size() <= 2 * result.1.size
+  }
+
+  claim every taken: Snapshot {
+    if succeeds and is_save_of(saved, taken) { result.0.is_made_from(taken, result.1) }
   }
 
   claim terminates
@@ -48,9 +59,16 @@ pub fn Model.restore(saved: [u8]) -> (Model, Map<Text, Quantity>) fails Problem 
   var names = Map<Text, Quantity>()
   for name, slot in found.names {
     invariant model.has_all(names)
+    invariant every other: Text {
+      names.has(other) == (found.names.has(other) and not _rest.has(other))
+    }
+
+    invariant every other, quantity in names { found.names.get(other) == quantity.slot }
 
     names[name] = Quantity { slot, serial: first_serial + slot }
   }
+
+  proof means_are_centers(model.nodes)
 
   // A real save has been collected already, so this only forgets the junctions' serial numbers.
   model.collect(names.values())
@@ -78,6 +96,12 @@ fn Node.restored(saved: SavedNode, serial: Int, depth: Int) -> Node {
 fn Model.packed(self, names: Map<Text, Quantity>) -> (Model, Map<Text, Quantity>) {
   proved require @has_all(names)
   claim result.0.has_all(result.1), result.0.last_serial == @last_serial
+  claim every name: Text { result.1.has(name) == names.has(name) }
+  claim every name, quantity in names {
+    result.1.get(name) is some(moved)
+      and result.0.has(moved)
+      and identical(result.0.belief(moved), @belief(quantity))
+  }
 
   positions = @positions()
   nodes = @occupied.map(slot => {
@@ -89,6 +113,12 @@ fn Model.packed(self, names: Map<Text, Quantity>) -> (Model, Map<Text, Quantity>
     names.keys(),
     name => (name, Quantity { ..names[name], slot: positions[names[name].slot] }),
   )
+  prove every at in 0..nodes.size {
+    identical(uncached_deviation(nodes, Slot(at)), uncached_deviation(@nodes, @occupied[at]))
+  } by {
+    moving_keeps_deviation(nodes, @nodes, @occupied, Slot(at))
+  }
+
   (Model.of(nodes, @last_serial), moved)
 }
 
@@ -119,7 +149,8 @@ fn Model.of(take nodes: List<Node>, last_serial: Int) -> Model {
 
 fn Model.snapshot(self, names: Map<Text, Quantity>) -> Snapshot {
   proved require @has_all(names)
-  claim result.last_serial == @last_serial
+  proved require has_means_at_centers(@nodes)
+  claim @is_kept_in(result, names)
 
   positions = @positions()
   nodes = @occupied.map(slot => {
@@ -132,13 +163,33 @@ fn Model.snapshot(self, names: Map<Text, Quantity>) -> Snapshot {
     }
   })
 
-  Snapshot {
-    nodes,
-    names: Map.of(names.keys().sorted(), name => (name, positions[names[name].slot])),
-    last_serial: @last_serial,
+  in_order = names.keys().sorted()
+  prove every name: Text { in_order.has(name) == names.has(name) }
+  placed = Map.of(in_order, name => (name, positions[names[name].slot]))
+  prove every name: Text { placed.has(name) == names.has(name) }
+  prove every _, quantity in names {
+    is_used(@nodes, quantity.slot) and positions.has(quantity.slot)
   }
+
+  prove every name, quantity in names { placed.get(name) == positions.get(quantity.slot) }
+  Snapshot { nodes, names: placed, last_serial: @last_serial }
 }
 
-spec fn Model.has_all(self, names: Map<Text, Quantity>) -> Bool {
-  every _, quantity in names { @has(quantity) }
+// A restored model has just the names that were saved, each with exactly the mean that it had. It
+// has forgotten every quantity that the original had ever made.
+pub proof fn restoring_undoes_saving(model: Model, names: Map<Text, Quantity>) {
+  claim if model.save(names) returns saved {
+    if Model.restore(saved) returns restored {
+      (every name: Text { restored.1.has(name) == names.has(name) })
+        and (every name, quantity in names {
+          model.has(quantity)
+            and restored.1.get(name) is some(back)
+            and restored.0.has(back)
+            and identical(restored.0.belief(back).mean, model.belief(quantity).mean)
+        })
+        and every earlier: Quantity {
+          if model.has_made(earlier) { restored.0.has_forgotten(earlier) }
+        }
+    }
+  }
 }

@@ -109,3 +109,26 @@ proof fn means_are_centers(nodes: [Node]) {
     deviation_is_zero(nodes, slot)
   }
 }
+
+// Each node is a copy of the one that was at its place in `slots`, and is linked to its parent's
+// copy.
+spec fn is_moved(nodes: [Node], before: [Node], slots: [Slot]) -> Bool {
+  nodes.size == slots.size and every at, node in nodes {
+    is_used(before, slots[at])
+      and node.is_used
+      and identical(node.rule, before[slots[at]].rule)
+      and if node.parent is some(parent) {
+        parent < slots.size and before[slots[at]].parent == slots[parent]
+      } else {
+        before[slots[at]].parent is none
+      }
+  }
+}
+
+proof fn moving_keeps_deviation(nodes: [Node], before: [Node], slots: [Slot], at: Slot) {
+  require is_forest(nodes), is_forest(before), is_moved(nodes, before, slots), at < nodes.size
+  decreases depth_limit(nodes, at)
+  claim identical(uncached_deviation(nodes, at), uncached_deviation(before, slots[at]))
+
+  if nodes[at].parent is some(parent) { moving_keeps_deviation(nodes, before, slots, parent) }
+}
