@@ -128,6 +128,12 @@ pub fn Model.start(edit self, mean: F64, variance: F64) -> Quantity fails Proble
     identical(@belief(result), Curve.of(Estimate { mean, variance }))
   }
 
+  // They come back exactly as they were given.
+  claim if succeeds and wide.has_all_digits(mean) { @belief(result).rounded().mean == mean }
+  claim if succeeds and wide.has_all_digits(variance) {
+    @belief(result).rounded().variance == variance
+  }
+
   claim @keeps_beliefs(old self)
   claim terminates
 

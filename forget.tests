@@ -12,6 +12,14 @@ test "a quantity follows its parent's estimate by its rule" {
   expect model.size() == 3
 }
 
+const extremes: List<F64> = [0.0, 5e-324, 1.5e-323, 1e-310, 3e-308, 1e-30, 0.1, 1e30, 1.7e308]
+
+test "a new series comes back exactly as it was given" {
+  given = Estimate { mean: each(extremes) * each(1.0, -1.0), variance: each(extremes) }
+  var model = Model.new()
+  expect model.estimate(model.start(given.mean, given.variance)) == given
+}
+
 test "a number that isn't finite is refused" {
   bad = each(F64.nan(), F64.infinity(), -F64.infinity())
   var model = Model.new()

@@ -28,28 +28,52 @@ pub const zero = Wide { digits: 0.0, scale: 0 }
 pub fn Wide.of(x: F64) -> Wide {
   proved require x.is_finite()
   claim result.sign() == sign_of(x)
+  claim if has_all_digits(x) { result.rounded() == x }
 
   if is_in_band(x) { return Wide { digits: x, scale: 0 } }
   if x == 0.0 { return zero }
-  (fraction, exponent) = x.frexp()
-  prove 0.5 <= fraction.abs() < 1.0, sign_of(fraction) == sign_of(x)
-  scale = (exponent + unit_bits / 2 - 1).floor_div(unit_bits)
-  normalized(fraction * power_of_two(exponent - scale * unit_bits), scale)
+
+  // x is `normal * 2^shift`.
+  (normal, shift) = if x.abs() < F64.smallest_normal() { x.frexp() } else { (x, 0) }
+  prove normal.abs() >= F64.smallest_normal(), normal.is_finite(), sign_of(normal) == sign_of(x)
+  scale = (exponent_of(normal) + shift + unit_bits / 2).floor_div(unit_bits)
+  Wide { digits: shifted_by(normal, shift - scale * unit_bits), scale }
 }
 
-fn power_of_two(n: Int) -> F64 {
-  proved require n.abs() <= unit_bits / 2
-  claim 1e-29 <= result <= 1e29
-
-  F64.from_bits(u64(n + 1023) << 52)
-}
+// Whether a float is 0 or normal. One that's closer to 0 than about 2e-308 has fewer digits.
+pub spec fn has_all_digits(x: F64) -> Bool { x == 0.0 or x.abs() >= F64.smallest_normal() }
 
 // Returns the nearest F64, or an infinity if the number is too large for one.
 pub fn Wide.rounded(self) -> F64 {
   claim if @sign() >= 0 { not result < 0.0 }
 
+  if @scale == 0 { return @digits }
+
   // Every number whose scale is beyond 7 either way rounds to 0 or to an infinity.
-  if @scale == 0 { @digits } else { @digits.ldexp(@scale.clamp(-7, 7) * unit_bits) }
+  shift = @scale.clamp(-7, 7) * unit_bits
+  exponent = exponent_of(@digits) + shift
+  if exponent > max_exponent {
+    F64.infinity().copysign(@digits)
+  } else if exponent < min_exponent {
+    @digits.ldexp(shift)
+  } else {
+    shifted_by(@digits, shift)
+  }
+}
+
+// A normal float is `2^exponent` times a number from 1 up to 2, with an exponent in this range.
+const min_exponent = -1022
+const max_exponent = 1023
+
+fn exponent_of(x: F64) -> Int { Int((x.bits() >> 52) & 0x7ff) - max_exponent }
+
+// Returns `x * 2^shift`, where both that and `x` are normal. It changes just the exponent's bits,
+// since the prover can't tell that `ldexp` or a multiplication would be exact.
+fn shifted_by(x: F64, shift: Int) -> F64 {
+  proved require min_exponent <= exponent_of(x) <= max_exponent
+  proved require min_exponent <= exponent_of(x) + shift <= max_exponent
+
+  F64.from_bits(x.bits() +% (u64.wrap(shift) <<% 52))
 }
 
 pub fn Wide.is_zero(self) -> Bool { @digits == 0.0 }

@@ -16,6 +16,19 @@ test "so does each power of 2, and the float on either side of it" {
   }
 }
 
+test "so does a float that's too small to have all its digits" (bits: u64) {
+  sign = each(1.0, -1.0)
+  for width in 1..=52 {
+    x = F64.from_bits(bits >> (64 - width)).copysign(sign)
+    expect Wide.of(x).rounded() == x
+  }
+}
+
+test "a number rounds as `ldexp` would round it, at every exponent" {
+  x = each(1.0, -1.0, 1.5, 1.0 + F64.epsilon(), F64.epsilon() - 2.0)
+  for exponent in -1600..=1600 { expect shifted(x, exponent).rounded() == x.ldexp(exponent) }
+}
+
 test "a number that's too large for a float rounds to an infinity, and one that's too small to 0" {
   var large = Wide.of(F64.max_value()), small = Wide.of(5e-324)
   for _ in 0..3000 {
