@@ -153,6 +153,10 @@ pub fn Model.add(edit self, parent: Quantity, rule: Rule) -> Quantity fails Prob
     identical(@belief(result), (old self).forecast(parent, rule))
   }
 
+  claim if succeeds and wide.has_all_digits(rule.noise_variance) {
+    @belief(result).rounded().variance >= rule.noise_variance
+  }
+
   claim @keeps_beliefs(old self)
   claim if succeeds { @has_one_more(old self, result) } else { @has_same(old self) }
   claim terminates
@@ -162,6 +166,10 @@ pub fn Model.add(edit self, parent: Quantity, rule: Rule) -> Quantity fails Prob
   from = deviation_of(edit @nodes, slot, @epoch, edit @path)
   link = Link.of(rule)
   prior = gaussian.predict(@nodes[slot].uncentered(from), link)
+  proof if wide.has_all_digits(rule.noise_variance) {
+    gaussian.noise_is_a_floor(@nodes[slot].uncentered(from), rule)
+  }
+
   if not prior.fits_floats() { fail :overflow }
   @insert(slot, link.centered_on(from.mean), prior.mean, prior.with_mean(wide.zero))
 }

@@ -20,6 +20,24 @@ test "a new series comes back exactly as it was given" {
   expect model.estimate(model.start(given.mean, given.variance)) == given
 }
 
+test "a rule never gives a variance below its noise variance" {
+  noise_variance = each(extremes)
+  for variance in extremes {
+    for slope in extremes {
+      var model = Model.new()
+      child = model.add(model.start(0.0, variance), Rule {
+        slope,
+        noise_variance,
+      }) catch :overflow {
+        expect not (slope * (slope * variance) + noise_variance).is_finite()
+        continue
+      }
+
+      expect model.estimate(child).variance >= noise_variance
+    }
+  }
+}
+
 test "a number that isn't finite is refused" {
   bad = each(F64.nan(), F64.infinity(), -F64.infinity())
   var model = Model.new()

@@ -91,6 +91,14 @@ pub fn predict(parent: Curve, link: Link) -> Curve {
   }
 }
 
+// Applying a rule never gives a variance below its noise variance.
+pub proof fn noise_is_a_floor(parent: Curve, rule: Rule) {
+  require rule.is_finite(), rule.noise_variance >= 0.0, wide.has_all_digits(rule.noise_variance)
+  claim predict(parent, Link.of(rule)).rounded().variance >= rule.noise_variance
+
+  wide.rounding_keeps_order(predict(parent, Link.of(rule)).variance, Wide.of(rule.noise_variance))
+}
+
 // Returns one link that has the effect of `first` followed by `second`.
 pub fn combine(first: Link, second: Link) -> Link {
   claim if first.is_centered() and second.is_centered() { result.is_centered() }

@@ -18,6 +18,7 @@ pub Wide is Bytes
 // digit.
 const unit_bits = 192
 const unit = 6.277101735386681e57
+const unit_cubed = unit * unit * unit
 const band_top = 7.922816251426434e28
 const band_bottom = 1.0 / band_top
 
@@ -29,6 +30,7 @@ pub fn Wide.of(x: F64) -> Wide {
   proved require x.is_finite()
   claim result.sign() == sign_of(x)
   claim if has_all_digits(x) { result.rounded() == x }
+  claim if has_all_digits(x) { result.is_zero() or result.is_normal() }
 
   if is_in_band(x) { return Wide { digits: x, scale: 0 } }
   if x == 0.0 { return zero }
@@ -45,7 +47,7 @@ pub spec fn has_all_digits(x: F64) -> Bool { x == 0.0 or x.abs() >= F64.smallest
 
 // Returns the nearest F64, or an infinity if the number is too large for one.
 pub fn Wide.rounded(self) -> F64 {
-  claim if @sign() >= 0 { not result < 0.0 }
+  claim if @sign() >= 0 { result >= 0.0 }
 
   if @scale == 0 { return @digits }
 
@@ -53,9 +55,9 @@ pub fn Wide.rounded(self) -> F64 {
   shift = @scale.clamp(-7, 7) * unit_bits
   exponent = exponent_of(@digits) + shift
   if exponent > max_exponent {
-    F64.infinity().copysign(@digits)
+    if @is_negative() { -F64.infinity() } else { F64.infinity() }
   } else if exponent < min_exponent {
-    @digits.ldexp(shift)
+    shifted_by(@digits, shift + 3 * unit_bits) / unit_cubed  // Only the division rounds.
   } else {
     shifted_by(@digits, shift)
   }
@@ -86,10 +88,47 @@ spec fn sign_of(x: F64) -> Int {
   if x > 0.0 { 1 } else if x < 0.0 { -1 } else { 0 }
 }
 
+// Compares two numbers that aren't negative.
+pub spec fn Wide.is_at_least(self, other: Wide) -> Bool {
+  other.is_zero()
+    or (@sign() > 0
+      and (@scale > other.scale or (@scale == other.scale and @digits >= other.digits)))
+}
+
+pub proof fn rounding_keeps_order(larger: Wide, smaller: Wide) {
+  require larger.sign() >= 0, smaller.sign() >= 0, larger.is_at_least(smaller)
+  require smaller.is_zero() or smaller.is_normal()
+  claim larger.rounded() >= smaller.rounded()
+
+  if not smaller.is_zero() {
+    (high, low) = (larger.exponent(), smaller.exponent())
+    prove -96 <= exponent_of(larger.digits) < 96, -96 <= exponent_of(smaller.digits) < 96
+    prove -5 <= smaller.scale <= 5
+    prove high >= low
+    prove smaller.rounded() == shifted_by(smaller.digits, smaller.scale * unit_bits)
+    if high > max_exponent {
+      prove larger.rounded() == F64.infinity()
+    } else {
+      prove -5 <= larger.scale <= 5
+      prove larger.rounded() == shifted_by(larger.digits, larger.scale * unit_bits)
+      prove exponent_of(larger.rounded()) == high, exponent_of(smaller.rounded()) == low
+      prove larger.rounded() > 0.0, smaller.rounded() > 0.0
+      if larger.scale > smaller.scale { prove high > low }
+    }
+  }
+}
+
+spec fn Wide.exponent(self) -> Int { exponent_of(@digits) + @scale * unit_bits }
+
+spec fn Wide.is_normal(self) -> Bool { min_exponent <= @exponent() <= max_exponent }
+
 pub fn Wide.plus(self, other: Wide) -> Wide {
   claim if other.is_zero() { identical(result, self) }
   claim if @is_zero() { identical(result, other) }
   claim if @sign() == other.sign() { result.sign() == @sign() }
+  claim if @sign() >= 0 and other.sign() >= 0 and other.scale < Int.max_value() {
+    result.is_at_least(other)
+  }
 
   if other.is_zero() { return self }
   if @is_zero() { return other }
