@@ -157,6 +157,7 @@ pub fn Model.add(edit self, parent: Quantity, rule: Rule) -> Quantity fails Prob
     @belief(result).rounded().variance >= rule.noise_variance
   }
 
+  claim if (old self).are_ordinary(parent, rule) { succeeds }
   claim @keeps_beliefs(old self)
   claim if succeeds { @has_one_more(old self, result) } else { @has_same(old self) }
   claim terminates
@@ -168,6 +169,10 @@ pub fn Model.add(edit self, parent: Quantity, rule: Rule) -> Quantity fails Prob
   prior = gaussian.predict(@nodes[slot].uncentered(from), link)
   proof if wide.has_all_digits(rule.noise_variance) {
     gaussian.noise_is_a_floor(@nodes[slot].uncentered(from), rule)
+  }
+
+  proof if (old self).are_ordinary(parent, rule) {
+    gaussian.ordinary_numbers_fit(@nodes[slot].uncentered(from), rule)
   }
 
   if not prior.fits_floats() { fail :overflow }
@@ -184,6 +189,12 @@ pub fn Model.observe(edit self, quantity: Quantity, rule: Rule, value: F64) fail
   // The reading counts once toward this quantity's estimate, or not at all if it's refused.
   claim if succeeds {
     identical(@belief(quantity), (old self).belief_given(quantity, rule, value))
+  }
+
+  claim if (old self).are_ordinary(quantity, rule) {
+    (old self).forecast(quantity, rule).fits_floats()
+  } by {
+    gaussian.ordinary_numbers_fit((old self).belief(quantity), rule)
   }
 
   claim if fails { @keeps_beliefs(old self) }
@@ -250,6 +261,11 @@ spec fn Model.forecast(self, parent: Quantity, rule: Rule) -> Curve {
   require @has(parent), is_usable(rule)
 
   gaussian.predict(@belief(parent), Link.of(rule))
+}
+
+// Whether the model has the quantity, and its estimate and the rule have only ordinary numbers.
+spec fn Model.are_ordinary(self, quantity: Quantity, rule: Rule) -> Bool {
+  @has(quantity) and @belief(quantity).rounded().is_ordinary() and rule.is_ordinary()
 }
 
 // Whether the model has handed out a quantity with this serial number.

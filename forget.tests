@@ -38,6 +38,15 @@ test "a rule never gives a variance below its noise variance" {
   }
 }
 
+test "a rule is never refused for ordinary numbers" {
+  (mean, offset) = (each(-1e15, 5e-324, 1e15), each(-1e15, 0.0, 1e15))
+  rule = Rule { slope: each(-1e15, 0.0, 1e-15, 1e15), offset, noise_variance: each(1e-15, 1e15) }
+  var model = Model.new()
+  parent = model.start(mean, each(0.0, 1e-15, 1e15))
+  expect model.estimate(model.add(parent, rule)).is_finite()
+  model.observe(parent, rule, 1e15)
+}
+
 test "a number that isn't finite is refused" {
   bad = each(F64.nan(), F64.infinity(), -F64.infinity())
   var model = Model.new()

@@ -17,6 +17,17 @@ pub fn Rule.is_finite(self) -> Bool {
   @slope.is_finite() and @offset.is_finite() and @noise_variance.is_finite()
 }
 
+// The claims show that applying a rule to such numbers never overflows. Others are accepted too.
+spec fn is_ordinary_size(x: F64) -> Bool { x == 0.0 or 1e-15 <= x.abs() <= 1e15 }
+
+pub spec fn Estimate.is_ordinary(self) -> Bool {
+  @mean.abs() <= 1e15 and is_ordinary_size(@variance) and @variance >= 0.0
+}
+
+pub spec fn Rule.is_ordinary(self) -> Bool {
+  is_ordinary_size(@slope) and Estimate { mean: @offset, variance: @noise_variance }.is_ordinary()
+}
+
 // An Estimate, in wide numbers.
 pub type Curve { pub readonly mean: Wide, pub readonly variance: Wide }
   claim @variance.sign() >= 0
@@ -97,6 +108,16 @@ pub proof fn noise_is_a_floor(parent: Curve, rule: Rule) {
   claim predict(parent, Link.of(rule)).rounded().variance >= rule.noise_variance
 
   wide.rounding_keeps_order(predict(parent, Link.of(rule)).variance, Wide.of(rule.noise_variance))
+}
+
+pub proof fn ordinary_numbers_fit(parent: Curve, rule: Rule) {
+  require parent.rounded().is_ordinary(), rule.is_ordinary()
+  claim predict(parent, Link.of(rule)).fits_floats()
+
+  link = Link.of(rule)
+  prove parent.mean.scale <= 0, parent.variance.scale <= 0
+  prove link.slope.scale <= 0, link.offset.scale <= 0, link.noise_variance.scale <= 0
+  prove predict(parent, link).mean.scale <= 4, predict(parent, link).variance.scale <= 4
 }
 
 // Returns one link that has the effect of `first` followed by `second`.

@@ -31,15 +31,31 @@ pub fn Wide.of(x: F64) -> Wide {
   claim result.sign() == sign_of(x)
   claim if has_all_digits(x) { result.rounded() == x }
   claim if has_all_digits(x) { result.is_zero() or result.is_normal() }
+  claim if x.abs() < band_top { result.scale <= 0 }
 
   if is_in_band(x) { return Wide { digits: x, scale: 0 } }
   if x == 0.0 { return zero }
 
   // x is `normal * 2^shift`.
-  (normal, shift) = if x.abs() < F64.smallest_normal() { x.frexp() } else { (x, 0) }
+  (normal, shift) = if x.abs() < F64.smallest_normal() {
+    (count_of_smallest(x), -1074)
+  } else {
+    (x, 0)
+  }
+
   prove normal.abs() >= F64.smallest_normal(), normal.is_finite(), sign_of(normal) == sign_of(x)
   scale = (exponent_of(normal) + shift + unit_bits / 2).floor_div(unit_bits)
   Wide { digits: shifted_by(normal, shift - scale * unit_bits), scale }
+}
+
+// Returns a float that's too small to be normal, in units of the smallest float, which is 2^-1074.
+fn count_of_smallest(x: F64) -> F64 {
+  proved require 0.0 < x.abs() < F64.smallest_normal()
+  claim 1.0 <= result.abs() <= 1e16, sign_of(result) == sign_of(x)
+
+  count = Int(x.bits() & ((1 << 52) - 1))
+  prove count >= 1
+  if x < 0.0 { -F64(count) } else { F64(count) }
 }
 
 // Whether a float is 0 or normal. One that's closer to 0 than about 2e-308 has fewer digits.
@@ -48,6 +64,8 @@ pub spec fn has_all_digits(x: F64) -> Bool { x == 0.0 or x.abs() >= F64.smallest
 // Returns the nearest F64, or an infinity if the number is too large for one.
 pub fn Wide.rounded(self) -> F64 {
   claim if @sign() >= 0 { result >= 0.0 }
+  claim if @scale <= 4 { result.is_finite() }
+  claim if @scale > 0 { result.abs() >= band_top }
 
   if @scale == 0 { return @digits }
 
