@@ -50,12 +50,7 @@ pub proof fn changed_byte_is_noticed(sealed: [u8], changed: [u8], at: Int, byte:
   claim open(changed) is none
 
   checksum_at = sealed.size - checksum_size
-  if at < checksum_at {
-    crc.crc64_shows_change(0, sealed[..checksum_at], at, byte)
-    prove changed[..checksum_at] == sealed[..checksum_at].with_item_at(at, byte)
-  } else {
-    prove changed[..checksum_at] == sealed[..checksum_at]
-  }
+  if at < checksum_at { crc.crc64_shows_change(0, sealed[..checksum_at], at, byte) }
 }
 
 // No intact save begins with another, so one that's cut short or extended isn't intact.

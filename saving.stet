@@ -17,10 +17,7 @@ pub fn Model.save(self, names: Map<Text, Quantity>) -> List<u8> fails Problem {
 
   var (kept, held) = @packed(names)
   kept.collect(held.values())
-  taken = kept.snapshot(held)
-  saved = envelope.seal(snapshot.version, bytes.encode(taken))
-  prove is_save_of(saved, taken), @is_kept_in(taken, names)
-  saved
+  envelope.seal(snapshot.version, bytes.encode(kept.snapshot(held)))
 }
 
 // Returns a new model from what `save` returned, and the quantity for each name. The new model

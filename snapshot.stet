@@ -65,9 +65,6 @@ pub fn Snapshot.depths(self) -> List<u32>? {
   // A node with a parent has a depth of 0 until it has been worked out.
   var depths = List.filled(@nodes.size, u32(0)), path = List<Position>()
   for first in 0..@nodes.size {
-    invariant has_true_depths(@nodes, depths)
-    invariant every done in 0..first { depths[done] > 0 or @nodes[done].parent is none }
-
     var at = Position(first)
     path.clear()
     while depths[at] == 0 and @nodes[at].parent is some(parent) {

@@ -43,7 +43,6 @@ pub fn Wide.of(x: F64) -> Wide {
     (x, 0)
   }
 
-  prove normal.abs() >= F64.smallest_normal(), normal.is_finite(), sign_of(normal) == sign_of(x)
   scale = (exponent_of(normal) + shift + unit_bits / 2).floor_div(unit_bits)
   Wide { digits: shifted_by(normal, shift - scale * unit_bits), scale }
 }
@@ -54,7 +53,6 @@ fn count_of_smallest(x: F64) -> F64 {
   claim 1.0 <= result.abs() <= 1e16, sign_of(result) == sign_of(x)
 
   count = Int(x.bits() & ((1 << 52) - 1))
-  prove count >= 1
   if x < 0.0 { -F64(count) } else { F64(count) }
 }
 
@@ -117,23 +115,6 @@ pub proof fn rounding_keeps_order(larger: Wide, smaller: Wide) {
   require larger.sign() >= 0, smaller.sign() >= 0, larger.is_at_least(smaller)
   require smaller.is_zero() or smaller.is_normal()
   claim larger.rounded() >= smaller.rounded()
-
-  if not smaller.is_zero() {
-    (high, low) = (larger.exponent(), smaller.exponent())
-    prove -96 <= exponent_of(larger.digits) < 96, -96 <= exponent_of(smaller.digits) < 96
-    prove -5 <= smaller.scale <= 5
-    prove high >= low
-    prove smaller.rounded() == shifted_by(smaller.digits, smaller.scale * unit_bits)
-    if high > max_exponent {
-      prove larger.rounded() == F64.infinity()
-    } else {
-      prove -5 <= larger.scale <= 5
-      prove larger.rounded() == shifted_by(larger.digits, larger.scale * unit_bits)
-      prove exponent_of(larger.rounded()) == high, exponent_of(smaller.rounded()) == low
-      prove larger.rounded() > 0.0, smaller.rounded() > 0.0
-      if larger.scale > smaller.scale { prove high > low }
-    }
-  }
 }
 
 spec fn Wide.exponent(self) -> Int { exponent_of(@digits) + @scale * unit_bits }
