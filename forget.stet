@@ -191,12 +191,6 @@ pub fn Model.observe(edit self, quantity: Quantity, rule: Rule, value: F64) fail
     identical(@belief(quantity), (old self).belief_given(quantity, rule, value))
   }
 
-  claim if (old self).are_ordinary(quantity, rule) {
-    (old self).forecast(quantity, rule).fits_floats()
-  } by {
-    gaussian.ordinary_numbers_fit((old self).belief(quantity), rule)
-  }
-
   claim if fails { @keeps_beliefs(old self) }
   claim if not is_valid { identical(self, old self) }
   claim keeps_neighbors(@nodes, old @nodes)

@@ -110,6 +110,7 @@ pub proof fn noise_is_a_floor(parent: Curve, rule: Rule) {
   wide.rounding_keeps_order(predict(parent, Link.of(rule)).variance, Wide.of(rule.noise_variance))
 }
 
+// Applying a rule to ordinary numbers never overflows, for a new quantity or a reading's forecast.
 pub proof fn ordinary_numbers_fit(parent: Curve, rule: Rule) {
   require parent.rounded().is_ordinary(), rule.is_ordinary()
   claim predict(parent, Link.of(rule)).fits_floats()
