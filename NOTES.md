@@ -1,12 +1,7 @@
 # Notes
 
 ## Open questions about the spec
-- **May a save be refused for numbers that no real history reaches?** The ticket gives no limit. But
-  forged bytes could start a model at the very end of its 64-bit counts, where it would crash or give
-  wrong variances. So `restore` refuses, as damaged, a count of quantities or a total of exponents
-  past 1e17, which takes years of nonstop calls to reach. The price is that a model forged near that
-  limit can grow past it, and then its own saves are refused too. Closing that gap would take counts
-  of unlimited size, which would slow every call.
+None.
 
 ## Rules that must always hold
 1. Collecting doesn't change the mean or the variance of a quantity that I hold, beyond the stated
@@ -29,13 +24,17 @@
 13. No bytes can make `restore` crash, hang or take memory out of proportion to their length, and any
     model that it gives keeps these rules.
 14. Every later version restores what an earlier one saved.
+15. A change's mean is the second quantity's mean minus the first's, up to rounding.
+16. Swapping a change's two quantities gives the opposite mean and the same variance.
 
 ## Other rules
 - A noiseless reading that the model could already predict exactly is refused even if it agrees,
   since rounding could make the same reading agree on one run and disagree on another.
 - A junction that stays in memory unheld is still forgotten, and its handle is refused.
 - Passing a quantity to `collect` twice, or in another order, changes nothing.
-- Asking for an estimate never changes a later answer, even in its last digit.
+- Asking for an estimate or a change never alters a later answer or a save, even in its last digit.
+- A change fails with `overflow` just when its own mean or variance is too large for a float, whether
+  or not the two quantities' estimates are.
 - A variance that's too small for a float is returned as 0, but the quantity isn't known exactly, so
   a noiseless reading of it is accepted.
 - `add` and `observe` don't look at the estimates of other quantities. If an observation pushes
@@ -46,3 +45,5 @@
 - Names are compared byte for byte, and come back in the order of their bytes.
 - A handle that the original gives out after a save, or that comes from another restore of the same
   bytes, is another model's, and keeping it apart is the caller's job.
+- A model that was forged just under `restore`'s limit of 1e17 can grow past it, and its own saves are
+  then refused as damaged.
