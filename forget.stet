@@ -7,7 +7,7 @@ pub module
 
 must only panic explicitly
 
-part collector, saving, invariants, proofs/estimates, proofs/junctions, proofs/marks
+part changes, collector, saving, invariants, proofs/estimates, proofs/junctions, proofs/marks
 
 import bytes
 import ./envelope
@@ -15,7 +15,7 @@ import ./gaussian { Curve, Link }
 import ./snapshot { SavedNode, Snapshot }
 import ./wide { Wide }
 
-// The mean and the variance of a quantity, given all the observations so far.
+// The mean and the variance of a quantity or a change, given all the observations so far.
 pub type Estimate = gaussian.Estimate
 
 // Says that a quantity or a reading is `slope * parent + offset`, plus independent noise whose mean

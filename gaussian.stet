@@ -82,6 +82,9 @@ pub fn Link.centered_on(self, anchor: Wide) -> Link { Link { ..self, anchor, off
 // Whether a parent's mean of 0 gives its child a mean of 0, with no term to round.
 pub spec fn Link.is_centered(self) -> Bool { @anchor.is_zero() and @offset.is_zero() }
 
+// The link from a quantity to itself.
+pub const identity = Link.of(Rule { noise_variance: 0.0 })
+
 // Returns the link of a quantity that depends on nothing.
 pub fn standalone(curve: Curve) -> Link {
   Link { slope: wide.zero, offset: curve.mean, noise_variance: curve.variance }
@@ -159,4 +162,14 @@ pub fn invert(parent: Curve, link: Link) -> Link {
 // Returns the parent's curve once its child is known to be `value`.
 pub fn condition(parent: Curve, link: Link, value: Wide) -> Curve {
   predict(Curve { mean: value, variance: wide.zero }, invert(parent, link))
+}
+
+// Returns the curve of `second` minus `first`. Its variance is only right if they're independent.
+pub fn difference(first: Curve, second: Curve) -> Curve {
+  Curve { mean: second.mean.minus(first.mean), variance: second.variance.plus(first.variance) }
+}
+
+// Returns the slope and the noise of the link from a parent to its second child minus its first.
+pub fn gap(first: Link, second: Link) -> Link {
+  Link.centered(second.slope.minus(first.slope), second.noise_variance.plus(first.noise_variance))
 }
