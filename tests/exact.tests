@@ -92,6 +92,12 @@ pub fn Reference.estimate(self, quantity: Int) -> Estimate {
   Estimate { mean: @means[quantity].rounded(), variance: @covariance(quantity, quantity).rounded() }
 }
 
+pub fn Reference.change(self, from: Int, to: Int) -> Estimate {
+  shared = @covariance(from, to)
+  variance = @covariance(from, from).plus(@covariance(to, to)).minus(shared).minus(shared)
+  Estimate { mean: @means[to].minus(@means[from]).rounded(), variance: variance.rounded() }
+}
+
 pub fn Reference.log_mean(self, quantity: Int) -> F64 { @means[quantity].log_size() }
 
 // Returns the log size of the slope of the rule that would lead straight from `other` to
@@ -112,4 +118,5 @@ test "the reference agrees with a case that was worked by hand" {
   expect reference.observe(1, Rule { noise_variance: 2.0 }, 29.0)
   expect reference.estimate(0) == Estimate { mean: 13.0, variance: 0.75 }
   expect reference.estimate(1) == Estimate { mean: 28.0, variance: 1.75 }
+  expect reference.change(0, 1) == Estimate { mean: 15.0, variance: 1.0 }
 }

@@ -1,7 +1,7 @@
 // Gives the package any floats at all. It may refuse them, but it mustn't give a nonsensical
 // answer, and a refusal mustn't cost it a quantity.
 
-import forget { Model, Quantity, Rule }
+import forget { Estimate, Model, Problem, Quantity, Rule }
 import random
 
 const sizes: List<F64> = [0.0, 5e-324, 1e-300, 1e-160, 1e-20, 1.0, 3.0, 1e20, 1e160, 1e308]
@@ -36,16 +36,19 @@ fn check_steps(steps: [Step]) {
     }
 
     for quantity in held {
-      estimate = model.estimate(quantity) catch problem {
-        expect problem == :overflow
-        continue
-      }
-
-      expect estimate.mean.is_finite()
-        and estimate.variance.is_finite()
-        and estimate.variance >= 0.0
+      check_answer(() => model.estimate(quantity))
+      check_answer(() => model.change(held[0], quantity))
     }
   }
+}
+
+fn check_answer(ask: fn() -> Estimate fails Problem) {
+  answer = ask() catch problem {
+    expect problem == :overflow
+    return
+  }
+
+  expect answer.mean.is_finite() and answer.variance.is_finite() and answer.variance >= 0.0
 }
 
 test "any numbers give a sane answer or a refusal" (steps: List<Step>) { check_steps(steps) }

@@ -92,7 +92,7 @@ test "the start of an effect that fades with no noise keeps its estimate" {
   }
 }
 
-test "asking for estimates changes no later answer, even in its last digit" (seed: u32) {
+test "asking for estimates and changes alters no later answer, even in its last digit" (seed: u32) {
   var rng = random.new(seed), quiet = Model.new()
   var held: List<Quantity> = [quiet.start(3.0, 7.0)], asked = copy quiet
   for _ in 0..200 {
@@ -115,9 +115,13 @@ test "asking for estimates changes no later answer, even in its last digit" (see
     }
 
     _ = asked.estimate(held[rng.below(held.size)])
+    _ = asked.change(held[rng.below(held.size)], held[rng.below(held.size)])
   }
 
-  for quantity in held { expect asked.estimate(quantity) == quiet.estimate(quantity) }
+  for quantity in held {
+    expect asked.estimate(quantity) == quiet.estimate(quantity)
+    expect asked.change(held[0], quantity) == quiet.change(held[0], quantity)
+  }
 }
 
 // The readings pin the first quantity down far below the precision of its first mean, and each
@@ -213,5 +217,22 @@ test "a twin that grows with no noise, and isn't read, has only the precision of
     (read_twin, other) = (model.estimate(twins[0]), model.estimate(twins[1]))
     expect other.mean.is_near(read_twin.mean, rounding_per_step * largest_term)
     expect other.variance.is_near(read_twin.variance, tolerance * read_twin.variance)
+  }
+}
+
+// Their slopes cancel in exact arithmetic, but not once they've been turned around and rounded.
+test "a change's standard error drifts by under 1e-15 of its quantities' at each step" (seed: u32) {
+  steps = 2000
+  var model = Model.new(), rng = random.new(seed)
+  first = model.start(0.0, (8.0 * rng.normal()).exp())
+  slope = rng.normal()
+  noise_variance = F64(rng.below(2)) * 1e-20
+  twins = List.filled_by(2, _ => model.add(first, Rule { slope, noise_variance }))
+  says_nothing = Rule { slope: 0.0, noise_variance: 1.0 }
+  for step in 1..=steps {
+    model.observe(twins[step % 2], says_nothing, 0.0)
+    errors = twins.sum(twin => model.estimate(twin).variance.sqrt())
+    found = model.change(twins[0], twins[1]).variance.sqrt()
+    expect found.is_near((2.0 * noise_variance).sqrt(), rounding_per_step * F64(step) * errors)
   }
 }

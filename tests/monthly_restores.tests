@@ -7,8 +7,14 @@ import random { Rng }
 const plain_sizes: List<F64> = [0.0, 0.1, 0.7, 1.0, 1.3, 30.1]
 const extreme_sizes: List<F64> = [0.0, 5e-324, 1e-160, 1e-20, 0.7, 1.0, 3.0, 1e20, 1e160, 1e308]
 
-// The Text is the name of a new quantity, and the Int is a position among the held names.
-type Call = start(Text, F64, F64) | add(Text, Int, Rule) | observe(Int, Rule, F64) | estimate(Int)
+// The Text is the name of a new quantity, and an Int is a position among the held names.
+type Call =
+  | start(Text, F64, F64)
+  | add(Text, Int, Rule)
+  | observe(Int, Rule, F64)
+  | estimate(Int)
+  | change(Int, Int)
+
 type Answer = done | found(Estimate) | refused(Problem)
 
 type Job { model: Model = Model.new(), held: Map<Text, Quantity> = Map() }
@@ -20,6 +26,7 @@ fn Job.answer(edit self, names: [Text], call: Call) -> Answer {
       :add(name, at, rule) => @held[name] = @model.add(@held[names[at]], rule)
       :observe(at, rule, value) => @model.observe(@held[names[at]], rule, value)
       :estimate(at) => return :found(@model.estimate(@held[names[at]]))
+      :change(from, to) => return :found(@model.change(@held[names[from]], @held[names[to]]))
     }
   } catch problem {
     return :refused(problem)
@@ -63,17 +70,22 @@ test "restoring gives just the answers of collecting, and refuses all older hand
     held = running.held.keys()
     for at in 0..held.size {
       expect stopping.answer(held, :estimate(at)) == running.answer(held, :estimate(at))
+      change: Call = :change(at, rng.below(held.size))
+      expect stopping.answer(held, change) == running.answer(held, change)
     }
   }
 }
 
-test "asking for estimates and reordering the names never changes a save" (seed: u32) {
+test "asking questions and reordering the names never changes a save" (seed: u32) {
   var rng = random.new(seed), quiet = Job {}, curious = Job {}
   for _ in 0..40 {
     names = quiet.held.keys()
     call = pick_call(edit rng, plain_sizes, "{rng.below(20)}", names.size)
     expect curious.answer(names, call) == quiet.answer(names, call)
-    if names.size > 0 { _ = curious.answer(names, :estimate(rng.below(names.size))) }
+    if names.size > 0 {
+      _ = curious.answer(names, :estimate(rng.below(names.size)))
+      _ = curious.answer(names, :change(rng.below(names.size), rng.below(names.size)))
+    }
 
     var shuffled = (copy curious.held).into_list()
     rng.shuffle(edit shuffled)

@@ -5,6 +5,7 @@ import random { Rng }
 import ./exact { Reference }
 
 const tolerance = 1e-9
+const rounding_per_step = 1e-15
 const slopes: List<F64> = [1.0, 1.0, 0.9, -1.0, 0.5, -2.5, 0.001, 30.0, 0.0]
 const variances: List<F64> = [1.0, 1.0, 0.25, 3.0, 40.0, 1e-9, 1e12, 0.0]
 
@@ -61,6 +62,13 @@ fn Trial.observe(edit self) {
   } else {
     expect @model.observe(@quantities[at], rule, value) fails :already_known
   }
+}
+
+// Leaves work in the caches, for later steps to find.
+fn Trial.ask(edit self) {
+  asked = List.filled_by(3, _ => @pick_quantity()).map(at => @quantities[at])
+  _ = @model.estimate(asked[0])
+  _ = @model.change(asked[1], asked[2])
 }
 
 // This reading turns rules around, and is only refused after that. The reference never hears of it.
@@ -144,13 +152,31 @@ fn Trial.compare(edit self) {
     expect found.mean.is_near(exact.mean, tolerance * @scales[at])
     expect found.variance.is_near(exact.variance, tolerance * exact.variance)
   }
+
+  for from in @held {
+    @compare_change(edit model, from, @held[@rng.below(@held.size)])
+  }
+}
+
+// Each quantity has taken at least one step, so this allows no more than README.md does.
+fn Trial.compare_change(self, edit model: Model, from: Int, to: Int) {
+  (first, second) = (@quantities[from], @quantities[to])
+  (found, exact) = (model.change(first, second), @reference.change(from, to))
+  expect found.mean == model.estimate(second).mean - model.estimate(first).mean
+  expect model.change(second, first) == Estimate { ..found, mean: -found.mean }
+  expect found.mean.is_near(exact.mean, tolerance * (@scales[from] + @scales[to]))
+
+  errors = [from, to].sum(at => @reference.estimate(at).variance.sqrt())
+  slack = rounding_per_step * F64(@quantities.size) * errors
+  error = exact.variance.sqrt()
+  expect found.variance.sqrt().is_near(error, tolerance * error + slack)
 }
 
 fn Trial.step(edit self) {
   match @rng.below(16) {
     0 => @start()
     1..=6 => @add()
-    7 => _ = @model.estimate(@quantities[@pick_quantity()])
+    7 => @ask()
     8 | 9 => @collect()
     10 => @refuse_reading()
     11 => @refuse_collection()
@@ -158,7 +184,7 @@ fn Trial.step(edit self) {
   }
 }
 
-test "every estimate agrees with exact arithmetic, and only junctions remain unheld" (seed: u32) {
+test "estimates and changes agree with exact arithmetic, and only junctions remain" (seed: u32) {
   var trial = Trial { rng: random.new(seed) }
   trial.start()
   trial.compare()

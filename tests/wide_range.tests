@@ -7,6 +7,7 @@ import random { Rng }
 import ./exact { Reference }
 
 const tolerance = 1e-9
+const rounding_per_step = 1e-15
 const smallest_float = 5e-324  // A result that's below 1e-308 is rounded to a multiple of this.
 
 // Quantities go by their numbers in the reference, which index the lists below `held`.
@@ -125,6 +126,28 @@ fn Trial.compare(edit self) {
     expect found.mean.is_near(exact.mean, mean_tolerance(@log_scales[at]) + smallest_float)
     expect found.variance.is_near(exact.variance, tolerance * exact.variance + smallest_float)
   }
+
+  for from in @held {
+    @compare_change(edit model, from, @held[@rng.below(@held.size)])
+  }
+}
+
+fn Trial.compare_change(self, edit model: Model, from: Int, to: Int) {
+  mean_slack = mean_tolerance(@log_scales[from]) + mean_tolerance(@log_scales[to])
+  if not mean_slack.is_finite() { return }
+  exact = @reference.change(from, to)
+  if not exact.is_finite() {
+    expect model.change(@quantities[from], @quantities[to]) fails :overflow
+    return
+  }
+
+  found = model.change(@quantities[from], @quantities[to])
+  expect found.mean.is_near(exact.mean, mean_slack + smallest_float)
+
+  errors = [from, to].sum(at => @reference.estimate(at).variance.sqrt())
+  slack = rounding_per_step * F64(@quantities.size) * errors + smallest_float.sqrt()
+  error = exact.variance.sqrt()
+  expect found.variance.sqrt().is_near(error, tolerance * error + slack)
 }
 
 fn run_trial(seed: u32) {
@@ -142,7 +165,7 @@ fn run_trial(seed: u32) {
   }
 }
 
-test "estimates agree with exact arithmetic across the range of floats" (seed: u32) {
+test "estimates and changes agree with exact arithmetic across the range of floats" (seed: u32) {
   run_trial(seed)
 }
 
