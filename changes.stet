@@ -6,8 +6,10 @@
 
 part of forget
 
-// Where a node is in the forest. Its depth is the number of links between it and its root.
-type Place { root: Slot, depth: Int }
+// Where a node was in the forest during an epoch. Its depth is the number of links to its root.
+type Place { root: Slot, depth: Int, epoch: Int }
+
+const unplaced = Place { root: 0, depth: 0, epoch: -1 }
 
 // Returns the mean and the variance of `to` minus `from`. It edits the model only to cache its
 // work, which never affects an answer.
@@ -31,29 +33,38 @@ fn Model.curve_of(edit self, slot: Slot) -> Curve {
 // Returns the nearest node that both lead to, which may be one of them. Nodes of separate series
 // have none.
 fn Model.common_ancestor(edit self, first: Slot, second: Slot) -> Slot? {
-  var (left, right) = (first, second)
-  var (left_place, right_place) = (@place_of(first), @place_of(second))
-  if left_place.root != right_place.root { return none }
+  @places.grow_to(@nodes.size, unplaced)
+  place_node(@nodes, first, @epoch, edit @places, edit @path)
+  place_node(@nodes, second, @epoch, edit @places, edit @path)
+  if @places[first].root != @places[second].root { return none }
+
+  var left = first, right = second
   while left != right {
-    if left_place.depth > right_place.depth {
+    if @places[left].depth > @places[right].depth {
       left = try @nodes[left].parent
-      left_place.depth -= 1
     } else {
       right = try @nodes[right].parent
-      right_place.depth -= 1
     }
   }
 
   left
 }
 
-fn Model.place_of(self, slot: Slot) -> Place {
-  var place = Place { root: slot, depth: 0 }
-  while @nodes[place.root].parent is some(parent) {
-    place = Place { root: parent, depth: place.depth + 1 }
+// Caches the places of a node and its ancestors. It works down from the nearest whose place is
+// cached already, or else from the root.
+fn place_node(nodes: [Node], slot: Slot, epoch: Int, edit places: [Place], edit path: List<Slot>) {
+  var at = slot
+  path.clear()
+  while places[at].epoch != epoch and nodes[at].parent is some(parent) {
+    path.push(at)
+    at = parent
   }
 
-  place
+  if nodes[at].parent is none { places[at] = Place { root: at, depth: 0, epoch } }
+  for below in reverse path {
+    places[below] = Place { ..places[at], depth: places[at].depth + 1 }
+    at = below
+  }
 }
 
 // Returns one link that has the effect of all those from `ancestor` down to `slot`.

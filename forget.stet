@@ -89,8 +89,10 @@ pub type Model {
   occupied: List<Slot> = [],
   vacant: List<Slot> = [],
   last_serial: Int = 0,
-  epoch: Int = 0,         // A cached estimate is only good in the epoch in which it was made.
+  epoch: Int = 0,         // What's cached is only good in the epoch in which it was made.
   path: List<Slot> = [],  // This is scratch space, which is kept to save allocating it.
+  // Each slot's cached place. It's kept out of the nodes, since only `change` uses it.
+  places: List<Place> = [],
 }
   claim is_forest(@nodes)
   claim has_true_caches(@nodes, @epoch)

@@ -170,8 +170,9 @@ test "a running series reuses its memory" {
   for month in 0..10_000 {
     last = model.add(last, walk)
     model.observe(model.add(last, walk), walk, F64(month))
+    _ = model.change(first, last)
     model.collect([first, last])
-    expect model.nodes.size <= 4 and model.path.size <= 4
+    expect model.nodes.size <= 4 and model.path.size <= 4 and model.places.size <= 4
     expect model.occupied.size + model.vacant.size == model.nodes.size
   }
 }
@@ -202,4 +203,18 @@ test "adding to a long series applies no earlier rule" {
     last = model.add(last, walk)
     expect model.path.is_empty()
   }
+}
+
+// `path` is left holding the nodes that had to be placed for the second quantity.
+test "finding where each month meets the next places each quantity once" {
+  lag = each(1, 12)  // Each month follows from the one that's this far back.
+  var model = Model.new(), placed = 0
+  var levels = List.filled_by(lag, _ => model.start(0.0, 1.0))
+  for month in 0..500 { levels.push(model.add(levels[month], walk)) }
+  for month in 1..levels.size {
+    _ = model.common_ancestor(levels[month - 1].slot, levels[month].slot)
+    placed += model.path.size
+  }
+
+  expect placed == 500
 }
