@@ -14,9 +14,31 @@ const unplaced = Place { root: 0, depth: 0, epoch: -1 }
 // Returns the mean and the variance of `to` minus `from`. It edits the model only to cache its
 // work, which never affects an answer.
 pub fn Model.change(edit self, from: Quantity, to: Quantity) -> Estimate fails Problem {
+  spec is_valid = (old self).has(from) and (old self).has(to)
+
+  claim if not is_valid {
+    fails :forgotten
+  } else if (old self).change_belief(from, to).fits_floats() {
+    succeeds and identical(result, (old self).change_belief(from, to).rounded())
+  } else {
+    fails :overflow
+  }
+
+  claim if succeeds { result.is_finite() and result.variance >= 0.0 }
+  claim if succeeds {
+    identical(result.mean, (old self).belief(to).mean.minus((old self).belief(from).mean).rounded())
+  }
+
+  claim if is_valid and from == to { succeeds and result.mean == 0.0 and result.variance == 0.0 }
+  claim @has_same(old self), @keeps_beliefs(old self), same_but_caches(@nodes, old @nodes)
+  claim terminates
+
   (first, second) = (@slot_of(from), @slot_of(to))
   var change = gaussian.difference(@curve_of(first), @curve_of(second))
+  proof meeting_point_is_same(@nodes, old @nodes, first, second)
   if @common_ancestor(first, second) is some(top) {
+    proof route_is_same(@nodes, old @nodes, top, first, gaussian.identity)
+    proof route_is_same(@nodes, old @nodes, top, second, gaussian.identity)
     gap = gaussian.gap(link_from(@nodes, top, first), link_from(@nodes, top, second))
     change = gaussian.predict(@curve_of(top), gap).with_mean(change.mean)
   }
@@ -25,7 +47,23 @@ pub fn Model.change(edit self, from: Quantity, to: Quantity) -> Estimate fails P
   change.rounded()
 }
 
+// A change, worked out from the rules alone, with no cache.
+spec fn Model.change_belief(self, from: Quantity, to: Quantity) -> Curve {
+  require @has(from), @has(to)
+
+  apart = gaussian.difference(@belief(from), @belief(to))
+  top = meeting_point(@nodes, from.slot, to.slot) else return apart
+  gap = gaussian.gap(
+    route(@nodes, top, from.slot, gaussian.identity),
+    route(@nodes, top, to.slot, gaussian.identity),
+  )
+  gaussian.predict(@nodes[top].uncentered(uncached_deviation(@nodes, top)), gap)
+    .with_mean(apart.mean)
+}
+
 fn Model.curve_of(edit self, slot: Slot) -> Curve {
+  proved require is_used(@nodes, slot)
+
   deviation = deviation_of(edit @nodes, slot, @epoch, edit @path)
   @nodes[slot].uncentered(deviation)
 }
@@ -33,13 +71,30 @@ fn Model.curve_of(edit self, slot: Slot) -> Curve {
 // Returns the nearest node that both lead to, which may be one of them. Nodes of separate series
 // have none.
 fn Model.common_ancestor(edit self, first: Slot, second: Slot) -> Slot? {
+  proved require is_used(@nodes, first), is_used(@nodes, second)
+  claim result == meeting_point(@nodes, first, second)
+  claim if result is some(top) { is_used(@nodes, top) }
+
   @places.grow_to(@nodes.size, unplaced)
   place_node(@nodes, first, @epoch, edit @places, edit @path)
   place_node(@nodes, second, @epoch, edit @places, edit @path)
+  proof if meeting_point(@nodes, first, second) is some(top) {
+    ancestor_is_placed(@nodes, @places, @epoch, first, top)
+    ancestor_is_placed(@nodes, @places, @epoch, second, top)
+  }
+
   if @places[first].root != @places[second].root { return none }
 
   var left = first, right = second
   while left != right {
+    invariant is_placed(@places, left, @epoch), is_placed(@places, right, @epoch)
+    invariant @places[left].root == @places[right].root
+    invariant meeting_point(@nodes, left, right) == meeting_point(@nodes, first, second)
+    decreases @places[left].depth + @places[right].depth
+
+    proof ancestor_is_placed(@nodes, @places, @epoch, left, right)
+    proof ancestor_is_placed(@nodes, @places, @epoch, right, left)
+    proof climbing_keeps_meeting_point(@nodes, left, right)
     if @places[left].depth > @places[right].depth {
       left = try @nodes[left].parent
     } else {
@@ -53,15 +108,33 @@ fn Model.common_ancestor(edit self, first: Slot, second: Slot) -> Slot? {
 // Caches the places of a node and its ancestors. It works down from the nearest whose place is
 // cached already, or else from the root.
 fn place_node(nodes: [Node], slot: Slot, epoch: Int, edit places: [Place], edit path: List<Slot>) {
+  proved require is_forest(nodes), is_used(nodes, slot)
+  proved require places.size == nodes.size, has_true_places(nodes, places, epoch)
+  claim has_true_places(nodes, places, epoch), is_placed(places, slot, epoch)
+  claim every at, before in old places {
+    if before.epoch == epoch { places[at] == before }
+  }
+
   var at = slot
   path.clear()
   while places[at].epoch != epoch and nodes[at].parent is some(parent) {
+    invariant is_path(nodes, slot, path, at)
+    decreases depth_limit(nodes, at)
+
     path.push(at)
     at = parent
   }
 
   if nodes[at].parent is none { places[at] = Place { root: at, depth: 0, epoch } }
-  for below in reverse path {
+  spec top = at
+  for left, below in reverse path {
+    invariant at == (path.get(left) else top), is_placed(places, at, epoch)
+    invariant has_true_places(nodes, places, epoch)
+    invariant every other, before in old places {
+      if before.epoch == epoch { places[other] == before }
+    }
+
+    proof depth_is_in_range(nodes, places, epoch, at)
     places[below] = Place { ..places[at], depth: places[at].depth + 1 }
     at = below
   }
@@ -69,8 +142,18 @@ fn place_node(nodes: [Node], slot: Slot, epoch: Int, edit places: [Place], edit 
 
 // Returns one link that has the effect of all those from `ancestor` down to `slot`.
 fn link_from(nodes: [Node], ancestor: Slot, slot: Slot) -> Link {
+  proved require is_forest(nodes), is_used(nodes, slot)
+  claim identical(result, route(nodes, ancestor, slot, gaussian.identity))
+
   var at = slot, link = gaussian.identity
   while at != ancestor and nodes[at].parent is some(parent) {
+    invariant is_used(nodes, at)
+    invariant identical(
+      route(nodes, ancestor, at, link),
+      route(nodes, ancestor, slot, gaussian.identity),
+    )
+    decreases depth_limit(nodes, at)
+
     link = gaussian.combine(nodes[at].rule, link)
     at = parent
   }

@@ -63,7 +63,7 @@ pub fn Model.collect(edit self, held: [Quantity]) fails Problem {
 // digit.
 fn Model.recenter(edit self) {
   claim same_quantities(@nodes, old @nodes), @occupied == old @occupied
-  claim has_no_caches(@nodes, @epoch)
+  claim has_no_caches(@nodes, @epoch), has_no_places(@places, @epoch)
   claim is_centered(@nodes)
   claim every at, node in @nodes { node.parent == (old @nodes)[at].parent }
   claim every slot: Slot {
@@ -239,7 +239,7 @@ fn shorten_chain(edit nodes: [Node], slot: Slot) {
 
 fn Model.sweep(edit self) {
   proved require is_shortened(@nodes), junctions_fork(@nodes), is_traced(@nodes)
-  proved require has_no_caches(@nodes, @epoch)
+  proved require has_no_caches(@nodes, @epoch), has_no_places(@places, @epoch)
   claim @nodes.size == old @nodes.size
   claim is_swept(@nodes)
   claim every at, node in @nodes {

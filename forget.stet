@@ -7,7 +7,14 @@ pub module
 
 must only panic explicitly
 
-part changes, collector, saving, invariants, proofs/estimates, proofs/junctions, proofs/marks
+part changes
+part collector
+part saving
+part invariants
+part proofs/ancestors
+part proofs/estimates
+part proofs/junctions
+part proofs/marks
 
 import bytes
 import ./envelope
@@ -95,7 +102,7 @@ pub type Model {
   places: List<Place> = [],
 }
   claim is_forest(@nodes)
-  claim has_true_caches(@nodes, @epoch)
+  claim has_true_caches(@nodes, @epoch), has_true_places(@nodes, @places, @epoch)
   // Every slot is either occupied or vacant, so none is lost or handed out twice.
   claim lists_used(@occupied, @nodes)
   claim has_no_repeats(@vacant)

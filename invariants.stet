@@ -70,6 +70,25 @@ spec fn leads_to(nodes: [Node], slot: Slot, ancestor: Int) -> Bool {
   slot == ancestor or (parent_of(nodes, slot) is some(parent) and leads_to(nodes, parent, ancestor))
 }
 
+// The first node on the way up from `first` that `second` also leads to.
+spec fn meeting_point(nodes: [Node], first: Slot, second: Slot) -> Slot? {
+  decreases depth_limit(nodes, first)
+  claim if result is some(top) { leads_to(nodes, first, top) and leads_to(nodes, second, top) }
+  claim if result is some(top) and first < nodes.size { top < nodes.size }
+
+  if leads_to(nodes, second, first) { return first }
+  meeting_point(nodes, try parent_of(nodes, first), second)
+}
+
+// The rules from `ancestor` down to `slot`, followed by `rest`, as one link.
+spec fn route(nodes: [Node], ancestor: Slot, slot: Slot, rest: Link) -> Link {
+  decreases depth_limit(nodes, slot)
+
+  if slot == ancestor { return rest }
+  parent = parent_of(nodes, slot) else return rest
+  route(nodes, ancestor, parent, gaussian.combine(nodes[slot].rule, rest))
+}
+
 // What `deviation_of` would return if it applied every rule from the root down.
 spec fn uncached_deviation(nodes: [Node], slot: Slot) -> Curve {
   decreases depth_limit(nodes, slot)
@@ -135,6 +154,32 @@ spec fn has_no_caches(nodes: [Node], epoch: Int) -> Bool {
   every node in nodes {
     if node.is_used { node.cached_epoch < epoch }
   }
+}
+
+spec fn is_placed(places: [Place], slot: Int, epoch: Int) -> Bool {
+  0 <= slot < places.size and places[slot].epoch == epoch
+}
+
+// Each place from this epoch follows from its parent's, and none is from one that's still to come.
+spec fn has_true_places(nodes: [Node], places: [Place], epoch: Int) -> Bool {
+  unplaced.epoch < epoch and places.size <= nodes.size and every slot, place in places {
+    place.epoch <= epoch
+      and if place.epoch == epoch {
+        is_used(nodes, slot)
+          and place.depth >= 0
+          and if nodes[slot].parent is some(parent) {
+            is_placed(places, parent, epoch)
+              and place.root == places[parent].root
+              and place.depth == places[parent].depth + 1
+          } else {
+            place.root == slot and place.depth == 0
+          }
+      }
+  }
+}
+
+spec fn has_no_places(places: [Place], epoch: Int) -> Bool {
+  every place in places { place.epoch < epoch }
 }
 
 // Nodes that were linked still are, though the link may have been turned around.

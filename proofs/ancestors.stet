@@ -1,0 +1,89 @@
+// The reasons why climbing by depth finds where two nodes meet, whatever has been cached.
+
+part of forget
+
+// A placed node's ancestors are placed too, nearer to the same root.
+proof fn ancestor_is_placed(
+  nodes: [Node],
+  places: [Place],
+  epoch: Int,
+  slot: Slot,
+  ancestor: Slot,
+) {
+  require has_true_places(nodes, places, epoch), is_placed(places, slot, epoch)
+  decreases depth_limit(nodes, slot)
+  claim if leads_to(nodes, slot, ancestor) {
+    is_placed(places, ancestor, epoch)
+      and places[ancestor].root == places[slot].root
+      and (ancestor == slot or places[ancestor].depth < places[slot].depth)
+  }
+
+  if parent_of(nodes, slot) is some(parent) {
+    ancestor_is_placed(nodes, places, epoch, parent, ancestor)
+  }
+}
+
+proof fn climbing_keeps_meeting_point(nodes: [Node], first: Slot, second: Slot) {
+  decreases depth_limit(nodes, first)
+  claim if not leads_to(nodes, first, second) {
+    if parent_of(nodes, second) is some(above) {
+      meeting_point(nodes, first, second) == meeting_point(nodes, first, above)
+    } else {
+      meeting_point(nodes, first, second) is none
+    }
+  }
+
+  if parent_of(nodes, first) is some(parent) { climbing_keeps_meeting_point(nodes, parent, second) }
+}
+
+proof fn ancestry_is_same(nodes: [Node], before: [Node], slot: Slot, ancestor: Slot) {
+  require same_but_caches(nodes, before)
+  decreases depth_limit(before, slot)
+  claim leads_to(nodes, slot, ancestor) == leads_to(before, slot, ancestor)
+
+  if parent_of(before, slot) is some(parent) { ancestry_is_same(nodes, before, parent, ancestor) }
+}
+
+proof fn meeting_point_is_same(nodes: [Node], before: [Node], first: Slot, second: Slot) {
+  require same_but_caches(nodes, before)
+  decreases depth_limit(before, first)
+  claim meeting_point(nodes, first, second) == meeting_point(before, first, second)
+
+  ancestry_is_same(nodes, before, second, first)
+  if parent_of(before, first) is some(parent) {
+    meeting_point_is_same(nodes, before, parent, second)
+  }
+}
+
+proof fn route_is_same(nodes: [Node], before: [Node], ancestor: Slot, slot: Slot, rest: Link) {
+  require same_but_caches(nodes, before)
+  decreases depth_limit(before, slot)
+  claim identical(route(nodes, ancestor, slot, rest), route(before, ancestor, slot, rest))
+
+  if parent_of(before, slot) is some(parent) {
+    route_is_same(nodes, before, ancestor, parent, gaussian.combine(before[slot].rule, rest))
+  }
+}
+
+spec fn count_down_to(places: [Place], depth: Int) -> Int {
+  places.count(place => place.depth <= depth)
+}
+
+// There's a node at each depth on the way to a placed one, so no depth can overflow.
+proof fn depth_is_in_range(nodes: [Node], places: [Place], epoch: Int, slot: Slot) {
+  require has_true_places(nodes, places, epoch), is_placed(places, slot, epoch)
+  decreases places[slot].depth
+  claim places[slot].depth < count_down_to(places, places[slot].depth) <= places.size
+
+  depth = places[slot].depth
+  count_grows(places, depth)
+  if nodes[slot].parent is some(parent) { depth_is_in_range(nodes, places, epoch, parent) }
+}
+
+proof fn count_grows(places: [Place], depth: Int) {
+  decreases places.size
+  claim count_down_to(places, depth)
+    == count_down_to(places, depth - 1) + places.count(place => place.depth == depth)
+
+  if places.size > 0 { count_grows(places[..places.size - 1], depth) }
+}
