@@ -26,23 +26,19 @@ pub fn Model.change(edit self, from: Quantity, to: Quantity) -> Estimate fails P
 
   claim if succeeds { result.is_finite() and result.variance >= 0.0 }
   claim if succeeds {
-    identical(result.mean, (old self).belief(to).mean.minus((old self).belief(from).mean).rounded())
+    (before, after) = ((old self).belief(from).mean, (old self).belief(to).mean)
+    result.mean == after.minus(before).rounded() or result.mean == -before.minus(after).rounded()
   }
 
   claim if is_valid and from == to { succeeds and result.mean == 0.0 and result.variance == 0.0 }
   claim @has_same(old self), @keeps_beliefs(old self), same_but_caches(@nodes, old @nodes)
   claim terminates
 
+  // Both orders share one working, so that swapping them provably changes only the sign.
   (first, second) = (@slot_of(from), @slot_of(to))
-  var change = gaussian.difference(@curve_of(first), @curve_of(second))
-  proof meeting_point_is_same(@nodes, old @nodes, first, second)
-  if @common_ancestor(first, second) is some(top) {
-    proof route_is_same(@nodes, old @nodes, top, first, gaussian.identity)
-    proof route_is_same(@nodes, old @nodes, top, second, gaussian.identity)
-    gap = gaussian.gap(link_from(@nodes, top, first), link_from(@nodes, top, second))
-    change = gaussian.predict(@curve_of(top), gap).with_mean(change.mean)
-  }
-
+  proof change_to_itself_is_zero(@nodes, first)
+  in_order = @change_between(min(first, second), max(first, second))
+  change = if first <= second { in_order } else { in_order.negated() }
   if not change.fits_floats() { fail :overflow }
   change.rounded()
 }
@@ -51,14 +47,38 @@ pub fn Model.change(edit self, from: Quantity, to: Quantity) -> Estimate fails P
 spec fn Model.change_belief(self, from: Quantity, to: Quantity) -> Curve {
   require @has(from), @has(to)
 
-  apart = gaussian.difference(@belief(from), @belief(to))
-  top = meeting_point(@nodes, from.slot, to.slot) else return apart
-  gap = gaussian.gap(
-    route(@nodes, top, from.slot, gaussian.identity),
-    route(@nodes, top, to.slot, gaussian.identity),
-  )
-  gaussian.predict(@nodes[top].uncentered(uncached_deviation(@nodes, top)), gap)
-    .with_mean(apart.mean)
+  if from.slot <= to.slot {
+    uncached_change(@nodes, from.slot, to.slot)
+  } else {
+    uncached_change(@nodes, to.slot, from.slot).negated()
+  }
+}
+
+// Swapping the two gives the opposite mean and the same variance, to the last digit. That holds
+// whatever has been asked in between, since asking only alters caches.
+pub proof fn swapping_negates_change(model: Model, later: Model, from: Quantity, to: Quantity) {
+  require model.has(from), model.has(to), same_but_caches(later.nodes, model.nodes)
+
+  spec forward = model.change_belief(from, to).rounded()
+  spec backward = later.change_belief(to, from).rounded()
+
+  claim backward.mean == -forward.mean, backward.variance == forward.variance
+
+  change_is_same(later.nodes, model.nodes, min(from.slot, to.slot), max(from.slot, to.slot))
+}
+
+fn Model.change_between(edit self, first: Slot, second: Slot) -> Curve {
+  proved require is_used(@nodes, first), is_used(@nodes, second)
+  claim identical(result, uncached_change(old @nodes, first, second))
+  claim same_but_caches(@nodes, old @nodes), same_deviations(@nodes, old @nodes)
+
+  apart = gaussian.difference(@curve_of(first), @curve_of(second))
+  proof meeting_point_is_same(@nodes, old @nodes, first, second)
+  top = @common_ancestor(first, second) else return apart
+  proof route_is_same(@nodes, old @nodes, top, first, gaussian.identity)
+  proof route_is_same(@nodes, old @nodes, top, second, gaussian.identity)
+  gap = gaussian.gap(link_from(@nodes, top, first), link_from(@nodes, top, second))
+  gaussian.predict(@curve_of(top), gap).with_mean(apart.mean)
 }
 
 fn Model.curve_of(edit self, slot: Slot) -> Curve {

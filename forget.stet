@@ -233,7 +233,7 @@ pub fn Model.estimate(edit self, quantity: Quantity) -> Estimate fails Problem {
   claim if succeeds { identical(result, (old self).belief(quantity).rounded()) }
   claim if succeeds { result.mean.is_finite() and result.variance.is_finite() }
   claim if succeeds { result.variance >= 0.0 }
-  claim @has_same(old self), @keeps_beliefs(old self)
+  claim @has_same(old self), @keeps_beliefs(old self), same_but_caches(@nodes, old @nodes)
   claim terminates
 
   slot = @slot_of(quantity)

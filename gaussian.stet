@@ -76,6 +76,12 @@ pub fn Curve.is_certain(self) -> Bool { @variance.is_zero() }
 
 pub fn Curve.with_mean(self, mean: Wide) -> Curve { Curve { ..self, mean } }
 
+pub fn Curve.negated(self) -> Curve {
+  claim result.rounded().mean == -@rounded().mean, identical(result.variance, @variance)
+
+  @with_mean(wide.zero.minus(@mean))
+}
+
 // Returns a link with the same slope and noise, which gives a mean of 0 for a parent at `anchor`.
 pub fn Link.centered_on(self, anchor: Wide) -> Link { Link { ..self, anchor, offset: wide.zero } }
 

@@ -75,6 +75,9 @@ spec fn meeting_point(nodes: [Node], first: Slot, second: Slot) -> Slot? {
   decreases depth_limit(nodes, first)
   claim if result is some(top) { leads_to(nodes, first, top) and leads_to(nodes, second, top) }
   claim if result is some(top) and first < nodes.size { top < nodes.size }
+  claim if result is some(top) and is_forest(nodes) and is_used(nodes, first) {
+    is_used(nodes, top)
+  }
 
   if leads_to(nodes, second, first) { return first }
   meeting_point(nodes, try parent_of(nodes, first), second)
@@ -96,6 +99,25 @@ spec fn uncached_deviation(nodes: [Node], slot: Slot) -> Curve {
   if slot >= nodes.size { return Curve.of(Estimate { mean: 0.0, variance: 0.0 }) }
   parent = parent_of(nodes, slot) else return nodes[slot].as_root()
   gaussian.predict(uncached_deviation(nodes, parent), nodes[slot].rule)
+}
+
+spec fn uncached_curve(nodes: [Node], slot: Slot) -> Curve {
+  require slot < nodes.size
+
+  nodes[slot].uncentered(uncached_deviation(nodes, slot))
+}
+
+// What `change_between` would return if it had no caches.
+spec fn uncached_change(nodes: [Node], first: Slot, second: Slot) -> Curve {
+  require first < nodes.size, second < nodes.size
+
+  apart = gaussian.difference(uncached_curve(nodes, first), uncached_curve(nodes, second))
+  top = meeting_point(nodes, first, second) else return apart
+  gap = gaussian.gap(
+    route(nodes, top, first, gaussian.identity),
+    route(nodes, top, second, gaussian.identity),
+  )
+  gaussian.predict(uncached_curve(nodes, top), gap).with_mean(apart.mean)
 }
 
 spec fn same_deviations(nodes: [Node], before: [Node]) -> Bool {

@@ -65,6 +65,30 @@ proof fn route_is_same(nodes: [Node], before: [Node], ancestor: Slot, slot: Slot
   }
 }
 
+proof fn change_is_same(nodes: [Node], before: [Node], first: Slot, second: Slot) {
+  require same_but_caches(nodes, before),
+    is_forest(before),
+    is_used(before, first),
+    is_used(before, second)
+  claim identical(uncached_change(nodes, first, second), uncached_change(before, first, second))
+
+  deviations_are_same(nodes, before)
+  meeting_point_is_same(nodes, before, first, second)
+  if meeting_point(before, first, second) is some(top) {
+    route_is_same(nodes, before, top, first, gaussian.identity)
+    route_is_same(nodes, before, top, second, gaussian.identity)
+  }
+}
+
+proof fn change_to_itself_is_zero(nodes: [Node], slot: Slot) {
+  require slot < nodes.size
+  claim uncached_change(nodes, slot, slot).mean.is_zero()
+  claim uncached_change(nodes, slot, slot).is_certain()
+
+  prove meeting_point(nodes, slot, slot) == slot
+  prove identical(route(nodes, slot, slot, gaussian.identity), gaussian.identity)
+}
+
 spec fn count_down_to(places: [Place], depth: Int) -> Int {
   places.count(place => place.depth <= depth)
 }
