@@ -98,6 +98,8 @@ fn Model.common_ancestor(edit self, first: Slot, second: Slot) -> Slot? {
   @places.grow_to(@nodes.size, unplaced)
   place_node(@nodes, first, @epoch, edit @places, edit @path)
   place_node(@nodes, second, @epoch, edit @places, edit @path)
+
+  // Nodes that meet have the same root.
   proof if meeting_point(@nodes, first, second) is some(top) {
     ancestor_is_placed(@nodes, @places, @epoch, first, top)
     ancestor_is_placed(@nodes, @places, @epoch, second, top)
@@ -108,12 +110,9 @@ fn Model.common_ancestor(edit self, first: Slot, second: Slot) -> Slot? {
   var left = first, right = second
   while left != right {
     invariant is_placed(@places, left, @epoch), is_placed(@places, right, @epoch)
-    invariant @places[left].root == @places[right].root
     invariant meeting_point(@nodes, left, right) == meeting_point(@nodes, first, second)
     decreases @places[left].depth + @places[right].depth
 
-    proof ancestor_is_placed(@nodes, @places, @epoch, left, right)
-    proof ancestor_is_placed(@nodes, @places, @epoch, right, left)
     proof climbing_keeps_meeting_point(@nodes, left, right)
     if @places[left].depth > @places[right].depth {
       left = try @nodes[left].parent

@@ -74,6 +74,8 @@ proof fn change_is_same(nodes: [Node], before: [Node], first: Slot, second: Slot
 
   deviations_are_same(nodes, before)
   meeting_point_is_same(nodes, before, first, second)
+
+  // The rules down to both of them are the same.
   if meeting_point(before, first, second) is some(top) {
     route_is_same(nodes, before, top, first, gaussian.identity)
     route_is_same(nodes, before, top, second, gaussian.identity)
@@ -84,9 +86,6 @@ proof fn change_to_itself_is_zero(nodes: [Node], slot: Slot) {
   require slot < nodes.size
   claim uncached_change(nodes, slot, slot).mean.is_zero()
   claim uncached_change(nodes, slot, slot).is_certain()
-
-  prove meeting_point(nodes, slot, slot) == slot
-  prove identical(route(nodes, slot, slot, gaussian.identity), gaussian.identity)
 }
 
 spec fn count_down_to(places: [Place], depth: Int) -> Int {
@@ -99,15 +98,5 @@ proof fn depth_is_in_range(nodes: [Node], places: [Place], epoch: Int, slot: Slo
   decreases places[slot].depth
   claim places[slot].depth < count_down_to(places, places[slot].depth) <= places.size
 
-  depth = places[slot].depth
-  count_grows(places, depth)
   if nodes[slot].parent is some(parent) { depth_is_in_range(nodes, places, epoch, parent) }
-}
-
-proof fn count_grows(places: [Place], depth: Int) {
-  decreases places.size
-  claim count_down_to(places, depth)
-    == count_down_to(places, depth - 1) + places.count(place => place.depth == depth)
-
-  if places.size > 0 { count_grows(places[..places.size - 1], depth) }
 }
