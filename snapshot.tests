@@ -27,6 +27,7 @@ fn check_forgery(forged: [u8]) {
   expect model.size() <= 2 * held.size
   for quantity in held.values() {
     check_collecting(model, quantity)
+    check_change(edit model, held.values()[0], quantity)
     _ = model.add(quantity, walk) catch problem {
       expect problem == :overflow
       quantity
@@ -38,6 +39,15 @@ fn check_forgery(forged: [u8]) {
   (restored, _) = Model.restore(model.save(held))
   model.collect(held.values())
   expect restored.size() == model.size()
+}
+
+fn check_change(edit model: Model, from: Quantity, to: Quantity) {
+  change = model.change(from, to) catch problem {
+    expect problem == :overflow
+    return
+  }
+
+  expect change.is_finite() and change.variance >= 0.0
 }
 
 // Holding just one quantity turns every rule that leads to it, which mustn't change its estimate.
