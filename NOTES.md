@@ -1,7 +1,9 @@
 # Notes
 
 ## Open questions about the spec
-None.
+- Is the limit on rule 17 acceptable? It falls short of a billionth if the model was once very sure
+  of the large mean: a start of 1e12 with variance 25, whose months are then read backward as 100,
+  leaves errors of about 1e-7. Lifting that would mean keeping each branch's evidence apart.
 
 ## Rules that must always hold
 1. Collecting doesn't change the mean or the variance of a quantity that I hold, beyond the stated
@@ -26,6 +28,8 @@ None.
 14. Every later version restores what an earlier one saved.
 15. A change's mean is the second quantity's mean minus the first's, up to rounding.
 16. Swapping a change's two quantities gives the opposite mean and the same variance.
+17. A noisy chain's readings give the same estimates, within a billionth, whenever and in whatever
+    order I absorb them, however large a mean was before it was read. README.md gives the limits.
 
 ## Other rules
 - A noiseless reading that the model could already predict exactly is refused even if it agrees,

@@ -26,7 +26,7 @@ pub fn Model.change(edit self, from: Quantity, to: Quantity) -> Estimate fails P
 
   claim if succeeds { result.is_finite() and result.variance >= 0.0 }
   claim if succeeds {
-    (before, after) = ((old self).belief(from).mean, (old self).belief(to).mean)
+    (before, after) = ((old self).belief(from).mean.head, (old self).belief(to).mean.head)
     result.mean == after.minus(before).rounded() or result.mean == -before.minus(after).rounded()
   }
 
@@ -70,22 +70,21 @@ pub proof fn swapping_negates_change(model: Model, later: Model, from: Quantity,
 fn Model.change_between(edit self, first: Slot, second: Slot) -> Curve {
   proved require is_used(@nodes, first), is_used(@nodes, second)
   claim identical(result, uncached_change(old @nodes, first, second))
-  claim same_but_caches(@nodes, old @nodes), same_deviations(@nodes, old @nodes)
+  claim same_but_caches(@nodes, old @nodes), same_curves(@nodes, old @nodes)
 
   apart = gaussian.difference(@curve_of(first), @curve_of(second))
   proof meeting_point_is_same(@nodes, old @nodes, first, second)
   top = @common_ancestor(first, second) else return apart
   proof route_is_same(@nodes, old @nodes, top, first, gaussian.identity)
   proof route_is_same(@nodes, old @nodes, top, second, gaussian.identity)
-  gap = gaussian.gap(link_from(@nodes, top, first), link_from(@nodes, top, second))
-  gaussian.predict(@curve_of(top), gap).with_mean(apart.mean)
+  gap = gaussian.gap(line_from(@nodes, top, first), line_from(@nodes, top, second))
+  gaussian.forecast(@curve_of(top), gap).with_mean(apart.mean)
 }
 
 fn Model.curve_of(edit self, slot: Slot) -> Curve {
   proved require is_used(@nodes, slot)
 
-  deviation = deviation_of(edit @nodes, slot, @epoch, edit @path)
-  @nodes[slot].uncentered(deviation)
+  curve_of(edit @nodes, slot, @epoch, edit @path)
 }
 
 // Returns the nearest node that both lead to, which may be one of them. Nodes of separate series
@@ -159,23 +158,23 @@ fn place_node(nodes: [Node], slot: Slot, epoch: Int, edit places: [Place], edit 
   }
 }
 
-// Returns one link that has the effect of all those from `ancestor` down to `slot`.
-fn link_from(nodes: [Node], ancestor: Slot, slot: Slot) -> Link {
+// Returns one line that has the effect of all the rules from `ancestor` down to `slot`.
+fn line_from(nodes: [Node], ancestor: Slot, slot: Slot) -> Line {
   proved require is_forest(nodes), is_used(nodes, slot)
   claim identical(result, route(nodes, ancestor, slot, gaussian.identity))
 
-  var at = slot, link = gaussian.identity
+  var at = slot, line = gaussian.identity
   while at != ancestor and nodes[at].parent is some(parent) {
     invariant is_used(nodes, at)
     invariant identical(
-      route(nodes, ancestor, at, link),
+      route(nodes, ancestor, at, line),
       route(nodes, ancestor, slot, gaussian.identity),
     )
     decreases depth_limit(nodes, at)
 
-    link = gaussian.combine(nodes[at].rule, link)
+    line = gaussian.combine(nodes[at].rule.line, line)
     at = parent
   }
 
-  link
+  line
 }

@@ -34,67 +34,65 @@ pub fn Model.collect(edit self, held: [Quantity]) fails Problem {
   // No mean changes, even in its last digit.
   claim every quantity: Quantity {
     if @has(quantity) and (old self).has(quantity) {
-      identical(@belief(quantity).mean, (old self).belief(quantity).mean)
+      identical(@belief(quantity).mean.head, (old self).belief(quantity).mean.head)
     }
   }
 
-  claim if succeeds { has_means_at_centers(@nodes) }
+  claim if succeeds { has_means_at_images(@nodes) }
   claim terminates
 
   if not held.all(quantity => @has(quantity)) { fail :forgotten }
-  @recenter()
-  spec centered = @nodes
-  prove every quantity: Quantity {
-    if (old self).has(quantity) {
-      identical(centered[quantity.slot].center, (old self).belief(quantity).mean)
-    }
-  }
-
+  @note_means()
   mark_held(edit @nodes, @occupied, held)
   trace_held(edit @nodes, @occupied, edit @path)
   shorten_chains(edit @nodes, @occupied)
   @sweep()
-  proof means_are_centers(@nodes)
+  anchor_links(edit @nodes, @occupied)
+  proof means_are_images(@nodes)
   proof only_junctions_remain(@nodes, @occupied, held)
 }
 
-// Moves each node's center to its mean. Every offset and anchor is then 0, and stays 0 when rules
-// are combined or turned around, so the rest of the collection can't change a mean by even its last
-// digit.
-fn Model.recenter(edit self) {
-  claim same_quantities(@nodes, old @nodes), @occupied == old @occupied
+// Leaves each node's estimate in `cached`, where `anchor_links` finds it, and ends the epoch.
+fn Model.note_means(edit self) {
+  claim same_but_caches(@nodes, old @nodes), @occupied == old @occupied
   claim has_no_caches(@nodes, @epoch), has_no_places(@places, @epoch)
-  claim is_centered(@nodes)
-  claim every at, node in @nodes { node.parent == (old @nodes)[at].parent }
   claim every slot: Slot {
-    if is_used(@nodes, slot) { is_recentered(@nodes, old @nodes, slot) }
-  }
-
-  for done, slot in @occupied {
-    invariant same_deviations(@nodes, old @nodes)
-    invariant every i, other in @occupied {
-      if i < done {
-        is_recentered(@nodes, old @nodes, other)
-      } else {
-        identical(@nodes[other].center, (old @nodes)[other].center)
-      }
+    if is_used(@nodes, slot) {
+      identical(@nodes[slot].cached, uncached_curve(old @nodes, slot))
     }
-
-    deviation = deviation_of(edit @nodes, slot, @epoch, edit @path)
-    spec before = @nodes
-    @nodes[slot].center = @nodes[slot].center.plus(deviation.mean)
-    proof deviations_are_same(@nodes, before)
   }
 
-  // This has to wait until all the deviations are known, since they're worked out from the offsets.
   for done, slot in @occupied {
-    invariant every i in 0..done { @nodes[@occupied[i]].rule.is_centered() }
+    invariant same_but_caches(@nodes, old @nodes), same_curves(@nodes, old @nodes)
+    invariant every i in 0..done { @nodes[@occupied[i]].cached_epoch == @epoch }
 
-    @nodes[slot].rule = @nodes[slot].rule.centered_on(wide.zero)
+    _ = curve_of(edit @nodes, slot, @epoch, edit @path)
   }
 
   @epoch += 1
 }
+
+// Anchors each link at the means that were noted. So however the rules have been combined or turned
+// around since then, no mean has changed by even its last digit.
+fn anchor_links(edit nodes: [Node], occupied: [Slot]) {
+  proved require is_forest(nodes), lists_used(occupied, nodes)
+  claim same_but_rules(nodes, old nodes)
+  claim every node in nodes {
+    if node.is_used { is_anchored_at_notes(nodes, node) }
+  }
+
+  for done, slot in occupied {
+    invariant same_but_rules(nodes, old nodes)
+    invariant every i in 0..done { is_anchored_at_notes(nodes, nodes[occupied[i]]) }
+
+    above = nodes[slot].parent else slot
+    nodes[slot].rule.anchor = nodes[above].noted_mean()
+    nodes[slot].rule.image = nodes[slot].noted_mean()
+  }
+}
+
+// A save has no room for a mean's tail, so a collection drops it too.
+fn Node.noted_mean(self) -> Fine { Fine.of(@cached.mean.head) }
 
 fn Mark.survives(self) -> Bool { self is :junction | :held }
 
@@ -110,15 +108,9 @@ fn mark_held(edit nodes: [Node], occupied: [Slot], held: [Quantity]) {
 }
 
 fn trace_held(edit nodes: [Node], occupied: [Slot], edit path: List<Slot>) {
-  proved require is_forest(nodes),
-    is_centered(nodes),
-    lists_used(occupied, nodes),
-    is_traced_upward(nodes)
+  proved require is_forest(nodes), lists_used(occupied, nodes), is_traced_upward(nodes)
   proved require has_branches(nodes)
-  claim is_forest(nodes),
-    is_centered(nodes),
-    same_but_links_and_marks(nodes, old nodes),
-    same_held(nodes, old nodes)
+  claim is_forest(nodes), same_but_links_and_marks(nodes, old nodes), same_held(nodes, old nodes)
   claim is_traced(nodes), has_branches(nodes)
 
   for slot in occupied {
@@ -129,12 +121,9 @@ fn trace_held(edit nodes: [Node], occupied: [Slot], edit path: List<Slot>) {
 // Marks the nodes above a held one, as far as the first that's already marked. If none of them is,
 // the held node becomes the root.
 fn trace_from(edit nodes: [Node], slot: Slot, edit path: List<Slot>) {
-  proved require is_forest(nodes), is_centered(nodes), is_traced_upward(nodes), has_branches(nodes)
+  proved require is_forest(nodes), is_traced_upward(nodes), has_branches(nodes)
   proved require is_used(nodes, slot), nodes[slot].mark == :untraced
-  claim is_forest(nodes),
-    is_centered(nodes),
-    same_but_links_and_marks(nodes, old nodes),
-    same_held(nodes, old nodes)
+  claim is_forest(nodes), same_but_links_and_marks(nodes, old nodes), same_held(nodes, old nodes)
   claim every at, node in nodes {
     (node.mark == :untraced) == (at != slot and (old nodes)[at].mark == :untraced)
   }
@@ -187,9 +176,9 @@ fn trace_from(edit nodes: [Node], slot: Slot, edit path: List<Slot>) {
 }
 
 fn shorten_chains(edit nodes: [Node], occupied: [Slot]) {
-  proved require is_forest(nodes), is_centered(nodes), lists_used(occupied, nodes), is_traced(nodes)
+  proved require is_forest(nodes), lists_used(occupied, nodes), is_traced(nodes)
   proved require has_branches(nodes)
-  claim is_forest(nodes), is_centered(nodes), is_traced(nodes), same_but_links(nodes, old nodes)
+  claim is_forest(nodes), is_traced(nodes), same_but_links(nodes, old nodes)
   claim is_shortened(nodes), junctions_fork(nodes)
 
   for done, slot in occupied {
@@ -216,13 +205,13 @@ fn shorten_chains(edit nodes: [Node], occupied: [Slot]) {
 
 // Links a node straight to its nearest surviving ancestor, by combining the rules between them.
 fn shorten_chain(edit nodes: [Node], slot: Slot) {
-  proved require is_forest(nodes), is_centered(nodes), is_traced(nodes)
+  proved require is_forest(nodes), is_traced(nodes)
   proved require is_used(nodes, slot), nodes[slot].mark.survives()
-  claim is_forest(nodes), is_centered(nodes), is_traced(nodes), same_but_links(nodes, old nodes)
+  claim is_forest(nodes), is_traced(nodes), same_but_links(nodes, old nodes)
   claim every at in 0..nodes.size { at == slot or identical(nodes[at], (old nodes)[at]) }
   claim has_surviving_parent(nodes, slot), skips_chain(nodes, old nodes, slot)
 
-  var top = slot, rule = nodes[slot].rule
+  var top = slot, line = nodes[slot].rule.line
   while nodes[top].parent is some(parent) and nodes[parent].mark == :on_chain {
     invariant is_used(nodes, top),
       nodes[top].mark.is_traced(),
@@ -230,11 +219,11 @@ fn shorten_chain(edit nodes: [Node], slot: Slot) {
     invariant chain_top(nodes, top) == chain_top(nodes, slot)
     decreases depth_limit(nodes, top)
 
-    rule = gaussian.combine(nodes[parent].rule, rule)
+    line = gaussian.combine(nodes[parent].rule.line, line)
     top = parent
   }
 
-  nodes[slot].link(nodes[top].parent, rule)
+  nodes[slot].link(nodes[top].parent, Link.of(line))
 }
 
 fn Model.sweep(edit self) {

@@ -18,7 +18,8 @@ part proofs/marks
 
 import bytes
 import ./envelope
-import ./gaussian { Curve, Link }
+import ./fine { Fine }
+import ./gaussian { Curve, Line, Link }
 import ./snapshot { SavedNode, Snapshot }
 import ./wide { Wide }
 
@@ -71,14 +72,9 @@ const no_serial = 0
 // parent, given every observation so far, and a root's rule has a slope of 0. So observing a root
 // changes only its own rule. To observe another node, we first turn rules around to make it the
 // root, which is why a node's parent may be younger than it is.
-//
-// Rules and cached estimates are about each quantity's deviation from its `center`, which is the
-// mean that it had when it was added, or at the last collection. That keeps the digits of a small
-// uncertainty around a large mean, which are needed to turn its rule around.
 type Node {
   parent: Slot?,
   rule: Link,
-  center: Wide,
   serial: Int,  // This is `no_serial` once the quantity has been forgotten.
   mark: Mark = :unreached,
   cached: Curve,
@@ -148,8 +144,7 @@ pub fn Model.start(edit self, mean: F64, variance: F64) -> Quantity fails Proble
 
   check_rule(Rule { offset: mean, noise_variance: variance })
   prior = Curve.of(Estimate { mean, variance })
-  deviation = prior.with_mean(wide.zero)
-  @insert(none, gaussian.standalone(deviation), prior.mean, deviation)
+  @insert(none, gaussian.standalone(prior), prior)
 }
 
 // Adds a quantity that follows from `parent` by `rule`.
@@ -173,19 +168,15 @@ pub fn Model.add(edit self, parent: Quantity, rule: Rule) -> Quantity fails Prob
 
   check_rule(rule)
   slot = @slot_of(parent)
-  from = deviation_of(edit @nodes, slot, @epoch, edit @path)
-  link = Link.of(rule)
-  prior = gaussian.predict(@nodes[slot].uncentered(from), link)
-  proof if wide.has_all_digits(rule.noise_variance) {
-    gaussian.noise_is_a_floor(@nodes[slot].uncentered(from), rule)
-  }
+  from = curve_of(edit @nodes, slot, @epoch, edit @path)
+  line = Line.of(rule)
+  prior = gaussian.forecast(from, line)
+  proof if wide.has_all_digits(rule.noise_variance) { gaussian.noise_is_a_floor(from, rule) }
 
-  proof if (old self).are_ordinary(parent, rule) {
-    gaussian.ordinary_numbers_fit(@nodes[slot].uncentered(from), rule)
-  }
+  proof if (old self).are_ordinary(parent, rule) { gaussian.ordinary_numbers_fit(from, rule) }
 
   if not prior.fits_floats() { fail :overflow }
-  @insert(slot, link.centered_on(from.mean), prior.mean, prior.with_mean(wide.zero))
+  @insert(slot, Link { line, anchor: from.mean, image: prior.mean }, prior)
 }
 
 // Absorbs a reading that follows from `quantity` by `rule`, and turned out to be `value`. To
@@ -209,17 +200,16 @@ pub fn Model.observe(edit self, quantity: Quantity, rule: Rule, value: F64) fail
   check_rule(rule)
   if not value.is_finite() { fail :not_finite }
   slot = @slot_of(quantity)
-  deviation = deviation_of(edit @nodes, slot, @epoch, edit @path)
-  link = Link.of(rule)
-  expected = gaussian.predict(@nodes[slot].uncentered(deviation), link)
+  prior = curve_of(edit @nodes, slot, @epoch, edit @path)
+  line = Line.of(rule)
+  expected = gaussian.forecast(prior, line)
   if not expected.fits_floats() { fail :overflow }
 
   // Such a reading either says nothing or is impossible, and rounding can hide which.
   if expected.is_certain() { fail :already_known }
 
-  surprise = Wide.of(value).minus(link.slope.times(@nodes[slot].center).plus(link.offset))
-  updated = gaussian.condition(deviation, link.centered_on(wide.zero), surprise)
-  if not @nodes[slot].uncentered(updated).fits_floats() { fail :overflow }
+  updated = gaussian.condition(prior, line, Wide.of(value))
+  if not updated.fits_floats() { fail :overflow }
 
   @epoch += 1
   make_root(edit @nodes, slot, edit @path)
@@ -237,8 +227,7 @@ pub fn Model.estimate(edit self, quantity: Quantity) -> Estimate fails Problem {
   claim terminates
 
   slot = @slot_of(quantity)
-  deviation = deviation_of(edit @nodes, slot, @epoch, edit @path)
-  estimate = @nodes[slot].uncentered(deviation).rounded()
+  estimate = curve_of(edit @nodes, slot, @epoch, edit @path).rounded()
   if not estimate.is_finite() { fail :overflow }
   estimate
 }
@@ -247,7 +236,7 @@ pub fn Model.estimate(edit self, quantity: Quantity) -> Estimate fails Problem {
 spec fn Model.belief(self, quantity: Quantity) -> Curve {
   require @has(quantity)
 
-  @nodes[quantity.slot].uncentered(uncached_deviation(@nodes, quantity.slot))
+  uncached_curve(@nodes, quantity.slot)
 }
 
 // Each quantity that it had is still there, with the same estimate to the last digit.
@@ -263,7 +252,7 @@ spec fn Model.keeps_beliefs(self, before: Model) -> Bool {
 spec fn Model.forecast(self, parent: Quantity, rule: Rule) -> Curve {
   require @has(parent), is_usable(rule)
 
-  gaussian.predict(@belief(parent), Link.of(rule))
+  gaussian.forecast(@belief(parent), Line.of(rule))
 }
 
 // Whether the model has the quantity, and its estimate and the rule have only ordinary numbers.
@@ -296,11 +285,7 @@ spec fn Model.has_one_more(self, before: Model, added: Quantity) -> Bool {
 spec fn Model.belief_given(self, quantity: Quantity, rule: Rule, value: F64) -> Curve {
   require @has(quantity), is_usable(rule), value.is_finite()
 
-  node = @nodes[quantity.slot]
-  link = Link.of(rule)
-  surprise = Wide.of(value).minus(link.slope.times(node.center).plus(link.offset))
-  deviation = uncached_deviation(@nodes, quantity.slot)
-  node.uncentered(gaussian.condition(deviation, link.centered_on(wide.zero), surprise))
+  gaussian.condition(@belief(quantity), Line.of(rule), Wide.of(value))
 }
 
 // Whether a reading is uncertain, and floats can hold its forecast and the estimate that it leads
@@ -335,22 +320,22 @@ fn Model.slot_of(self, quantity: Quantity) -> Slot fails Problem {
   quantity.slot
 }
 
-fn Model.insert(edit self, parent: Slot?, rule: Link, center: Wide, cached: Curve) -> Quantity {
+fn Model.insert(edit self, parent: Slot?, rule: Link, cached: Curve) -> Quantity {
   proved require if parent is some(above) {
     is_used(@nodes, above)
-      and identical(cached, gaussian.predict(uncached_deviation(@nodes, above), rule))
+      and identical(cached, gaussian.predict(uncached_curve(@nodes, above), rule))
   } else {
     identical(cached, rule.own_part())
   }
 
   claim @has_one_more(old self, result), @keeps_beliefs(old self)
-  claim identical(@belief(result), cached.with_mean(center.plus(cached.mean)))
+  claim identical(@belief(result), cached)
   claim @nodes.size == max(old @nodes.size, @size())
 
   @last_serial += 1
   rank: ProofOnly<Rank> =
     proof_only(Rank { value: if parent is some(above) { @nodes[above].rank.value + 1 } else { 0 } })
-  node = Node { parent, rule, center, serial: @last_serial, cached, cached_epoch: @epoch, rank }
+  node = Node { parent, rule, serial: @last_serial, cached, cached_epoch: @epoch, rank }
   slot = if @vacant.pop() is some(reused) {
     @nodes[reused] = node
     reused
@@ -360,18 +345,21 @@ fn Model.insert(edit self, parent: Slot?, rule: Link, center: Wide, cached: Curv
   }
 
   @occupied.push(slot)
-  proof deviations_are_same(@nodes, old @nodes)
+  proof curves_are_same(@nodes, old @nodes)
   Quantity { slot, serial: @last_serial }
 }
 
-// Returns the estimate of how far a quantity is from its center. It works down from the nearest
-// ancestor whose estimate is cached, or else from the root.
-fn deviation_of(edit nodes: [Node], slot: Slot, epoch: Int, edit path: List<Slot>) -> Curve {
+// Returns a node's estimate. It works down from the nearest ancestor whose estimate is cached, or
+// else from the root.
+fn curve_of(edit nodes: [Node], slot: Slot, epoch: Int, edit path: List<Slot>) -> Curve {
   proved require is_forest(nodes), is_used(nodes, slot)
   proved require has_true_caches(nodes, epoch)
-  claim identical(result, uncached_deviation(old nodes, slot))
+  claim identical(result, uncached_curve(old nodes, slot))
   claim same_but_caches(nodes, old nodes), has_true_caches(nodes, epoch)
-  claim same_deviations(nodes, old nodes)
+  claim same_curves(nodes, old nodes), nodes[slot].cached_epoch == epoch
+  claim every other, before in old nodes {
+    if before.cached_epoch == epoch { nodes[other].cached_epoch == epoch }
+  }
 
   var at = slot
   path.clear()
@@ -379,29 +367,30 @@ fn deviation_of(edit nodes: [Node], slot: Slot, epoch: Int, edit path: List<Slot
     invariant is_path(nodes, slot, path, at)
     decreases depth_limit(nodes, at)
 
+    // A history's months are often evenly spaced in memory.
+    nodes.prefetch(Int(at) + 32 * (Int(parent) - Int(at)))
     path.push(at)
     at = parent
   }
 
-  var deviation = if nodes[at].parent is none { nodes[at].as_root() } else { nodes[at].cached }
+  if nodes[at].parent is none { nodes[at].cache(nodes[at].as_root(), epoch) }
+  var curve = nodes[at].cached
   for left, below in reverse path {
-    invariant identical(deviation, uncached_deviation(old nodes, path.get(left) else at))
+    invariant identical(curve, uncached_curve(old nodes, path.get(left) else at))
     invariant every other: Slot {
       if is_used(nodes, other) {
         identical(nodes[other], (old nodes)[other])
           or (nodes[other].cached_epoch == epoch
-            and identical(nodes[other].cached, uncached_deviation(old nodes, other)))
+            and identical(nodes[other].cached, uncached_curve(old nodes, other)))
       }
     }
 
-    edit node = nodes[below]
-    deviation = gaussian.predict(deviation, node.rule)
-    node.cached = deviation
-    node.cached_epoch = epoch
+    curve = gaussian.predict(curve, nodes[below].rule)
+    nodes[below].cache(curve, epoch)
   }
 
-  proof deviations_are_same(nodes, old nodes)
-  deviation
+  proof curves_are_same(nodes, old nodes)
+  curve
 }
 
 // Turns around each rule between a node and its root, which doesn't change what the model believes.
@@ -413,8 +402,7 @@ fn make_root(edit nodes: [Node], slot: Slot, edit path: List<Slot>) {
   }
 
   claim nodes[slot].parent is none
-  claim if is_centered(old nodes) { is_centered(nodes) }
-  claim identical(uncached_deviation(nodes, slot), uncached_deviation(old nodes, slot))
+  claim identical(uncached_curve(nodes, slot), uncached_curve(old nodes, slot))
 
   // Steep slopes would multiply even the smallest change in a mean.
   claim same_means(nodes, old nodes)
@@ -435,9 +423,9 @@ fn make_root(edit nodes: [Node], slot: Slot, edit path: List<Slot>) {
   for left, child in reverse path {
     invariant is_path(nodes, slot, path[..left], root), nodes[root].parent is none
     invariant leads_to(old nodes, slot, root), same_means(nodes, old nodes)
-    invariant identical(nodes[root].as_root(), uncached_deviation(old nodes, root))
+    invariant identical(nodes[root].as_root(), uncached_curve(old nodes, root))
 
-    proof path_keeps_deviation(nodes, old nodes, slot, path[..left + 1], root)
+    proof path_keeps_curve(nodes, old nodes, slot, path[..left + 1], root)
     turn_link(edit nodes, root, child)
     root = child
   }
@@ -452,9 +440,8 @@ inline fn turn_link(edit nodes: [Node], root: Slot, child: Slot) {
     at == root or at == child or identical(nodes[at], (old nodes)[at])
   }
 
-  claim if is_centered(old nodes) { is_centered(nodes) }
   claim nodes[child].parent is none, same_means(nodes, old nodes)
-  claim identical(nodes[child].as_root(), uncached_deviation(old nodes, child))
+  claim identical(nodes[child].as_root(), uncached_curve(old nodes, child))
 
   from = nodes[root].as_root()
   forward = gaussian.predict(from, nodes[child].rule)
@@ -470,8 +457,9 @@ fn Node.link(edit self, parent: Slot?, rule: Link) {
   @rule = rule
 }
 
-fn Node.as_root(self) -> Curve { @rule.own_part() }
-
-fn Node.uncentered(self, deviation: Curve) -> Curve {
-  deviation.with_mean(@center.plus(deviation.mean))
+fn Node.cache(edit self, curve: Curve, epoch: Int) {
+  @cached = curve
+  @cached_epoch = epoch
 }
+
+fn Node.as_root(self) -> Curve { @rule.own_part() }

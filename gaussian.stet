@@ -3,6 +3,7 @@
 // No variance is ever found by subtracting, so rounding can't make one negative, and a small one
 // keeps its precision beside a large one. All the working is in wide numbers, so no step can fail.
 
+import ./fine { Fine }
 import ./wide { Wide }
 
 // The bell curve that describes a quantity.
@@ -29,153 +30,203 @@ pub spec fn Rule.is_ordinary(self) -> Bool {
 }
 
 // An Estimate, in wide numbers.
-pub type Curve { pub readonly mean: Wide, pub readonly variance: Wide }
+pub type Curve { pub readonly mean: Fine, pub readonly variance: Wide }
   claim @variance.sign() >= 0
 
-// A Rule, in wide numbers. It says that a child is `slope * (parent - anchor) + offset`, plus
-// noise. The anchor could be folded into the offset, but that would round, and a long run of steep
-// slopes would multiply the error. This way, a parent that's at the anchor gives just the offset.
-pub type Link {
+// A Rule, in wide numbers.
+pub type Line {
   pub readonly slope: Wide,
-  pub readonly anchor: Wide = wide.zero,
   pub readonly offset: Wide,
   pub readonly noise_variance: Wide,
 }
   claim @noise_variance.sign() >= 0
 
+// A line, and a point on it: a parent whose mean is `anchor` gives its child the mean `image`.
+//
+// The point and the offset say the same in exact arithmetic, but each is only precise near itself.
+// Working from the point passes on just the parent's shift, with no rounding error for a long run
+// of steep slopes to multiply. Working from the offset keeps the digits of a mean that has fallen
+// far below its anchor.
+pub data Link { line: Line, anchor: Fine = fine.zero, image: Fine }
+
 pub fn Curve.of(estimate: Estimate) -> Curve {
   proved require estimate.is_finite(), estimate.variance >= 0.0
 
-  Curve { mean: Wide.of(estimate.mean), variance: Wide.of(estimate.variance) }
+  Curve { mean: Fine.of(Wide.of(estimate.mean)), variance: Wide.of(estimate.variance) }
 }
 
-pub fn Link.of(rule: Rule) -> Link {
-  proved require rule.is_finite(), rule.noise_variance >= 0.0
-
-  Link {
-    slope: Wide.of(rule.slope),
-    offset: Wide.of(rule.offset),
-    noise_variance: Wide.of(rule.noise_variance),
-  }
-}
-
-// Returns a link with no offset or anchor.
-pub fn Link.centered(slope: Wide, noise_variance: Wide) -> Link {
+pub fn Line.new(slope: Wide, offset: Wide, noise_variance: Wide) -> Line {
   proved require noise_variance.sign() >= 0
 
-  Link { slope, offset: wide.zero, noise_variance }
+  Line { slope, offset, noise_variance }
+}
+
+pub fn Line.of(rule: Rule) -> Line {
+  proved require rule.is_finite(), rule.noise_variance >= 0.0
+
+  Line(Wide.of(rule.slope), Wide.of(rule.offset), Wide.of(rule.noise_variance))
 }
 
 pub fn Curve.rounded(self) -> Estimate {
-  Estimate { mean: @mean.rounded(), variance: @variance.rounded() }
+  Estimate { mean: @mean.head.rounded(), variance: @variance.rounded() }
 }
 
 pub fn Curve.fits_floats(self) -> Bool { @rounded().is_finite() }
 
 pub fn Curve.is_certain(self) -> Bool { @variance.is_zero() }
 
-pub fn Curve.with_mean(self, mean: Wide) -> Curve { Curve { ..self, mean } }
+pub fn Curve.with_mean(self, mean: Fine) -> Curve { Curve { ..self, mean } }
 
 pub fn Curve.negated(self) -> Curve {
   claim result.rounded().mean == -@rounded().mean, identical(result.variance, @variance)
 
-  @with_mean(wide.zero.minus(@mean))
+  @with_mean(Fine.of(wide.zero.minus(@mean.head)))
 }
 
-// Returns a link with the same slope and noise, which gives a mean of 0 for a parent at `anchor`.
-pub fn Link.centered_on(self, anchor: Wide) -> Link { Link { ..self, anchor, offset: wide.zero } }
+// The line from a quantity to itself.
+pub const identity = Line.of(Rule { noise_variance: 0.0 })
 
-// Whether a parent's mean of 0 gives its child a mean of 0, with no term to round.
-pub spec fn Link.is_centered(self) -> Bool { @anchor.is_zero() and @offset.is_zero() }
-
-// The link from a quantity to itself.
-pub const identity = Link.of(Rule { noise_variance: 0.0 })
+// Returns a link that's anchored at 0, where the child's mean is the offset.
+pub fn Link.of(line: Line) -> Link { Link { line, image: Fine.of(line.offset) } }
 
 // Returns the link of a quantity that depends on nothing.
 pub fn standalone(curve: Curve) -> Link {
-  Link { slope: wide.zero, offset: curve.mean, noise_variance: curve.variance }
+  Link { line: Line(wide.zero, curve.mean.head, curve.variance), image: curve.mean }
 }
 
 // Returns what's left of a link without its parent's part, which undoes `standalone`.
-pub fn Link.own_part(self) -> Curve { Curve { mean: @offset, variance: @noise_variance } }
+pub fn Link.own_part(self) -> Curve { Curve { mean: @image, variance: @line.noise_variance } }
+
+fn Line.mean_for(self, parent: Wide) -> Wide { @slope.times(parent).plus(@offset) }
+
+inline fn Line.variance_for(self, parent: Wide) -> Wide {
+  // Rounding never loses the last of an uncertainty.
+  claim if parent.sign() >= 0 {
+    result.sign() >= 0
+      and result.is_zero() == (@noise_variance.is_zero() and (@slope.is_zero() or parent.is_zero()))
+  }
+
+  parent.times_square_plus(@slope, @noise_variance)
+}
+
+// Returns the curve of a new child or a reading, given its parent's.
+pub fn forecast(parent: Curve, line: Line) -> Curve {
+  Curve {
+    mean: Fine.of(line.mean_for(parent.mean.head)),
+    variance: line.variance_for(parent.variance),
+  }
+}
 
 // Returns the child's curve, given its parent's.
-pub fn predict(parent: Curve, link: Link) -> Curve {
-  // Rounding never loses the last of an uncertainty.
-  claim result.is_certain()
-    == (link.noise_variance.is_zero() and (link.slope.is_zero() or parent.is_certain()))
+pub inline fn predict(parent: Curve, link: Link) -> Curve {
+  claim if identical(parent.mean, link.anchor) { identical(result.mean, link.image) }
 
-  Curve {
-    mean: link.slope.times(parent.mean.minus(link.anchor)).plus(link.offset),
-    variance: link.slope.times(link.slope.times(parent.variance)).plus(link.noise_variance),
+  Curve { mean: link.mean_for(parent.mean), variance: link.line.variance_for(parent.variance) }
+}
+
+inline fn Link.mean_for(self, parent: Fine) -> Fine {
+  claim if identical(parent, @anchor) { identical(result, @image) }
+
+  if parent == @anchor { return @image }
+
+  // The image's rounding error has to shrink as the mean does, even if that's a little at a time,
+  // with a new anchor after each fall. So a falling mean heads straight for the offset.
+  var slope = @line.slope
+  if parent.head.is_smaller_than(@anchor.head) and @slope_to_offset() is some(straight) {
+    if not parent.head.is_near(@anchor.head, 0.5) { return Fine.of(@line.mean_for(parent.head)) }
+    slope = straight
   }
+
+  @image.moved(slope, @anchor, parent)
+}
+
+// Returns the slope between the link's point and its offset. There's none if the offset is too
+// large to be the more precise of the two, or if they disagree by more than rounding explains, as
+// they can after large offsets have cancelled.
+inline fn Link.slope_to_offset(self) -> Wide? {
+  proved require not @anchor.head.is_zero()
+
+  rise = @image.head.minus(@line.offset)
+  if not @line.offset.is_smaller_than(rise) { return none }
+  slope = rise.over(@anchor.head)
+  if slope.is_near(@line.slope, 1e-9) { slope } else { none }
 }
 
 // Applying a rule never gives a variance below its noise variance.
 pub proof fn noise_is_a_floor(parent: Curve, rule: Rule) {
   require rule.is_finite(), rule.noise_variance >= 0.0, wide.has_all_digits(rule.noise_variance)
-  claim predict(parent, Link.of(rule)).rounded().variance >= rule.noise_variance
+  claim forecast(parent, Line.of(rule)).rounded().variance >= rule.noise_variance
 
-  wide.rounding_keeps_order(predict(parent, Link.of(rule)).variance, Wide.of(rule.noise_variance))
+  wide.rounding_keeps_order(forecast(parent, Line.of(rule)).variance, Wide.of(rule.noise_variance))
 }
 
 // Applying a rule to ordinary numbers never overflows, for a new quantity or a reading's forecast.
 pub proof fn ordinary_numbers_fit(parent: Curve, rule: Rule) {
   require parent.rounded().is_ordinary(), rule.is_ordinary()
-  claim predict(parent, Link.of(rule)).fits_floats()
+  claim forecast(parent, Line.of(rule)).fits_floats()
 
-  link = Link.of(rule)
-  prove parent.mean.scale <= 0, parent.variance.scale <= 0
-  prove link.slope.scale <= 0, link.offset.scale <= 0, link.noise_variance.scale <= 0
-  prove predict(parent, link).mean.scale <= 4, predict(parent, link).variance.scale <= 4
+  line = Line.of(rule)
+  prove parent.mean.head.scale <= 0, parent.variance.scale <= 0
+  prove line.slope.scale <= 0, line.offset.scale <= 0, line.noise_variance.scale <= 0
+  prove forecast(parent, line).mean.head.scale <= 4, forecast(parent, line).variance.scale <= 4
 }
 
-// Returns one link that has the effect of `first` followed by `second`.
-pub fn combine(first: Link, second: Link) -> Link {
-  claim if first.is_centered() and second.is_centered() { result.is_centered() }
-
+// Returns one line that has the effect of `first` followed by `second`.
+pub fn combine(first: Line, second: Line) -> Line {
   // Rounding never cuts a quantity off from its ancestor, or loses the noise between them.
   claim result.slope.is_zero() == (first.slope.is_zero() or second.slope.is_zero())
   claim result.noise_variance.is_zero()
     == (second.noise_variance.is_zero()
       and (second.slope.is_zero() or first.noise_variance.is_zero()))
 
-  rest = standalone(predict(first.own_part(), second))
-  Link { ..rest, slope: first.slope.times(second.slope), anchor: first.anchor }
+  Line {
+    slope: first.slope.times(second.slope),
+    offset: second.mean_for(first.offset),
+    noise_variance: second.variance_for(first.noise_variance),
+  }
 }
 
 // Turns a link around by Bayes' theorem. The result says how the parent depends on the child.
 pub fn invert(parent: Curve, link: Link) -> Link {
-  claim if parent.mean.is_zero() and link.is_centered() { result.is_centered() }
+  spec slope = link.line.slope
+  spec noise_variance = link.line.noise_variance
+
   claim identical(predict(predict(parent, link), result).mean, parent.mean)
 
   // Rounding never cuts a parent off from its child, or ties it exactly to a noisy one.
-  claim result.slope.is_zero() == (link.slope.is_zero() or parent.is_certain())
-  claim result.noise_variance.is_zero()
-    == (parent.is_certain() or (link.noise_variance.is_zero() and not link.slope.is_zero()))
+  claim result.line.slope.is_zero() == (slope.is_zero() or parent.is_certain())
+  claim result.line.noise_variance.is_zero()
+    == (parent.is_certain() or (noise_variance.is_zero() and not slope.is_zero()))
 
   child = predict(parent, link)
-  if child.is_certain() { return standalone(parent) }
+  if child.is_certain() { return Link { ..standalone(parent), anchor: child.mean } }
 
-  Link {
-    slope: link.slope.times(parent.variance).over(child.variance),
-    anchor: child.mean,
-    offset: parent.mean,
-    noise_variance: parent.variance.times(link.noise_variance.over(child.variance)),
-  }
+  // The offset is a weighted sum, and not the difference of two means that may both be huge.
+  gain = link.line.slope.times(parent.variance).over(child.variance)
+  weight = link.line.noise_variance.over(child.variance)
+  offset = weight.times(parent.mean.head).minus(gain.times(link.line.offset))
+  line = Line(gain, offset, parent.variance.times(weight))
+  Link { line, anchor: child.mean, image: parent.mean }
 }
 
 // Returns the parent's curve once its child is known to be `value`.
-pub fn condition(parent: Curve, link: Link, value: Wide) -> Curve {
-  predict(Curve { mean: value, variance: wide.zero }, invert(parent, link))
+pub fn condition(parent: Curve, line: Line, value: Wide) -> Curve {
+  // Taking the offset from the value keeps the digits of a mean that's far smaller than both.
+  scaling = Line { ..line, offset: wide.zero }
+  link = Link { line: scaling, anchor: parent.mean, image: parent.mean.times(line.slope) }
+  child = Curve { mean: Fine.of(value.minus(line.offset)), variance: wide.zero }
+  predict(child, invert(parent, link))
 }
 
 // Returns the curve of `second` minus `first`. Its variance is only right if they're independent.
 pub fn difference(first: Curve, second: Curve) -> Curve {
-  Curve { mean: second.mean.minus(first.mean), variance: second.variance.plus(first.variance) }
+  Curve {
+    mean: Fine.of(second.mean.head.minus(first.mean.head)),
+    variance: second.variance.plus(first.variance),
+  }
 }
 
-// Returns the slope and the noise of the link from a parent to its second child minus its first.
-pub fn gap(first: Link, second: Link) -> Link {
-  Link.centered(second.slope.minus(first.slope), second.noise_variance.plus(first.noise_variance))
+// Returns the slope and the noise of the line from a parent to its second child minus its first.
+pub fn gap(first: Line, second: Line) -> Line {
+  Line(second.slope.minus(first.slope), wide.zero, second.noise_variance.plus(first.noise_variance))
 }

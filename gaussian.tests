@@ -1,51 +1,67 @@
 fn curve(mean: F64, variance: F64) -> Curve { Curve.of(Estimate { mean, variance }) }
 
 const parent = Curve.of(Estimate { mean: 10.0, variance: 3.0 })
-const doubling = Link.of(Rule { slope: 2.0, offset: 1.0, noise_variance: 4.0 })
+const doubling = Line.of(Rule { slope: 2.0, offset: 1.0, noise_variance: 4.0 })
 
-expect predict(parent, doubling) == curve(21.0, 16.0)
+expect forecast(parent, doubling) == curve(21.0, 16.0)
+expect predict(parent, Link.of(doubling)) == curve(21.0, 16.0)
 expect condition(parent, doubling, Wide.of(29.0)) == curve(13.0, 0.75)
 
 test "a combined rule does the work of both" {
-  second = Link.of(Rule { slope: -3.0, offset: 5.0, noise_variance: 0.5 })
-  first = each(doubling, doubling.centered_on(Wide.of(4.0)))
-  expect predict(parent, combine(first, second)) == predict(predict(parent, first), second)
+  second = Line.of(Rule { slope: -3.0, offset: 5.0, noise_variance: 0.5 })
+  first = each(doubling, Line { ..doubling, offset: Wide.of(-8.0) })
+  expect forecast(parent, combine(first, second)) == forecast(forecast(parent, first), second)
+}
+
+fn link_at(line: Line, anchor: F64, image: F64) -> Link {
+  Link { line, anchor: Fine.of(Wide.of(anchor)), image: Fine.of(Wide.of(image)) }
+}
+
+test "a link gives the same mean wherever it's anchored" {
+  anchor = each(0.0, 0.25, 4.0, 10.0, 16.0, -16.0, 1e20, -1e300)
+  expect predict(parent, link_at(doubling, anchor, 2.0 * anchor + 1.0)) == curve(21.0, 16.0)
+}
+
+test "an offset that disagrees with the link's point is ignored" {
+  expect predict(parent, link_at(doubling, 100.0, 300.0)) == curve(120.0, 16.0)
 }
 
 test "an inverted rule leads back to the parent, and inverts to the first rule" {
-  child = predict(parent, doubling)
-  backward = invert(parent, doubling)
+  child = forecast(parent, doubling)
+  backward = invert(parent, Link.of(doubling))
   expect predict(child, backward) == parent
-  expect invert(child, backward).slope.rounded().is_near(2.0, 1e-15)
-  expect predict(curve(0.0, 0.0), invert(child, backward)).mean.rounded().is_near(1.0, 1e-14)
-  expect invert(child, backward).noise_variance.rounded().is_near(4.0, 1e-15)
+  expect invert(child, backward).line.slope.rounded().is_near(2.0, 1e-15)
+  expect predict(curve(0.0, 0.0), invert(child, backward)).rounded().mean.is_near(1.0, 1e-14)
+  expect invert(child, backward).line.offset.rounded().is_near(1.0, 1e-14)
+  expect invert(child, backward).line.noise_variance.rounded().is_near(4.0, 1e-15)
 }
 
 test "a child that ignores its parent says nothing about it" {
-  unrelated = Link.of(Rule { slope: 0.0, offset: 7.0, noise_variance: each(0.0, 2.0) })
+  unrelated = Line.of(Rule { slope: 0.0, offset: 7.0, noise_variance: each(0.0, 2.0) })
   expect condition(parent, unrelated, Wide.of(7.0)) == parent
 }
 
 test "a very vague parent takes the precision of its reading" {
-  precise = Link.of(Rule { noise_variance: 1e-100 })
+  precise = Line.of(Rule { noise_variance: 1e-100 })
   expect condition(curve(0.0, 1e300), precise, Wide.of(5.0)) == curve(5.0, 1e-100)
 }
 
 test "a very precise parent isn't moved by a vague reading" {
   precise = curve(5.0, 1e-100)
-  expect condition(precise, Link.of(Rule { noise_variance: 1e300 }), Wide.of(9.0)) == precise
+  vague = Line.of(Rule { noise_variance: 1e300 })
+  expect condition(precise, vague, Wide.of(9.0)).rounded() == precise.rounded()
 }
 
 test "a slope that fades rounds to 0, but can be scaled back up" {
-  var link = Link.of(Rule { noise_variance: 1.0 })
+  var line = Line.of(Rule { noise_variance: 1.0 })
   for _ in 0..3000 {
-    link = combine(link, Link.of(Rule { slope: 0.7, noise_variance: 1.0 }))
+    line = combine(line, Line.of(Rule { slope: 0.7, noise_variance: 1.0 }))
   }
 
-  expect link.slope.rounded() == 0.0
+  expect line.slope.rounded() == 0.0
   for _ in 0..3000 {
-    link = combine(link, Link.of(Rule { slope: 1.0 / 0.7, noise_variance: 1.0 }))
+    line = combine(line, Line.of(Rule { slope: 1.0 / 0.7, noise_variance: 1.0 }))
   }
 
-  expect link.slope.rounded().is_near(1.0, 1e-12)
+  expect line.slope.rounded().is_near(1.0, 1e-12)
 }

@@ -83,28 +83,22 @@ spec fn meeting_point(nodes: [Node], first: Slot, second: Slot) -> Slot? {
   meeting_point(nodes, try parent_of(nodes, first), second)
 }
 
-// The rules from `ancestor` down to `slot`, followed by `rest`, as one link.
-spec fn route(nodes: [Node], ancestor: Slot, slot: Slot, rest: Link) -> Link {
+// The rules from `ancestor` down to `slot`, followed by `rest`, as one line.
+spec fn route(nodes: [Node], ancestor: Slot, slot: Slot, rest: Line) -> Line {
   decreases depth_limit(nodes, slot)
 
   if slot == ancestor { return rest }
   parent = parent_of(nodes, slot) else return rest
-  route(nodes, ancestor, parent, gaussian.combine(nodes[slot].rule, rest))
+  route(nodes, ancestor, parent, gaussian.combine(nodes[slot].rule.line, rest))
 }
 
-// What `deviation_of` would return if it applied every rule from the root down.
-spec fn uncached_deviation(nodes: [Node], slot: Slot) -> Curve {
+// What `curve_of` would return if it applied every rule from the root down.
+spec fn uncached_curve(nodes: [Node], slot: Slot) -> Curve {
   decreases depth_limit(nodes, slot)
 
   if slot >= nodes.size { return Curve.of(Estimate { mean: 0.0, variance: 0.0 }) }
   parent = parent_of(nodes, slot) else return nodes[slot].as_root()
-  gaussian.predict(uncached_deviation(nodes, parent), nodes[slot].rule)
-}
-
-spec fn uncached_curve(nodes: [Node], slot: Slot) -> Curve {
-  require slot < nodes.size
-
-  nodes[slot].uncentered(uncached_deviation(nodes, slot))
+  gaussian.predict(uncached_curve(nodes, parent), nodes[slot].rule)
 }
 
 // What `change_between` would return if it had no caches.
@@ -117,13 +111,13 @@ spec fn uncached_change(nodes: [Node], first: Slot, second: Slot) -> Curve {
     route(nodes, top, first, gaussian.identity),
     route(nodes, top, second, gaussian.identity),
   )
-  gaussian.predict(uncached_curve(nodes, top), gap).with_mean(apart.mean)
+  gaussian.forecast(uncached_curve(nodes, top), gap).with_mean(apart.mean)
 }
 
-spec fn same_deviations(nodes: [Node], before: [Node]) -> Bool {
+spec fn same_curves(nodes: [Node], before: [Node]) -> Bool {
   every slot: Slot {
     if is_used(before, slot) {
-      identical(uncached_deviation(nodes, slot), uncached_deviation(before, slot))
+      identical(uncached_curve(nodes, slot), uncached_curve(before, slot))
     }
   }
 }
@@ -131,32 +125,34 @@ spec fn same_deviations(nodes: [Node], before: [Node]) -> Bool {
 spec fn same_means(nodes: [Node], before: [Node]) -> Bool {
   every slot: Slot {
     if is_used(before, slot) {
-      identical(uncached_deviation(nodes, slot).mean, uncached_deviation(before, slot).mean)
+      identical(uncached_curve(nodes, slot).mean, uncached_curve(before, slot).mean)
     }
   }
 }
 
-// A node's center is the mean that it had before.
-spec fn is_recentered(nodes: [Node], before: [Node], slot: Slot) -> Bool {
-  slot < nodes.size
-    and slot < before.size
-    and identical(
-      nodes[slot].center,
-      before[slot].center.plus(uncached_deviation(before, slot).mean),
-    )
+// A node's link leads from its parent's noted mean to its own.
+spec fn is_anchored_at_notes(nodes: [Node], node: Node) -> Bool {
+  identical(node.rule.image, node.noted_mean())
+    and if node.parent is some(parent) {
+      parent < nodes.size and identical(node.rule.anchor, nodes[parent].noted_mean())
+    }
 }
 
-// Every node's mean is its center.
-spec fn has_means_at_centers(nodes: [Node]) -> Bool {
-  every slot: Slot {
-    if is_used(nodes, slot) { uncached_deviation(nodes, slot).mean.is_zero() }
+// Each link is anchored at the image of the link above it.
+spec fn is_anchored(nodes: [Node]) -> Bool {
+  every node in nodes {
+    if node.is_used and node.parent is some(parent) {
+      parent < nodes.size and identical(node.rule.anchor, nodes[parent].rule.image)
+    }
   }
 }
 
-// No rule has an offset or an anchor.
-spec fn is_centered(nodes: [Node]) -> Bool {
-  every node in nodes {
-    if node.is_used { node.rule.is_centered() }
+// Every node's mean is its link's image.
+spec fn has_means_at_images(nodes: [Node]) -> Bool {
+  every slot: Slot {
+    if is_used(nodes, slot) {
+      identical(uncached_curve(nodes, slot).mean, nodes[slot].rule.image)
+    }
   }
 }
 
@@ -165,8 +161,8 @@ spec fn has_true_caches(nodes: [Node], epoch: Int) -> Bool {
   every slot: Slot {
     if is_used(nodes, slot) {
       nodes[slot].cached_epoch <= epoch
-        and if nodes[slot].cached_epoch == epoch and nodes[slot].parent is not none {
-          identical(nodes[slot].cached, uncached_deviation(nodes, slot))
+        and if nodes[slot].cached_epoch == epoch {
+          identical(nodes[slot].cached, uncached_curve(nodes, slot))
         }
     }
   }
@@ -223,7 +219,7 @@ spec fn same_quantities(nodes: [Node], before: [Node]) -> Bool {
 // The nodes differ only in their links and marks.
 spec fn same_but_links_and_marks(nodes: [Node], before: [Node]) -> Bool {
   same_quantities(nodes, before) and every at in 0..nodes.size {
-    identical(nodes[at].center, before[at].center)
+    identical(nodes[at].cached, before[at].cached)
       and nodes[at].cached_epoch == before[at].cached_epoch
   }
 }
@@ -248,6 +244,13 @@ spec fn same_but_links(nodes: [Node], before: [Node]) -> Bool {
       rule: nodes[at].rule,
       rank: nodes[at].rank,
     })
+  }
+}
+
+// The nodes differ only in their rules.
+spec fn same_but_rules(nodes: [Node], before: [Node]) -> Bool {
+  nodes.size == before.size and every at in 0..nodes.size {
+    identical(nodes[at], Node { ..before[at], rule: nodes[at].rule })
   }
 }
 
@@ -308,7 +311,7 @@ spec fn Model.has_means_of(self, taken: Snapshot, names: Map<Text, Quantity>) ->
       @has(quantity)
         and taken.names.get(name) is some(at)
         and at < taken.nodes.size
-        and identical(taken.nodes[at].mean, @belief(quantity).mean)
+        and identical(taken.nodes[at].mean, @belief(quantity).mean.head)
     }
 }
 

@@ -24,7 +24,7 @@ pub fn Model.save(self, names: Map<Text, Quantity>) -> List<u8> fails Problem {
 // refuses every quantity from before the save.
 pub fn Model.restore(saved: [u8]) -> (Model, Map<Text, Quantity>) fails Problem {
   claim if envelope.open(saved) is some(intact) {
-    (fails :unknown_version) == (intact.version != snapshot.version)
+    (fails :unknown_version) == not snapshot.is_known(intact.version)
   } else {
     fails :damaged
   }
@@ -41,7 +41,7 @@ pub fn Model.restore(saved: [u8]) -> (Model, Map<Text, Quantity>) fails Problem 
   claim terminates
 
   contents = envelope.open(saved) else fail :damaged
-  if contents.version != snapshot.version { fail :unknown_version }
+  if not snapshot.is_known(contents.version) { fail :unknown_version }
   found = bytes.try_decode<Snapshot>(contents.body) else fail :damaged
 
   // Anyone can make a checksum match, so nothing that was read is taken on trust.
@@ -50,7 +50,7 @@ pub fn Model.restore(saved: [u8]) -> (Model, Map<Text, Quantity>) fails Problem 
   first_serial = found.last_serial + 1
   nodes = List.filled_by(
     found.nodes.size,
-    at => Node.restored(found.nodes[at], first_serial + at, depths[at]),
+    at => Node.restored(found.nodes, at, first_serial + at, depths[at]),
   )
   var model = Model.of(nodes, found.last_serial + nodes.size)
   var names = Map<Text, Quantity>()
@@ -65,7 +65,7 @@ pub fn Model.restore(saved: [u8]) -> (Model, Map<Text, Quantity>) fails Problem 
     names[name] = Quantity { slot, serial: first_serial + slot }
   }
 
-  proof means_are_centers(model.nodes)
+  proof means_are_images(model.nodes)
 
   // A real save has been collected already, so this only forgets the junctions' serial numbers.
   model.collect(names.values())
@@ -73,14 +73,18 @@ pub fn Model.restore(saved: [u8]) -> (Model, Map<Text, Quantity>) fails Problem 
   (model, names)
 }
 
-fn Node.restored(saved: SavedNode, serial: Int, depth: Int) -> Node {
-  proved require not saved.noise_variance.is_negative()
+fn Node.restored(all: [SavedNode], at: Size, serial: Int, depth: Int) -> Node {
+  proved require at < all.size, not all[at].noise_variance.is_negative()
+  proved require if all[at].parent is some(parent) { parent < all.size }
 
-  rule = Link.centered(saved.slope, saved.noise_variance)
+  saved = all[at]
+  anchor = if saved.parent is some(parent) { all[parent].mean } else { wide.zero }
+  offset = saved.offset else saved.mean.minus(saved.slope.times(anchor))
+  line = Line(saved.slope, offset, saved.noise_variance)
+  rule = Link { line, anchor: Fine.of(anchor), image: Fine.of(saved.mean) }
   Node {
     parent: saved.parent,
     rule,
-    center: saved.mean,
     serial,
     cached: rule.own_part(),
     cached_epoch: 0,
@@ -111,9 +115,9 @@ fn Model.packed(self, names: Map<Text, Quantity>) -> (Model, Map<Text, Quantity>
     name => (name, Quantity { ..names[name], slot: positions[names[name].slot] }),
   )
   prove every at in 0..nodes.size {
-    identical(uncached_deviation(nodes, Slot(at)), uncached_deviation(@nodes, @occupied[at]))
+    identical(uncached_curve(nodes, Slot(at)), uncached_curve(@nodes, @occupied[at]))
   } by {
-    moving_keeps_deviation(nodes, @nodes, @occupied, Slot(at))
+    moving_keeps_curve(nodes, @nodes, @occupied, Slot(at))
   }
 
   (Model.of(nodes, @last_serial), moved)
@@ -146,7 +150,7 @@ fn Model.of(take nodes: List<Node>, last_serial: Int) -> Model {
 
 fn Model.snapshot(self, names: Map<Text, Quantity>) -> Snapshot {
   proved require @has_all(names)
-  proved require has_means_at_centers(@nodes)
+  proved require has_means_at_images(@nodes)
   claim @is_kept_in(result, names)
 
   positions = @positions()
@@ -154,9 +158,10 @@ fn Model.snapshot(self, names: Map<Text, Quantity>) -> Snapshot {
     node = @nodes[slot]
     SavedNode {
       parent: node.parent.map(parent => positions[parent]),
-      slope: node.rule.slope,
-      noise_variance: node.rule.noise_variance,
-      mean: node.center,
+      slope: node.rule.line.slope,
+      offset: node.rule.line.offset,
+      noise_variance: node.rule.line.noise_variance,
+      mean: node.rule.image.head,
     }
   })
 
@@ -182,7 +187,7 @@ pub proof fn restoring_undoes_saving(model: Model, names: Map<Text, Quantity>) {
           model.has(quantity)
             and restored.1.get(name) is some(back)
             and restored.0.has(back)
-            and identical(restored.0.belief(back).mean, model.belief(quantity).mean)
+            and identical(restored.0.belief(back).mean.head, model.belief(quantity).mean.head)
         })
         and every earlier: Quantity {
           if model.has_made(earlier) { restored.0.has_forgotten(earlier) }

@@ -6,7 +6,10 @@
 import bytes { Bytes }
 import ./wide { Wide }
 
-pub const version: u32 = 1
+// The version that's written. A save in an earlier one lacks the fields that have defaults.
+pub const version: u32 = 2
+
+pub fn is_known(found: u32) -> Bool { 1 <= found <= version }
 
 // A real model would take years of nonstop calls to count this far. A forged one that began much
 // further on could run out of serial numbers, or saturate a wide number's scale and give wrong
@@ -16,8 +19,15 @@ const max_count = 100_000_000_000_000_000
 // A node's place in `Snapshot.nodes`.
 pub type Position = u32
 
-// A collection leaves no offsets, anchors or caches, so this is all that there is to a node.
-pub data SavedNode { parent: Position?, slope: Wide, noise_variance: Wide, mean: Wide }
+// A collection anchors each link at the means, and leaves no caches, so this is all that there is
+// to a node. If it has no offset, that's worked out from the means.
+pub data SavedNode {
+  parent: Position?,
+  slope: Wide,
+  offset: Wide? = none,
+  noise_variance: Wide,
+  mean: Wide,
+}
 
 pub data Snapshot {
   // These are in the order in which a collection visits them. That decides which rules it turns
@@ -40,6 +50,7 @@ pub fn Snapshot.is_in_range(self) -> Bool {
 
 fn SavedNode.is_in_range(self, node_count: Size) -> Bool {
   scale_size(@mean) <= max_count
+    and (if @offset is some(offset) { scale_size(offset) <= max_count } else { true })
     and not @noise_variance.is_negative()
     and if @parent is some(parent) { parent < node_count } else { @slope.is_zero() }
 }

@@ -72,9 +72,18 @@ test "a forgery that a model could have saved is restored" {
   check_forgery(forged)
 }
 
+test "a forged offset that the means disagree with changes no answer" {
+  offset = Wide.of(each(0.25, -0.25, 1e30))
+  var (model, held) = Model.restore(forge(named([root, SavedNode { ..child_of(0), offset }])))
+  model.observe(held["0"], Rule { noise_variance: 0.0 }, 0.125)
+  expect model.estimate(held["1"]).mean == 0.125
+}
+
 test "an intact save in an unknown version has a problem of its own, whatever it holds" {
   body = each(bytes.encode(named([root])), [])
-  expect Model.restore(envelope.seal(each(0, 2, u32.max_value()), body)) fails :unknown_version
+  expect Model.restore(
+    envelope.seal(each(0, version + 1, u32.max_value()), body)
+  ) fails :unknown_version
 }
 
 test "links that form a loop, or lead nowhere, are refused" {
@@ -127,7 +136,10 @@ fn raised(x: F64, squarings: Int) -> Wide {
 // A scale of 2^50 is a decade's worth of the steepest slopes, at a million a second.
 test "exponents that a very long history could reach are restored" {
   far = raised((1.0).ldexp(each(-192, 192)), 50)
-  forged = forge(named([root, SavedNode { parent: 0, slope: far, noise_variance: far, mean: far }]))
+  forged = forge(named([
+    root,
+    SavedNode { parent: 0, slope: far, offset: far, noise_variance: far, mean: far },
+  ]))
   expect Model.restore(forged).0.size() == 2
   check_forgery(forged)
 }
@@ -139,6 +151,7 @@ test "an exponent that's near the end of its range is refused" {
     SavedNode { ..child, slope: far },
     SavedNode { ..child, noise_variance: far },
     SavedNode { ..child, mean: far },
+    SavedNode { ..child, offset: far },
   )
 
   expect Model.restore(forge(named([root, node]))) fails :damaged

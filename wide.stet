@@ -4,6 +4,7 @@
 // F64 can't hold, and a later rule may scale those back into range.
 
 import bytes { Bytes }
+import hint
 
 // The number `digits * unit^scale`. Each has just one form, and those from about 1e-29 to 1e29 have
 // a scale of 0. The scale saturates as a float's exponent does, but a rule only moves it by about a
@@ -45,6 +46,11 @@ pub fn Wide.of(x: F64) -> Wide {
 
   scale = (exponent_of(normal) + shift + unit_bits / 2).floor_div(unit_bits)
   Wide { digits: shifted_by(normal, shift - scale * unit_bits), scale }
+}
+
+// Returns none for a float that would need scaling.
+pub fn Wide.unscaled(x: F64) -> Wide? {
+  if is_in_band(x) { Wide { digits: x, scale: 0 } } else if x == 0.0 { zero } else { none }
 }
 
 // Returns a float that's too small to be normal, in units of the smallest float, which is 2^-1074.
@@ -98,6 +104,24 @@ pub fn Wide.is_zero(self) -> Bool { @digits == 0.0 }
 
 pub fn Wide.is_negative(self) -> Bool { @digits < 0.0 }
 
+// Compares two numbers' sizes, whatever their signs.
+pub fn Wide.is_smaller_than(self, other: Wide) -> Bool {
+  if @scale == other.scale { return @digits.abs() < other.digits.abs() }
+
+  hint.cold_path()
+  @is_zero() or (not other.is_zero() and @scale < other.scale)
+}
+
+// Whether two numbers differ by less than this part of the second one's size.
+pub fn Wide.is_near(self, other: Wide, part: F64) -> Bool {
+  if @scale == other.scale {
+    return (@digits - other.digits).abs() < part * other.digits.abs()
+  }
+
+  hint.cold_path()
+  not other.is_zero() and (@over(other).rounded() - 1.0).abs() < part
+}
+
 pub spec fn Wide.sign(self) -> Int { sign_of(@digits) }
 
 spec fn sign_of(x: F64) -> Int {
@@ -129,10 +153,11 @@ pub fn Wide.plus(self, other: Wide) -> Wide {
     result.is_at_least(other)
   }
 
-  if other.is_zero() { return self }
-  if @is_zero() { return other }
   if @scale == other.scale { return normalized(@digits + other.digits, @scale) }
 
+  hint.cold_path()
+  if other.is_zero() { return self }
+  if @is_zero() { return other }
   (larger, smaller) = if @scale > other.scale { (self, other) } else { (other, self) }
   if smaller.scale < larger.scale - 1 { return larger }
   normalized(larger.digits + smaller.digits / unit, larger.scale)
@@ -141,6 +166,9 @@ pub fn Wide.plus(self, other: Wide) -> Wide {
 pub fn Wide.minus(self, other: Wide) -> Wide {
   claim if identical(self, other) { result.is_zero() }
 
+  if @scale == other.scale { return normalized(@digits - other.digits, @scale) }
+
+  hint.cold_path()
   if other.is_zero() { self } else { @plus(Wide { ..other, digits: -other.digits }) }
 }
 
@@ -148,6 +176,24 @@ pub fn Wide.times(self, other: Wide) -> Wide {
   claim result.sign() == @sign() * other.sign()
 
   normalized(@digits * other.digits, @scale.saturating_add(other.scale))
+}
+
+// Returns `factor * (factor * self) + other`, with fewer checks if none of them is scaled.
+pub inline fn Wide.times_square_plus(self, factor: Wide, other: Wide) -> Wide {
+  claim if @sign() >= 0 and other.sign() >= 0 {
+    result.sign() == max(@sign() * factor.sign().abs(), other.sign())
+      and (other.scale == Int.max_value() or result.is_at_least(other))
+  }
+
+  claim if @scale <= 0 and factor.scale <= 0 and other.scale <= 0 { result.scale <= 4 }
+
+  if (@scale | factor.scale | other.scale) == 0 {
+    digits = factor.digits * (factor.digits * @digits) + other.digits
+    if is_in_band(digits) { return Wide { digits, scale: 0 } }
+  }
+
+  hint.cold_path()
+  factor.times(factor.times(self)).plus(other)
 }
 
 pub fn Wide.over(self, other: Wide) -> Wide {
@@ -162,9 +208,10 @@ fn normalized(digits: F64, scale: Int) -> Wide {
   proved require digits.abs() <= 1e58
   claim result.sign() == if digits.abs() < 1e-58 { 0 } else { sign_of(digits) }
 
-  if is_in_band(digits) {
-    Wide { digits, scale }
-  } else if digits.abs() < 1e-58 {
+  if is_in_band(digits) { return Wide { digits, scale } }
+
+  hint.cold_path()
+  if digits.abs() < 1e-58 {
     zero
   } else if digits.abs() < 1.0 {
     Wide { digits: digits * unit, scale: scale.saturating_sub(1) }

@@ -69,7 +69,11 @@ test "arithmetic gives just the digits that a float would, at any scale" (seed: 
     n = rng.between(-4000, 4000)
     expect shifted(a, m).plus(shifted(b, m)) == shifted(a + b, m)
     expect shifted(a, m).minus(shifted(b, m)) == shifted(a - b, m)
+    expect shifted(a, m).is_smaller_than(shifted(b, m)) == (a.abs() < b.abs())
+    expect shifted(a, m).is_near(shifted(b, m), 0.75) == ((a - b).abs() < 0.75 * b.abs())
     expect shifted(a, m).times(shifted(b, n)) == shifted(a * b, m + n)
+    (x, y) = (shifted(a, m), shifted(b, rng.below(2) * n))
+    expect x.times_square_plus(y, x) == y.times(y.times(x)).plus(x)
     if b != 0.0 {
       expect shifted(a, m).over(shifted(b, n)) == shifted(a / b, m - n)
     }

@@ -55,13 +55,13 @@ proof fn meeting_point_is_same(nodes: [Node], before: [Node], first: Slot, secon
   }
 }
 
-proof fn route_is_same(nodes: [Node], before: [Node], ancestor: Slot, slot: Slot, rest: Link) {
+proof fn route_is_same(nodes: [Node], before: [Node], ancestor: Slot, slot: Slot, rest: Line) {
   require same_but_caches(nodes, before)
   decreases depth_limit(before, slot)
   claim identical(route(nodes, ancestor, slot, rest), route(before, ancestor, slot, rest))
 
   if parent_of(before, slot) is some(parent) {
-    route_is_same(nodes, before, ancestor, parent, gaussian.combine(before[slot].rule, rest))
+    route_is_same(nodes, before, ancestor, parent, gaussian.combine(before[slot].rule.line, rest))
   }
 }
 
@@ -72,7 +72,7 @@ proof fn change_is_same(nodes: [Node], before: [Node], first: Slot, second: Slot
     is_used(before, second)
   claim identical(uncached_change(nodes, first, second), uncached_change(before, first, second))
 
-  deviations_are_same(nodes, before)
+  curves_are_same(nodes, before)
   meeting_point_is_same(nodes, before, first, second)
 
   // The rules down to both of them are the same.
@@ -84,7 +84,7 @@ proof fn change_is_same(nodes: [Node], before: [Node], first: Slot, second: Slot
 
 proof fn change_to_itself_is_zero(nodes: [Node], slot: Slot) {
   require slot < nodes.size
-  claim uncached_change(nodes, slot, slot).mean.is_zero()
+  claim uncached_change(nodes, slot, slot).mean.head.is_zero()
   claim uncached_change(nodes, slot, slot).is_certain()
 }
 

@@ -13,46 +13,40 @@ spec fn keeps_links(nodes: [Node], before: [Node]) -> Bool {
   }
 }
 
-proof fn deviation_is_same(nodes: [Node], before: [Node], slot: Slot) {
+proof fn curve_is_same(nodes: [Node], before: [Node], slot: Slot) {
   require is_forest(before), keeps_links(nodes, before), is_used(before, slot)
   decreases depth_limit(before, slot)
-  claim identical(uncached_deviation(nodes, slot), uncached_deviation(before, slot))
+  claim identical(uncached_curve(nodes, slot), uncached_curve(before, slot))
 
-  if before[slot].parent is some(parent) { deviation_is_same(nodes, before, parent) }
+  if before[slot].parent is some(parent) { curve_is_same(nodes, before, parent) }
 }
 
-proof fn deviations_are_same(nodes: [Node], before: [Node]) {
+proof fn curves_are_same(nodes: [Node], before: [Node]) {
   require is_forest(before), keeps_links(nodes, before)
-  claim same_deviations(nodes, before)
+  claim same_curves(nodes, before)
 
   prove every slot: Slot {
     if is_used(before, slot) {
-      identical(uncached_deviation(nodes, slot), uncached_deviation(before, slot))
+      identical(uncached_curve(nodes, slot), uncached_curve(before, slot))
     }
   } by {
-    deviation_is_same(nodes, before, slot)
+    curve_is_same(nodes, before, slot)
   }
 }
 
 // An estimate stays the same if one above it does, and so do the links between them.
-proof fn path_keeps_deviation(
-  nodes: [Node],
-  before: [Node],
-  bottom: Slot,
-  path: [Slot],
-  top: Slot,
-) {
+proof fn path_keeps_curve(nodes: [Node], before: [Node], bottom: Slot, path: [Slot], top: Slot) {
   require is_forest(nodes),
     is_forest(before),
     is_path(nodes, bottom, path, top),
     is_path(before, bottom, path, top)
   require every slot in path { identical(nodes[slot].rule, before[slot].rule) }
-  require identical(uncached_deviation(nodes, top), uncached_deviation(before, top))
+  require identical(uncached_curve(nodes, top), uncached_curve(before, top))
   decreases path.size
-  claim identical(uncached_deviation(nodes, bottom), uncached_deviation(before, bottom))
+  claim identical(uncached_curve(nodes, bottom), uncached_curve(before, bottom))
 
   if path.size > 0 {
-    path_keeps_deviation(nodes, before, path.get(1) else top, path[1..], top)
+    path_keeps_curve(nodes, before, path.get(1) else top, path[1..], top)
   }
 }
 
@@ -60,7 +54,7 @@ proof fn path_keeps_deviation(
 spec fn is_turned(nodes: [Node], before: [Node], first: Slot, second: Slot) -> Bool {
   nodes.size == before.size and every slot: Slot {
     if slot == first or slot == second {
-      identical(uncached_deviation(nodes, slot).mean, uncached_deviation(before, slot).mean)
+      identical(uncached_curve(nodes, slot).mean, uncached_curve(before, slot).mean)
     } else {
       slot >= nodes.size or identical(nodes[slot], before[slot])
     }
@@ -71,7 +65,7 @@ proof fn turning_keeps_mean(nodes: [Node], before: [Node], first: Slot, second: 
   require is_forest(nodes), is_forest(before), is_turned(nodes, before, first, second)
   require is_used(before, slot)
   decreases depth_limit(before, slot)
-  claim identical(uncached_deviation(nodes, slot).mean, uncached_deviation(before, slot).mean)
+  claim identical(uncached_curve(nodes, slot).mean, uncached_curve(before, slot).mean)
 
   if before[slot].parent is some(parent) {
     turning_keeps_mean(nodes, before, first, second, parent)
@@ -84,29 +78,31 @@ proof fn turning_keeps_means(nodes: [Node], before: [Node], first: Slot, second:
 
   prove every slot: Slot {
     if is_used(before, slot) {
-      identical(uncached_deviation(nodes, slot).mean, uncached_deviation(before, slot).mean)
+      identical(uncached_curve(nodes, slot).mean, uncached_curve(before, slot).mean)
     }
   } by {
     turning_keeps_mean(nodes, before, first, second, slot)
   }
 }
 
-proof fn deviation_is_zero(nodes: [Node], slot: Slot) {
-  require is_forest(nodes), is_centered(nodes), is_used(nodes, slot)
+proof fn mean_is_image(nodes: [Node], slot: Slot) {
+  require is_forest(nodes), is_anchored(nodes), is_used(nodes, slot)
   decreases depth_limit(nodes, slot)
-  claim uncached_deviation(nodes, slot).mean.is_zero()
+  claim identical(uncached_curve(nodes, slot).mean, nodes[slot].rule.image)
 
-  if nodes[slot].parent is some(parent) { deviation_is_zero(nodes, parent) }
+  if nodes[slot].parent is some(parent) { mean_is_image(nodes, parent) }
 }
 
-proof fn means_are_centers(nodes: [Node]) {
-  require is_forest(nodes), is_centered(nodes)
-  claim has_means_at_centers(nodes)
+proof fn means_are_images(nodes: [Node]) {
+  require is_forest(nodes), is_anchored(nodes)
+  claim has_means_at_images(nodes)
 
   prove every slot: Slot {
-    if is_used(nodes, slot) { uncached_deviation(nodes, slot).mean.is_zero() }
+    if is_used(nodes, slot) {
+      identical(uncached_curve(nodes, slot).mean, nodes[slot].rule.image)
+    }
   } by {
-    deviation_is_zero(nodes, slot)
+    mean_is_image(nodes, slot)
   }
 }
 
@@ -125,10 +121,10 @@ spec fn is_moved(nodes: [Node], before: [Node], slots: [Slot]) -> Bool {
   }
 }
 
-proof fn moving_keeps_deviation(nodes: [Node], before: [Node], slots: [Slot], at: Slot) {
+proof fn moving_keeps_curve(nodes: [Node], before: [Node], slots: [Slot], at: Slot) {
   require is_forest(nodes), is_forest(before), is_moved(nodes, before, slots), at < nodes.size
   decreases depth_limit(nodes, at)
-  claim identical(uncached_deviation(nodes, at), uncached_deviation(before, slots[at]))
+  claim identical(uncached_curve(nodes, at), uncached_curve(before, slots[at]))
 
-  if nodes[at].parent is some(parent) { moving_keeps_deviation(nodes, before, slots, parent) }
+  if nodes[at].parent is some(parent) { moving_keeps_curve(nodes, before, slots, parent) }
 }

@@ -6,6 +6,7 @@ import random { Rng }
 import ./exact { Reference }
 
 const tolerance = 1e-9
+const rounding = 1e-15
 const level = 100.0  // Every reading is about this large.
 
 // Months go by their numbers, and the start is month 0.
@@ -40,13 +41,14 @@ fn pick_start(edit rng: Rng) -> Estimate {
   Estimate { mean: pick(edit rng, [0.0, level, 3.0 * spread]), variance: spread * spread }
 }
 
-fn check(found: Estimate, wanted: Estimate, least_size: F64) {
-  expect found.mean.is_near(wanted.mean, tolerance * max(wanted.mean.abs(), least_size))
+fn check(found: Estimate, wanted: Estimate, mean_error: F64) {
+  expect found.mean.is_near(wanted.mean, mean_error)
   expect found.variance.is_near(wanted.variance, tolerance * wanted.variance)
 }
 
-test "a month that has been read has its exact estimate, however large it was" (seed: u32) {
+fn run_short_chain(seed: u32) {
   var rng = random.new(seed)
+  var farthest = 0.0  // The most standard errors that any mean has been from 0.
 
   // With negative slopes or offsets, a mean can be the small difference of ordinary numbers.
   can_cancel = rng.below(2) == 0
@@ -84,13 +86,25 @@ test "a month that has been read has its exact estimate, however large it was" (
       }
     }
 
+    exact = List.filled_by(chain.latest + 1, at => reference.estimate(at))
+    for wanted in exact {
+      farthest = max(farthest, wanted.mean.abs() / wanted.variance.sqrt())
+    }
+
     for held, quantity in chain.months {
       if not done.has(held) { continue }
-      found = chain.model.estimate(quantity)
-      check(found, reference.estimate(held), if can_cancel { level } else { 0.0 })
+      size = max(exact[held].mean.abs(), if can_cancel { level } else { 0.0 })
+      slack = rounding * farthest * exact[held].variance.sqrt()
+      check(chain.model.estimate(quantity), exact[held], tolerance * size + slack)
     }
   }
 }
+
+test "a month that has been read has its exact estimate, however large it was" (seed: u32) {
+  run_short_chain(seed)
+}
+
+test "so does one whose mean is a tiny part of its standard error" { run_short_chain(65280) }
 
 // Here a mean may fall by a few percent at a time, with a collection after each fall.
 test "a long chain's estimates don't depend on when its months are read" (seed: u32) {
@@ -123,10 +137,11 @@ test "a long chain's estimates don't depend on when its months are read" (seed: 
   }
 
   for month in 0..=count {
+    wanted = prompt.model.estimate(prompt.months[month])
     check(
       late.model.estimate(late.months[month]),
-      prompt.model.estimate(prompt.months[month]),
-      level,
+      wanted,
+      tolerance * max(wanted.mean.abs(), level),
     )
   }
 }

@@ -193,12 +193,24 @@ const first_version_hex = """
   6ea53d82e69e92b605e29c7500883ce437c282e69e92b600e200000000000000000598f23a12bf79a6dc
   """
 
-fn first_version_save() -> List<u8> {
-  codec.from_hex(first_version_hex.replace("\n", "")) else panic("it's all hex digits")
+const second_version_hex = """
+  00666f726765740a7f0100000000000002000000836a9714c1f4e86840044b63c3b47465206f756573740345
+  6e6f7274680145736f75746802a50530163b5d8ab702c701d40182e69e92b600e29a9999999999e93f82e69e
+  92b600e2000000000000594082e69e92b600e2000000000000344082e69e92b600e29a9999999999e93fe082
+  e69e92b600e2000000000000144082e69e92b600e2000000000000594082e69e92b600e20000000000005940
+  82e69e92b600e200000000000000000082e69e92b600e2000000000000f03f82e69e92b600e2000000000000
+  594082e69e92b600e2000000000000000082e69e92b600e2000000000000f03f0082e69e92b600e200000000
+  0000f03f82e69e92b600e2000000000000594082e69e92b600e2000000000000000082e69e92b600e2000000
+  000000f03fe082e69e92b624e259f3f8c21f6ea53d82e69e92b605e29c7500883ce437c282e69e92b605e29c
+  7500883ce437c282e69e92b600e20000000000000000056ac78418618c3edb
+  """
+
+fn from_hex(hex: Str) -> List<u8> {
+  codec.from_hex(hex.replace("\n", "")) else panic("it's all hex digits")
 }
 
-test "a save from the first version is restored" {
-  var (model, held) = Model.restore(first_version_save())
+test "a save from any version is restored" {
+  var (model, held) = Model.restore(from_hex(each(first_version_hex, second_version_hex)))
   expect model.size() == 5 and held.keys() == ["", "côte ouest", "north", "south"]
   expect model.estimate(held[""]) == Estimate { mean: -1e300, variance: 1e-300 }
   model.observe(held["north"], walk, 106.0)
@@ -206,8 +218,16 @@ test "a save from the first version is restored" {
   expect is_close(model.estimate(held["côte ouest"]), 104.0, 7.0 / 3.0)
 }
 
-test "the same calls give those bytes on any machine" {
+// The first version saved no offsets, and a mean that falls this far is worked out from one.
+test "a restored quantity follows its parent all the way down" {
+  var (model, held) = Model.restore(from_hex(each(first_version_hex, second_version_hex)))
+  model.observe(held["north"], exactly, 0.0)
+  expect is_close(model.estimate(held["south"]), 20.0, 1.8)
+}
+
+test "the same calls give the latest version's bytes on any machine" {
   var country = Country.new()
   extreme = country.model.start(-1e300, 1e-300)
-  expect country.model.save(Map.of_pairs(country.names() + [("", extreme)])) == first_version_save()
+  saved = country.model.save(Map.of_pairs(country.names() + [("", extreme)]))
+  expect saved == from_hex(second_version_hex)
 }
