@@ -105,8 +105,8 @@ fn Model.packed(self, names: Map<Text, Quantity>) -> (Model, Map<Text, Quantity>
   }
 
   positions = @positions()
-  nodes = @occupied.map(slot => {
-    node = @nodes[slot]
+  nodes = List.filled_by(@size(), at => {
+    node = @nodes[@occupied[at]]
     Node { ..node, parent: node.parent.map(parent => positions[parent]), cached_epoch: 0 }
   })
 
