@@ -30,6 +30,7 @@
 16. Swapping a change's two quantities gives the opposite mean and the same variance.
 17. A noisy chain's readings give the same estimates, within a billionth, whenever and in whatever
     order I absorb them, however large a mean was before it was read. README.md gives the limits.
+18. Each run of the monthly job that reports success has its reading counted exactly once.
 
 ## Other rules
 - A noiseless reading that the model could already predict exactly is refused even if it agrees,

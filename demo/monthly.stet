@@ -1,7 +1,7 @@
 // A job that runs once a month and exits. It restores its model from a file, absorbs the reading
 // that it's given, and saves the model again.
 
-import forget { Model, Quantity, Rule }
+import forget { Estimate, Model, Quantity, Rule }
 import io
 
 const growth = Rule { slope: 1.01, noise_variance: 0.25 }
@@ -14,15 +14,23 @@ fn first_model() -> (Model, Map<Text, Quantity>) {
 }
 
 fn run_month(file: Path, reading: F64) {
-  // Only a missing file starts a new model. A damaged one stops the job.
-  var (model, held) = Model.restore(io.read(file)) catch io.Error { reason: :missing, .. } {
-    first_model()
-  }
+  var latest = Estimate { mean: 0.0, variance: 0.0 }
 
-  held["latest"] = model.add(held["latest"], growth)
-  model.observe(held["latest"], survey, reading)
-  latest = model.estimate(held["latest"])
-  io.save(file, model.save(held))  // A crash leaves the old file or the new one, never a part.
+  // Runs that overlap take turns. A crash leaves the old file or the new one, never a part.
+  io.update(file, saved => {
+    // Only a missing file starts a new model. A damaged one stops the job.
+    var (model, held) = if saved is some(contents) {
+      Model.restore(contents)
+    } else {
+      first_model()
+    }
+
+    held["latest"] = model.add(held["latest"], growth)
+    model.observe(held["latest"], survey, reading)
+    latest = model.estimate(held["latest"])
+    model.save(held)
+  })
+
   Console.print("{latest.mean.to_fixed(2)}, variance {latest.variance.to_fixed(2)}")
 }
 
