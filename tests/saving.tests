@@ -109,6 +109,37 @@ test "a restored model refuses every handle from before the save" {
   }
 }
 
+fn check_refused(edit model: Model, own: Quantity, stale: Quantity) {
+  expect not model.has(stale) and stale != own
+  expect model.estimate(stale) fails :forgotten
+  expect model.change(own, stale) fails :forgotten
+  expect model.change(stale, own) fails :forgotten
+  expect model.add(stale, walk) fails :forgotten
+  expect model.observe(stale, walk, 1.0) fails :forgotten
+  expect model.collect([own, stale]) fails :forgotten
+  expect model.save(Map.of_pairs([("stale", stale)])) fails :forgotten
+}
+
+test "restoring to undo some steps refuses the quantities that they added" {
+  var original = Model.new()
+  var names: Map<Text, Quantity> = Map()
+  names["latest"] = original.add(original.start(100.0, 25.0), walk)
+  original.collect(names.values())
+  for _ in 0..each(0, 1, 2) { (original, names) = Model.restore(original.save(names)) }
+  saved = original.save(names)
+  next = original.add(names["latest"], Rule { ..walk, offset: 50.0 })
+  undone = [next] + List.filled_by(10, _ => original.add(next, walk))
+
+  var (model, held) = Model.restore(saved)
+  for _ in 0..=20 {
+    for stale in undone { check_refused(edit model, held["latest"], stale) }
+    expect model.estimate(held["latest"]) == Estimate { mean: 100.0, variance: 26.0 }
+    _ = model.add(held["latest"], walk)
+  }
+
+  expect original.estimate(next) == Estimate { mean: 150.0, variance: 27.0 }
+}
+
 test "each restore gives a model of its own, in which a quantity keeps all its names" {
   var original = Model.new()
   first = original.start(0.0, 1.0)
