@@ -92,3 +92,31 @@ test "asking questions and reordering the names never changes a save" (seed: u32
     expect curious.model.save(Map.of_pairs(shuffled)) == quiet.model.save(quiet.held)
   }
 }
+
+// Makes some random calls and collections, and returns every handle that the job held on the way.
+fn Job.work(edit self, edit rng: Rng) -> List<Quantity> {
+  var seen = @held.values()
+  for _ in 0..rng.below(20) {
+    names = @held.keys()
+    _ = @answer(names, pick_call(edit rng, plain_sizes, "{rng.below(8)}", names.size))
+    seen.append(@held.values())
+    if rng.below(4) == 0 { @model.collect(@held.values()) }
+  }
+
+  seen
+}
+
+test "a restored model shares no handle with the models that it came from" (seed: u32) {
+  var rng = random.new(seed), job = Job {}, stale = Set<Quantity>()
+  for _ in 0..5 {
+    saved = job.model.save(job.held)
+    stale.extend(job.work(edit rng))  // The original carries on after the save.
+    (job.model, job.held) = Model.restore(saved)
+    expect not stale.any(quantity => job.model.has(quantity))
+
+    own = job.work(edit rng)
+    expect not own.any(quantity => stale.has(quantity))
+    expect not stale.any(quantity => job.model.has(quantity))
+    stale.extend(own)
+  }
+}
