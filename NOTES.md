@@ -22,7 +22,8 @@
     quantities and keeps running, so each observation still counts once.
 11. A save with any one byte changed, or any part of its end missing, is always refused, and never
     gives me a wrong estimate.
-12. A handle from before a save is never mistaken for a quantity of the restored model.
+12. A restored model never mistakes a handle of the model that was saved for one of its own, whether
+    it was given out before the save or after.
 13. No bytes can make `restore` crash, hang or take memory out of proportion to their length, and any
     model that it gives keeps these rules.
 14. Every later version restores what an earlier one saved.
@@ -48,7 +49,5 @@
 - A save whose version has been altered is `damaged`. Only one that passes the damage check can be
   of an `unknown_version`.
 - Names are compared byte for byte, and come back in the order of their bytes.
-- A handle that the original gives out after a save, or that comes from another restore of the same
-  bytes, is another model's, and keeping it apart is the caller's job.
 - A model that was forged just under `restore`'s limit of 1e17 can grow past it, and its own saves are
   then refused as damaged.

@@ -57,7 +57,8 @@ spec fn Model.change_belief(self, from: Quantity, to: Quantity) -> Curve {
 // Swapping the two gives the opposite mean and the same variance, to the last digit. That holds
 // whatever has been asked in between, since asking only alters caches.
 pub proof fn swapping_negates_change(model: Model, later: Model, from: Quantity, to: Quantity) {
-  require model.has(from), model.has(to), same_but_caches(later.nodes, model.nodes)
+  require model.has(from), model.has(to)
+  require later.has_same(model), same_but_caches(later.nodes, model.nodes)
 
   spec forward = model.change_belief(from, to).rounded()
   spec backward = later.change_belief(to, from).rounded()

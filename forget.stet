@@ -54,9 +54,9 @@ Problem is Shown {
   }
 }
 
-// Refers to an uncertain quantity. Nothing ties it to one model, so use it only with the model that
-// it came from, or with a later copy of that model.
-pub type Quantity { slot: Slot, serial: Int }
+// Refers to an uncertain quantity. An unrelated model may take it for one of its own, so use it
+// only with the model that it came from, or with a later copy of that model.
+pub type Quantity { slot: Slot, serial: Int, generation: Int }
   claim @serial > no_serial
 
 Quantity is Equal
@@ -92,6 +92,9 @@ pub type Model {
   occupied: List<Slot> = [],
   vacant: List<Slot> = [],
   last_serial: Int = 0,
+  // The number of restores that led to this model. It tells its handles from those of the model
+  // that was saved, which may have gone on to use the same serial numbers.
+  generation: Int = 0,
   epoch: Int = 0,         // What's cached is only good in the epoch in which it was made.
   path: List<Slot> = [],  // This is scratch space, which is kept to save allocating it.
   // Each slot's cached place. It's kept out of the nodes, since only `change` uses it.
@@ -113,6 +116,7 @@ pub type Model {
       if (old self).has_forgotten(quantity) { @has_forgotten(quantity) }
     }
   }
+  claim every pub method { @generation == old @generation }
   // The list of nodes only grows when all of it is in use.
   claim every pub method { @nodes.size == max(old @nodes.size, @size()) }
 
@@ -260,8 +264,11 @@ spec fn Model.are_ordinary(self, quantity: Quantity, rule: Rule) -> Bool {
   @has(quantity) and @belief(quantity).rounded().is_ordinary() and rule.is_ordinary()
 }
 
-// Whether the model has handed out a quantity with this serial number.
-spec fn Model.has_made(self, quantity: Quantity) -> Bool { quantity.serial <= @last_serial }
+// Whether the model has handed out this serial number, or the quantity is of an earlier generation.
+spec fn Model.has_made(self, quantity: Quantity) -> Bool {
+  quantity.generation < @generation
+    or (quantity.generation == @generation and quantity.serial <= @last_serial)
+}
 
 spec fn Model.has_forgotten(self, quantity: Quantity) -> Bool {
   @has_made(quantity) and not @has(quantity)
@@ -312,7 +319,9 @@ fn check_rule(rule: Rule) fails Problem {
 
 // Whether the quantity can be used, which it can until a collection that doesn't hold it.
 pub fn Model.has(self, quantity: Quantity) -> Bool {
-  @nodes.get(quantity.slot) is some(node) and node.serial == quantity.serial
+  quantity.generation == @generation
+    and @nodes.get(quantity.slot) is some(node)
+    and node.serial == quantity.serial
 }
 
 fn Model.slot_of(self, quantity: Quantity) -> Slot fails Problem {
@@ -346,7 +355,7 @@ fn Model.insert(edit self, parent: Slot?, rule: Link, cached: Curve) -> Quantity
 
   @occupied.push(slot)
   proof curves_are_same(@nodes, old @nodes)
-  Quantity { slot, serial: @last_serial }
+  Quantity { slot, serial: @last_serial, generation: @generation }
 }
 
 // Returns a node's estimate. It works down from the nearest ancestor whose estimate is cached, or

@@ -316,12 +316,13 @@ spec fn Model.has_means_of(self, taken: Snapshot, names: Map<Text, Quantity>) ->
 }
 
 spec fn Model.is_kept_in(self, taken: Snapshot, names: Map<Text, Quantity>) -> Bool {
-  @has_means_of(taken, names) and taken.last_serial == @last_serial
+  @has_means_of(taken, names) and taken.generation == @generation
 }
 
-// It has the snapshot's means, and has forgotten every quantity that was made before that.
+// It has the snapshot's means, and has forgotten every quantity of that generation or an earlier
+// one.
 spec fn Model.is_made_from(self, taken: Snapshot, names: Map<Text, Quantity>) -> Bool {
   @has_means_of(taken, names) and every quantity: Quantity {
-    if quantity.serial <= taken.last_serial { @has_forgotten(quantity) }
+    if quantity.generation <= taken.generation { @has_forgotten(quantity) }
   }
 }

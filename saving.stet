@@ -21,7 +21,7 @@ pub fn Model.save(self, names: Map<Text, Quantity>) -> List<u8> fails Problem {
 }
 
 // Returns a new model from what `save` returned, and the quantity for each name. The new model
-// refuses every quantity from before the save.
+// refuses every quantity of the one that was saved, from before the save or after it.
 pub fn Model.restore(saved: [u8]) -> (Model, Map<Text, Quantity>) fails Problem {
   claim if envelope.open(saved) is some(intact) {
     (fails :unknown_version) == not snapshot.is_known(intact.version)
@@ -52,7 +52,8 @@ pub fn Model.restore(saved: [u8]) -> (Model, Map<Text, Quantity>) fails Problem 
     found.nodes.size,
     at => Node.restored(found.nodes, at, first_serial + at, depths[at]),
   )
-  var model = Model.of(nodes, found.last_serial + nodes.size)
+  generation = found.generation + 1
+  var model = Model.of(nodes, found.last_serial + nodes.size, generation)
   var names = Map<Text, Quantity>()
   for name, slot in found.names {
     invariant model.has_all(names)
@@ -62,7 +63,7 @@ pub fn Model.restore(saved: [u8]) -> (Model, Map<Text, Quantity>) fails Problem 
 
     invariant every other, quantity in names { found.names.get(other) == quantity.slot }
 
-    names[name] = Quantity { slot, serial: first_serial + slot }
+    names[name] = Quantity { slot, serial: first_serial + slot, generation }
   }
 
   proof means_are_images(model.nodes)
@@ -96,7 +97,7 @@ fn Node.restored(all: [SavedNode], at: Size, serial: Int, depth: Int) -> Node {
 // would take time in proportion to the largest size that the model has ever had.
 fn Model.packed(self, names: Map<Text, Quantity>) -> (Model, Map<Text, Quantity>) {
   proved require @has_all(names)
-  claim result.0.has_all(result.1), result.0.last_serial == @last_serial
+  claim result.0.has_all(result.1), result.0.generation == @generation
   claim every name: Text { result.1.has(name) == names.has(name) }
   claim every name, quantity in names {
     result.1.get(name) is some(moved)
@@ -120,7 +121,7 @@ fn Model.packed(self, names: Map<Text, Quantity>) -> (Model, Map<Text, Quantity>
     moving_keeps_curve(nodes, @nodes, @occupied, Slot(at))
   }
 
-  (Model.of(nodes, @last_serial), moved)
+  (Model.of(nodes, @last_serial, @generation), moved)
 }
 
 // Returns each occupied slot's place in `occupied`.
@@ -136,16 +137,16 @@ fn Model.positions(self) -> Map<Slot, Slot> {
 }
 
 // Returns a model in which all of these nodes are occupied, in this order.
-fn Model.of(take nodes: List<Node>, last_serial: Int) -> Model {
+fn Model.of(take nodes: List<Node>, last_serial: Int, generation: Int) -> Model {
   proved require is_forest(nodes), nodes.size <= 1 << 32, last_serial >= no_serial
   proved require every node in nodes {
     node.is_used and node.cached_epoch == 0 and node.serial <= last_serial
   }
 
-  claim identical(result.nodes, nodes), result.last_serial == last_serial
+  claim identical(result.nodes, nodes), result.generation == generation
 
   occupied = List.filled_by(nodes.size, at => Slot(at))
-  Model { nodes, occupied, last_serial, epoch: 1 }
+  Model { nodes, occupied, last_serial, generation, epoch: 1 }
 }
 
 fn Model.snapshot(self, names: Map<Text, Quantity>) -> Snapshot {
@@ -174,11 +175,12 @@ fn Model.snapshot(self, names: Map<Text, Quantity>) -> Snapshot {
   }
 
   prove every name, quantity in names { placed.get(name) == positions.get(quantity.slot) }
-  Snapshot { nodes, names: placed, last_serial: @last_serial }
+  Snapshot { nodes, names: placed, last_serial: @last_serial, generation: @generation }
 }
 
 // A restored model has just the names that were saved, each with exactly the mean that it had. It
-// has forgotten every quantity that the original had ever made.
+// has forgotten every quantity that the original has ever made, or ever will, since a model keeps
+// its generation.
 pub proof fn restoring_undoes_saving(model: Model, names: Map<Text, Quantity>) {
   claim if model.save(names) returns saved {
     if Model.restore(saved) returns restored {
@@ -189,8 +191,8 @@ pub proof fn restoring_undoes_saving(model: Model, names: Map<Text, Quantity>) {
             and restored.0.has(back)
             and identical(restored.0.belief(back).mean.head, model.belief(quantity).mean.head)
         })
-        and every earlier: Quantity {
-          if model.has_made(earlier) { restored.0.has_forgotten(earlier) }
+        and every other: Quantity {
+          if other.generation <= model.generation { restored.0.has_forgotten(other) }
         }
     }
   }

@@ -35,6 +35,7 @@ pub data Snapshot {
   nodes: List<SavedNode>,
   names: Map<Text, Position>,
   last_serial: Int,
+  generation: Int = 0,
 }
 
 pub Snapshot is Bytes
@@ -42,6 +43,7 @@ pub Snapshot is Bytes
 // Whether each number is one that a model could have saved.
 pub fn Snapshot.is_in_range(self) -> Bool {
   0 <= @last_serial <= max_count
+    and 0 <= @generation <= max_count
     and @nodes.size <= 1 << 32
     and @nodes.all(node => node.is_in_range(@nodes.size))
     and @names.all((_, position) => position < @nodes.size)

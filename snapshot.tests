@@ -122,8 +122,9 @@ test "a node that a collection wouldn't have kept is refused" {
 }
 
 test "a count that's negative, or near the end of its range, is refused" {
-  last_serial = each(-1, Int.min_value(), Int.max_value() - 1, Int.max_value())
-  expect Model.restore(forge(Snapshot { ..named([root]), last_serial })) fails :damaged
+  count = each(-1, Int.min_value(), Int.max_value() - 1, Int.max_value())
+  expect Model.restore(forge(Snapshot { ..named([root]), last_serial: count })) fails :damaged
+  expect Model.restore(forge(Snapshot { ..named([root]), generation: count })) fails :damaged
 }
 
 // Returns `x^(2^squarings)`.

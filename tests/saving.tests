@@ -225,15 +225,15 @@ const first_version_hex = """
   """
 
 const second_version_hex = """
-  00666f726765740a7f0100000000000002000000836a9714c1f4e86840044b63c3b47465206f756573740345
-  6e6f7274680145736f75746802a50530163b5d8ab702c701d40182e69e92b600e29a9999999999e93f82e69e
-  92b600e2000000000000594082e69e92b600e2000000000000344082e69e92b600e29a9999999999e93fe082
-  e69e92b600e2000000000000144082e69e92b600e2000000000000594082e69e92b600e20000000000005940
-  82e69e92b600e200000000000000000082e69e92b600e2000000000000f03f82e69e92b600e2000000000000
-  594082e69e92b600e2000000000000000082e69e92b600e2000000000000f03f0082e69e92b600e200000000
-  0000f03f82e69e92b600e2000000000000594082e69e92b600e2000000000000000082e69e92b600e2000000
-  000000f03fe082e69e92b624e259f3f8c21f6ea53d82e69e92b605e29c7500883ce437c282e69e92b605e29c
-  7500883ce437c282e69e92b600e20000000000000000056ac78418618c3edb
+  00666f726765740a8201000000000000020000008436046a9714c1f4e8006840044b63c3b47465206f756573
+  7403456e6f7274680145736f75746802a50530163b5d8ab702c701d40182e69e92b600e29a9999999999e93f
+  82e69e92b600e2000000000000594082e69e92b600e2000000000000344082e69e92b600e29a9999999999e9
+  3fe082e69e92b600e2000000000000144082e69e92b600e2000000000000594082e69e92b600e20000000000
+  00594082e69e92b600e200000000000000000082e69e92b600e2000000000000f03f82e69e92b600e2000000
+  000000594082e69e92b600e2000000000000000082e69e92b600e2000000000000f03f0082e69e92b600e200
+  0000000000f03f82e69e92b600e2000000000000594082e69e92b600e2000000000000000082e69e92b600e2
+  000000000000f03fe082e69e92b624e259f3f8c21f6ea53d82e69e92b605e29c7500883ce437c282e69e92b6
+  05e29c7500883ce437c282e69e92b600e2000000000000000005b0139cac778f8824
   """
 
 fn from_hex(hex: Str) -> List<u8> {
