@@ -53,7 +53,23 @@ fn read_seasons() {
   })
 }
 
+// Here the first twelve follow from one start, so neighboring months only meet there.
+fn read_seasons_with_one_start() {
+  var model = Model.new()
+  start = model.start(100.0, 25.0)
+  var levels = List.filled_by(12, _ => model.add(start, drift))
+  for month in 0..600_000 - 12 { levels.push(model.add(levels[month], drift)) }
+  check(model.change(levels[0], levels[1]), 0.0, 2.0)
+  check(model.change(levels[11], levels[12]), 0.5, 3.0)
+  check(model.change(levels[599_998], levels[599_999]), 0.0, 100_000.0)
+  read_changes(edit model, levels, month => {
+    (year, next_year) = (F64(month / 12), F64((month + 1) / 12))
+    (0.5 * (next_year - year), year + next_year + 2.0)
+  })
+}
+
 fn main() {
   read_chain()
   read_seasons()
+  read_seasons_with_one_start()
 }
