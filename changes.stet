@@ -7,9 +7,17 @@
 part of forget
 
 // Where a node was in the forest during an epoch. Its depth is the number of links to its root.
-type Place { root: Slot, depth: Int, epoch: Int }
+//
+// It can leap to the ancestor at `landing`, and `leap` combines the rules from there. Leaps are 1,
+// 3, 7, 15 or more links long, in a pattern that reaches any ancestor in a logarithmic number of
+// steps. They go by depth alone, so an answer doesn't depend on what was asked before.
+type Place { root: Slot, depth: Int, landing: Slot, leap: Line, epoch: Int }
 
-const unplaced = Place { root: 0, depth: 0, epoch: -1 }
+const unplaced = Place.of_root(0, -1)
+
+fn Place.of_root(root: Slot, epoch: Int) -> Place {
+  Place { root, depth: 0, landing: root, leap: gaussian.identity, epoch }
+}
 
 // Returns the mean and the variance of `to` minus `from`. It edits the model only to cache its
 // work, which never affects an answer.
@@ -78,7 +86,7 @@ fn Model.change_between(edit self, first: Slot, second: Slot) -> Curve {
   top = @common_ancestor(first, second) else return apart
   proof route_is_same(@nodes, old @nodes, top, first, gaussian.identity)
   proof route_is_same(@nodes, old @nodes, top, second, gaussian.identity)
-  gap = gaussian.gap(line_from(@nodes, top, first), line_from(@nodes, top, second))
+  gap = gaussian.gap(@line_from(top, first), @line_from(top, second))
   gaussian.forecast(@curve_of(top), gap).with_mean(apart.mean)
 }
 
@@ -93,7 +101,8 @@ fn Model.curve_of(edit self, slot: Slot) -> Curve {
 fn Model.common_ancestor(edit self, first: Slot, second: Slot) -> Slot? {
   proved require is_used(@nodes, first), is_used(@nodes, second)
   claim result == meeting_point(@nodes, first, second)
-  claim if result is some(top) { is_used(@nodes, top) }
+  claim is_placed(@places, first, @epoch), is_placed(@places, second, @epoch)
+  claim if result is some(top) { is_placed(@places, top, @epoch) }
 
   @places.grow_to(@nodes.size, unplaced)
   place_node(@nodes, first, @epoch, edit @places, edit @path)
@@ -113,15 +122,39 @@ fn Model.common_ancestor(edit self, first: Slot, second: Slot) -> Slot? {
     invariant meeting_point(@nodes, left, right) == meeting_point(@nodes, first, second)
     decreases @places[left].depth + @places[right].depth
 
-    proof climbing_keeps_meeting_point(@nodes, left, right)
-    if @places[left].depth > @places[right].depth {
-      left = try @nodes[left].parent
-    } else {
-      right = try @nodes[right].parent
-    }
+    (left, right) = try @climb(left, right)
   }
 
   left
+}
+
+// Takes two nodes a step toward where they meet, and never past it.
+fn Model.climb(self, left: Slot, right: Slot) -> (Slot, Slot)? {
+  proved require is_placed(@places, left, @epoch), is_placed(@places, right, @epoch)
+
+  (left_depth, right_depth) = (@places[left].depth, @places[right].depth)
+  if left_depth > right_depth {
+    (try @step_up(left, right_depth), right)
+  } else if left_depth < right_depth {
+    (left, try @step_up(right, left_depth))
+  } else if @places[left].landing != @places[right].landing {
+    (@places[left].landing, @places[right].landing)
+  } else {
+    (try @nodes[left].parent, try @nodes[right].parent)
+  }
+}
+
+fn Model.step_up(self, slot: Slot, depth: Int) -> Slot? {
+  proved require is_placed(@places, slot, @epoch)
+
+  if @can_leap(slot, depth) { @places[slot].landing } else { @nodes[slot].parent }
+}
+
+// Whether a node's leap goes no higher than this depth.
+fn Model.can_leap(self, slot: Slot, depth: Int) -> Bool {
+  proved require is_placed(@places, slot, @epoch)
+
+  @places[@places[slot].landing].depth >= depth
 }
 
 // Caches the places of a node and its ancestors. It works down from the nearest whose place is
@@ -144,7 +177,7 @@ fn place_node(nodes: [Node], slot: Slot, epoch: Int, edit places: [Place], edit 
     at = parent
   }
 
-  if nodes[at].parent is none { places[at] = Place { root: at, depth: 0, epoch } }
+  if nodes[at].parent is none { places[at] = Place.of_root(at, epoch) }
   spec top = at
   for left, below in reverse path {
     invariant at == (path.get(left) else top), is_placed(places, at, epoch)
@@ -154,27 +187,42 @@ fn place_node(nodes: [Node], slot: Slot, epoch: Int, edit places: [Place], edit 
     }
 
     proof depth_is_in_range(nodes, places, epoch, at)
-    places[below] = Place { ..places[at], depth: places[at].depth + 1 }
+    places[below] = place_under(places, at, nodes[below].rule.line)
     at = below
   }
 }
 
+// Returns the place of a child. If the two leaps above it are equally long, its own takes in both.
+fn place_under(places: [Place], parent: Slot, line: Line) -> Place {
+  above = places[parent]
+  middle = places[above.landing]
+  place = Place { ..above, depth: above.depth + 1, landing: parent, leap: line }
+  if above.depth - middle.depth != middle.depth - places[middle.landing].depth { return place }
+  leap = gaussian.combine(middle.leap, gaussian.combine(above.leap, line))
+  Place { ..place, landing: middle.landing, leap }
+}
+
 // Returns one line that has the effect of all the rules from `ancestor` down to `slot`.
-fn line_from(nodes: [Node], ancestor: Slot, slot: Slot) -> Line {
-  proved require is_forest(nodes), is_used(nodes, slot)
-  claim identical(result, route(nodes, ancestor, slot, gaussian.identity))
+fn Model.line_from(self, ancestor: Slot, slot: Slot) -> Line {
+  proved require is_placed(@places, ancestor, @epoch), is_placed(@places, slot, @epoch)
+  claim identical(result, route(@nodes, ancestor, slot, gaussian.identity))
 
   var at = slot, line = gaussian.identity
-  while at != ancestor and nodes[at].parent is some(parent) {
-    invariant is_used(nodes, at)
+  while at != ancestor and @nodes[at].parent is some(parent) {
+    invariant is_placed(@places, at, @epoch)
     invariant identical(
-      route(nodes, ancestor, at, line),
-      route(nodes, ancestor, slot, gaussian.identity),
+      route(@nodes, ancestor, at, line),
+      route(@nodes, ancestor, slot, gaussian.identity),
     )
-    decreases depth_limit(nodes, at)
+    decreases @places[at].depth
 
-    line = gaussian.combine(nodes[at].rule.line, line)
-    at = parent
+    if @can_leap(at, @places[ancestor].depth) {
+      line = gaussian.combine(@places[at].leap, line)
+      at = @places[at].landing
+    } else {
+      line = gaussian.combine(@nodes[at].rule.line, line)
+      at = parent
+    }
   }
 
   line

@@ -1,4 +1,6 @@
 import forget { Estimate, Model, Quantity, Rule }
+import random
+import ./exact { Reference }
 
 const walk = Rule { noise_variance: 1.0 }
 const exactly = Rule { noise_variance: 0.0 }
@@ -103,4 +105,29 @@ test "a change that fits in a float is given, even if the two means don't" {
   expect model.change(small, large) fails :overflow
   expect model.change(large, next) == Estimate { mean: 0.0, variance: 1.0 }
   expect model.change(large, large) == no_change
+}
+
+// The branches are long enough for leaps of 15 links, and no two links in a row need be alike.
+test "changes along and between long branches agree with exact arithmetic" (seed: u32) {
+  var rng = random.new(seed), model = Model.new(), reference = Reference.new(), tips = [0, 0]
+  var months: List<Quantity> = [model.start(100.0, 4.0)]
+  reference.start(100.0, 4.0)
+  trunk_size = rng.below(10)
+  for month in 1..=40 {
+    slope = [0.5, 1.0, -1.5, 2.0][rng.below(4)]
+    rule = Rule { slope, noise_variance: F64(rng.between(1, 8)) }
+    side = rng.below(2)
+    months.push(model.add(months[tips[side]], rule))
+    reference.add(tips[side], rule)
+    tips[side] = month
+    if month <= trunk_size { tips[1 - side] = month }
+  }
+
+  // This reading says nothing, but moves the root.
+  model.observe(months[rng.below(months.size)], Rule { slope: 0.0, noise_variance: 1.0 }, 0.0)
+  for _ in 0..100 {
+    (from, to) = (rng.below(months.size), rng.below(months.size))
+    exact = reference.change(from, to)
+    expect is_close(model.change(months[from], months[to]), exact.mean, exact.variance)
+  }
 }
