@@ -128,20 +128,40 @@ fn Model.common_ancestor(edit self, first: Slot, second: Slot) -> Slot? {
   left
 }
 
-// Takes two nodes a step toward where they meet, and never past it.
+// Takes two nodes a step toward where they meet, and never past it. Returns none at two roots.
 fn Model.climb(self, left: Slot, right: Slot) -> (Slot, Slot)? {
-  proved require is_placed(@places, left, @epoch), is_placed(@places, right, @epoch)
+  proved require is_placed(@places, left, @epoch), is_placed(@places, right, @epoch), left != right
+  claim if result is some(next) {
+    is_placed(@places, next.0, @epoch)
+      and is_placed(@places, next.1, @epoch)
+      and @places[next.0].depth + @places[next.1].depth < @places[left].depth + @places[right].depth
+      and meeting_point(@nodes, next.0, next.1) == meeting_point(@nodes, left, right)
+  } else {
+    meeting_point(@nodes, left, right) is none
+  }
 
+  proof place_is_true(@nodes, @places, @epoch, left)
+  proof place_is_true(@nodes, @places, @epoch, right)
+  proof meeting_point_is_high(@nodes, left, right)
+  proof landing_is_above(@nodes, left)
+  proof landing_is_above(@nodes, right)
   (left_depth, right_depth) = (@places[left].depth, @places[right].depth)
-  if left_depth > right_depth {
+  next = if left_depth > right_depth {
     (try @step_up(left, right_depth), right)
   } else if left_depth < right_depth {
     (left, try @step_up(right, left_depth))
-  } else if @places[left].landing != @places[right].landing {
+  } else if left_depth > 0 and @places[left].landing != @places[right].landing {
     (@places[left].landing, @places[right].landing)
   } else {
     (try @nodes[left].parent, try @nodes[right].parent)
   }
+
+  proof place_is_true(@nodes, @places, @epoch, next.0)
+  proof place_is_true(@nodes, @places, @epoch, next.1)
+  proof ancestor_is_higher(@nodes, left, next.0)
+  proof ancestor_is_higher(@nodes, right, next.1)
+  proof climbing_keeps_meeting_point(@nodes, (left, right), next)
+  next
 }
 
 fn Model.step_up(self, slot: Slot, depth: Int) -> Slot? {
@@ -164,7 +184,7 @@ fn place_node(nodes: [Node], slot: Slot, epoch: Int, edit places: [Place], edit 
   proved require places.size == nodes.size, has_true_places(nodes, places, epoch)
   claim has_true_places(nodes, places, epoch), is_placed(places, slot, epoch)
   claim every at, before in old places {
-    if before.epoch == epoch { places[at] == before }
+    if before.epoch == epoch { identical(places[at], before) }
   }
 
   var at = slot
@@ -183,7 +203,7 @@ fn place_node(nodes: [Node], slot: Slot, epoch: Int, edit places: [Place], edit 
     invariant at == (path.get(left) else top), is_placed(places, at, epoch)
     invariant has_true_places(nodes, places, epoch)
     invariant every other, before in old places {
-      if before.epoch == epoch { places[other] == before }
+      if before.epoch == epoch { identical(places[other], before) }
     }
 
     proof depth_is_in_range(nodes, places, epoch, at)
@@ -194,6 +214,12 @@ fn place_node(nodes: [Node], slot: Slot, epoch: Int, edit places: [Place], edit 
 
 // Returns the place of a child. If the two leaps above it are equally long, its own takes in both.
 fn place_under(places: [Place], parent: Slot, line: Line) -> Place {
+  proved require parent < places.size, places[parent].landing < places.size
+  proved require places[places[parent].landing].landing < places.size
+  proved require 0 <= places[parent].depth < places.size, places[places[parent].landing].depth >= 0
+  proved require places[places[places[parent].landing].landing].depth >= 0
+  claim is_place_under(places, parent, line, result), result.epoch == places[parent].epoch
+
   above = places[parent]
   middle = places[above.landing]
   place = Place { ..above, depth: above.depth + 1, landing: parent, leap: line }
@@ -214,8 +240,11 @@ fn Model.line_from(self, ancestor: Slot, slot: Slot) -> Line {
       route(@nodes, ancestor, at, line),
       route(@nodes, ancestor, slot, gaussian.identity),
     )
-    decreases @places[at].depth
+    decreases depth_limit(@nodes, at)
 
+    proof place_is_true(@nodes, @places, @epoch, at)
+    proof place_is_true(@nodes, @places, @epoch, @places[at].landing)
+    proof place_is_true(@nodes, @places, @epoch, ancestor)
     if @can_leap(at, @places[ancestor].depth) {
       line = gaussian.combine(@places[at].leap, line)
       at = @places[at].landing

@@ -83,13 +83,57 @@ spec fn meeting_point(nodes: [Node], first: Slot, second: Slot) -> Slot? {
   meeting_point(nodes, try parent_of(nodes, first), second)
 }
 
+// The number of links between a node and its root.
+spec fn depth_of(nodes: [Node], slot: Slot) -> Int {
+  decreases depth_limit(nodes, slot)
+  claim result >= 0
+
+  parent = parent_of(nodes, slot) else return 0
+  depth_of(nodes, parent) + 1
+}
+
+// Where a node's leap lands, worked out with no cache.
+spec fn landing_of(nodes: [Node], slot: Slot) -> Slot {
+  decreases depth_limit(nodes, slot)
+  claim if parent_of(nodes, slot) is none {
+    result == slot
+  } else {
+    result < nodes.size and nodes[result].rank.value < nodes[slot].rank.value
+  }
+
+  parent = parent_of(nodes, slot) else return slot
+  middle = landing_of(nodes, parent)
+  far = landing_of(nodes, middle)
+  if is_halfway(nodes, parent, middle, far) { far } else { parent }
+}
+
+spec fn is_halfway(nodes: [Node], near: Slot, middle: Slot, far: Slot) -> Bool {
+  depth_of(nodes, near) + depth_of(nodes, far) == 2 * depth_of(nodes, middle)
+}
+
+// The rules from a node's landing down to it, as one line.
+spec fn leap_of(nodes: [Node], slot: Slot) -> Line {
+  decreases depth_limit(nodes, slot)
+
+  parent = parent_of(nodes, slot) else return gaussian.identity
+  middle = landing_of(nodes, parent)
+  line = nodes[slot].rule.line
+  if not is_halfway(nodes, parent, middle, landing_of(nodes, middle)) { return line }
+  gaussian.combine(leap_of(nodes, middle), gaussian.combine(leap_of(nodes, parent), line))
+}
+
 // The rules from `ancestor` down to `slot`, followed by `rest`, as one line.
 spec fn route(nodes: [Node], ancestor: Slot, slot: Slot, rest: Line) -> Line {
   decreases depth_limit(nodes, slot)
 
   if slot == ancestor { return rest }
   parent = parent_of(nodes, slot) else return rest
-  route(nodes, ancestor, parent, gaussian.combine(nodes[slot].rule.line, rest))
+  landing = landing_of(nodes, slot)
+  if depth_of(nodes, landing) >= depth_of(nodes, ancestor) {
+    route(nodes, ancestor, landing, gaussian.combine(leap_of(nodes, slot), rest))
+  } else {
+    route(nodes, ancestor, parent, gaussian.combine(nodes[slot].rule.line, rest))
+  }
 }
 
 // What `curve_of` would return if it applied every rule from the root down.
@@ -185,15 +229,32 @@ spec fn has_true_places(nodes: [Node], places: [Place], epoch: Int) -> Bool {
       and if place.epoch == epoch {
         is_used(nodes, slot)
           and place.depth >= 0
+          and is_placed(places, place.landing, epoch)
           and if nodes[slot].parent is some(parent) {
             is_placed(places, parent, epoch)
-              and place.root == places[parent].root
-              and place.depth == places[parent].depth + 1
+              and is_place_under(places, parent, nodes[slot].rule.line, place)
           } else {
-            place.root == slot and place.depth == 0
+            place.root == slot
+              and place.depth == 0
+              and place.landing == slot
+              and identical(place.leap, gaussian.identity)
           }
       }
   }
+}
+
+spec fn is_place_under(places: [Place], parent: Slot, line: Line, place: Place) -> Bool {
+  above = places.get(parent) else return false
+  middle = places.get(above.landing) else return false
+  far = places.get(middle.landing) else return false
+  place.root == above.root
+    and place.depth == above.depth + 1
+    and if above.depth + far.depth == 2 * middle.depth {
+      place.landing == middle.landing
+        and identical(place.leap, gaussian.combine(middle.leap, gaussian.combine(above.leap, line)))
+    } else {
+      place.landing == parent and identical(place.leap, line)
+    }
 }
 
 spec fn has_no_places(places: [Place], epoch: Int) -> Bool {

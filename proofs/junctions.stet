@@ -110,16 +110,6 @@ spec fn second_child(nodes: [Node], occupied: [Slot], slot: Slot) -> Slot {
   occupied[at]
 }
 
-proof fn leads_on_to_parent(nodes: [Node], slot: Slot, child: Slot, parent: Slot) {
-  require leads_to(nodes, slot, child), parent_of(nodes, child) == parent
-  decreases depth_limit(nodes, slot)
-  claim leads_to(nodes, slot, parent)
-
-  if slot != child and parent_of(nodes, slot) is some(next) {
-    leads_on_to_parent(nodes, next, child, parent)
-  }
-}
-
 proof fn held_is_above(nodes: [Node], held: [Quantity], slot: Slot) {
   require is_forest(nodes), is_swept(nodes), marks_are_true(nodes, held), is_used(nodes, slot)
   decreases depth_limit(nodes, slot)
@@ -138,7 +128,7 @@ proof fn held_is_below(nodes: [Node], occupied: [Slot], held: [Quantity], slot: 
     child = first_child(nodes, occupied, slot)
     held_is_below(nodes, occupied, held, child)
     if held.find_where(quantity => leads_to(nodes, quantity.slot, child)) is some(at) {
-      leads_on_to_parent(nodes, held[at].slot, child, slot)
+      leads_on(nodes, held[at].slot, child, slot)
     }
   }
 }
