@@ -84,6 +84,8 @@ fn Model.change_between(edit self, first: Slot, second: Slot) -> Curve {
   apart = gaussian.difference(@curve_of(first), @curve_of(second))
   proof meeting_point_is_same(@nodes, old @nodes, first, second)
   top = @common_ancestor(first, second) else return apart
+
+  // Caching has changed the rules down to neither of them.
   proof route_is_same(@nodes, old @nodes, top, first, gaussian.identity)
   proof route_is_same(@nodes, old @nodes, top, second, gaussian.identity)
   gap = gaussian.gap(@line_from(top, first), @line_from(top, second))
@@ -158,6 +160,8 @@ fn Model.climb(self, left: Slot, right: Slot) -> (Slot, Slot)? {
 
   proof place_is_true(@nodes, @places, @epoch, next.0)
   proof place_is_true(@nodes, @places, @epoch, next.1)
+
+  // Neither has gone down, and one has gone up.
   proof ancestor_is_higher(@nodes, left, next.0)
   proof ancestor_is_higher(@nodes, right, next.1)
   proof climbing_keeps_meeting_point(@nodes, (left, right), next)
@@ -202,9 +206,6 @@ fn place_node(nodes: [Node], slot: Slot, epoch: Int, edit places: [Place], edit 
   for left, below in reverse path {
     invariant at == (path.get(left) else top), is_placed(places, at, epoch)
     invariant has_true_places(nodes, places, epoch)
-    invariant every other, before in old places {
-      if before.epoch == epoch { identical(places[other], before) }
-    }
 
     proof depth_is_in_range(nodes, places, epoch, at)
     places[below] = place_under(places, at, nodes[below].rule.line)
@@ -235,7 +236,6 @@ fn Model.line_from(self, ancestor: Slot, slot: Slot) -> Line {
 
   var at = slot, line = gaussian.identity
   while at != ancestor and @nodes[at].parent is some(parent) {
-    invariant is_placed(@places, at, @epoch)
     invariant identical(
       route(@nodes, ancestor, at, line),
       route(@nodes, ancestor, slot, gaussian.identity),

@@ -82,7 +82,6 @@ fn anchor_links(edit nodes: [Node], occupied: [Slot]) {
   }
 
   for done, slot in occupied {
-    invariant same_but_rules(nodes, old nodes)
     invariant every i in 0..done { is_anchored_at_notes(nodes, nodes[occupied[i]]) }
 
     above = nodes[slot].parent else slot

@@ -1,4 +1,5 @@
-// The reasons why climbing by depth finds where two nodes meet, whatever has been cached.
+// The reasons why leaping by depth finds where two nodes meet, whatever has been cached.
+// A step that applies to both nodes is written for both, even where the prover only needs one.
 
 part of forget
 
