@@ -131,3 +131,17 @@ test "changes along and between long branches agree with exact arithmetic" (seed
     expect is_close(model.change(months[from], months[to]), exact.mean, exact.variance)
   }
 }
+
+// README.md calls this much vagueness safe.
+test "collecting keeps an error bar after a start that's 1e12 times as vague" (seed: u32) {
+  var rng = random.new(seed), model = Model.new()
+  noise_variance = (4.0 * rng.normal()).exp()
+  variance = 1e12 * noise_variance
+  slope = 1.0 - rng.float() / 2.0
+  slopes = [slope, slope + F64(rng.below(2)) * 1e-6 * rng.normal()]
+  nation = model.start(100.0, variance)
+  regions = slopes.map(steepness => model.add(nation, Rule { slope: steepness, noise_variance }))
+  model.collect(regions)
+  error = ((slopes[1] - slopes[0]).powi(2) * variance + 2.0 * noise_variance).sqrt()
+  expect model.change(regions[0], regions[1]).variance.sqrt().is_near(error, 1e-9 * error)
+}
