@@ -10,7 +10,7 @@ pub type Fine { pub readonly head: Wide, tail: Wide }
 
 pub const zero = Fine.of(wide.zero)
 
-pub inline fn Fine.of(head: Wide) -> Fine { Fine { head, tail: wide.zero } }
+pub fn Fine.of(head: Wide) -> Fine { Fine { head, tail: wide.zero } }
 
 // Returns `self + slope * (to - from)`.
 pub inline fn Fine.moved(self, slope: Wide, from: Fine, to: Fine) -> Fine {

@@ -100,17 +100,19 @@ pub fn Link.own_part(self) -> Curve { Curve { mean: @image, variance: @line.nois
 fn Line.mean_for(self, parent: Wide) -> Wide { @slope.times(parent).plus(@offset) }
 
 inline fn Line.variance_for(self, parent: Wide) -> Wide {
-  // Rounding never loses the last of an uncertainty.
-  claim if parent.sign() >= 0 {
-    result.sign() >= 0
-      and result.is_zero() == (@noise_variance.is_zero() and (@slope.is_zero() or parent.is_zero()))
-  }
-
   parent.times_square_plus(@slope, @noise_variance)
+}
+
+// Whether the child is certain in exact arithmetic. Rounding never loses the last of an
+// uncertainty.
+spec fn Line.gives_certainty(self, parent: Curve) -> Bool {
+  @noise_variance.is_zero() and (@slope.is_zero() or parent.is_certain())
 }
 
 // Returns the curve of a new child or a reading, given its parent's.
 pub fn forecast(parent: Curve, line: Line) -> Curve {
+  claim result.is_certain() == line.gives_certainty(parent)
+
   Curve {
     mean: Fine.of(line.mean_for(parent.mean.head)),
     variance: line.variance_for(parent.variance),
@@ -119,6 +121,7 @@ pub fn forecast(parent: Curve, line: Line) -> Curve {
 
 // Returns the child's curve, given its parent's.
 pub inline fn predict(parent: Curve, link: Link) -> Curve {
+  claim result.is_certain() == link.line.gives_certainty(parent)
   claim if identical(parent.mean, link.anchor) { identical(result.mean, link.image) }
 
   Curve { mean: link.mean_for(parent.mean), variance: link.line.variance_for(parent.variance) }

@@ -24,7 +24,7 @@ pub fn Model.save(self, names: Map<Text, Quantity>) -> List<u8> fails Problem {
 // refuses every quantity of the one that was saved, from before the save or after it.
 pub fn Model.restore(saved: [u8]) -> (Model, Map<Text, Quantity>) fails Problem {
   claim if envelope.open(saved) is some(intact) {
-    (fails :unknown_version) == not snapshot.is_known(intact.version)
+    (fails :unknown_version) == not (1 <= intact.version <= snapshot.version)
   } else {
     fails :damaged
   }
