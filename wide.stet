@@ -4,7 +4,6 @@
 // F64 can't hold, and a later rule may scale those back into range.
 
 import bytes { Bytes }
-import hint
 
 // The number `digits * unit^scale`. Each has just one form, and those from about 1e-29 to 1e29 have
 // a scale of 0. The scale saturates as a float's exponent does, but a rule only moves it by about a
@@ -108,7 +107,6 @@ pub fn Wide.is_negative(self) -> Bool { @digits < 0.0 }
 pub fn Wide.is_smaller_than(self, other: Wide) -> Bool {
   if @scale == other.scale { return @digits.abs() < other.digits.abs() }
 
-  hint.cold_path()
   @is_zero() or (not other.is_zero() and @scale < other.scale)
 }
 
@@ -118,7 +116,6 @@ pub fn Wide.is_near(self, other: Wide, part: F64) -> Bool {
     return (@digits - other.digits).abs() < part * other.digits.abs()
   }
 
-  hint.cold_path()
   not other.is_zero() and (@over(other).rounded() - 1.0).abs() < part
 }
 
@@ -155,7 +152,6 @@ pub fn Wide.plus(self, other: Wide) -> Wide {
 
   if @scale == other.scale { return normalized(@digits + other.digits, @scale) }
 
-  hint.cold_path()
   if other.is_zero() { return self }
   if @is_zero() { return other }
   (larger, smaller) = if @scale > other.scale { (self, other) } else { (other, self) }
@@ -168,7 +164,6 @@ pub fn Wide.minus(self, other: Wide) -> Wide {
 
   if @scale == other.scale { return normalized(@digits - other.digits, @scale) }
 
-  hint.cold_path()
   if other.is_zero() { self } else { @plus(Wide { ..other, digits: -other.digits }) }
 }
 
@@ -192,7 +187,6 @@ pub inline fn Wide.times_square_plus(self, factor: Wide, other: Wide) -> Wide {
     if is_in_band(digits) { return Wide { digits, scale: 0 } }
   }
 
-  hint.cold_path()
   factor.times(factor.times(self)).plus(other)
 }
 
@@ -208,10 +202,9 @@ fn normalized(digits: F64, scale: Int) -> Wide {
   proved require digits.abs() <= 1e58
   claim result.sign() == if digits.abs() < 1e-58 { 0 } else { sign_of(digits) }
 
-  if is_in_band(digits) { return Wide { digits, scale } }
-
-  hint.cold_path()
-  if digits.abs() < 1e-58 {
+  if is_in_band(digits) {
+    Wide { digits, scale }
+  } else if digits.abs() < 1e-58 {
     zero
   } else if digits.abs() < 1.0 {
     Wide { digits: digits * unit, scale: scale.saturating_sub(1) }
