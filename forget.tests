@@ -1,6 +1,8 @@
 import random
+import ./tests/common { exactly, is_close, walk }
 
-const walk = Rule { noise_variance: 1.0 }
+// These models are small, so they're held to less than README.md's tolerance.
+const tight = 1e-12
 
 test "a quantity follows its parent's estimate by its rule" {
   var model = Model.new()
@@ -80,13 +82,6 @@ test "an empty model has no quantities" {
   expect empty.estimate(other.start(0.0, 1.0)) fails :forgotten
 }
 
-const exactly = Rule { noise_variance: 0.0 }
-
-fn is_about(estimate: Estimate, mean: F64, variance: F64) -> Bool {
-  estimate.mean.is_near(mean, 1e-12 * mean.abs())
-    and estimate.variance.is_near(variance, 1e-12 * variance)
-}
-
 test "an observation informs parents, siblings and children, and no other series" {
   var model = Model.new()
   nation = model.start(10.0, 2.0)
@@ -95,11 +90,11 @@ test "an observation informs parents, siblings and children, and no other series
   town = model.add(north, walk)
   abroad = model.start(10.0, 2.0)
   model.observe(north, walk, 14.0)
-  expect is_about(model.estimate(north), 13.0, 0.75)
-  expect is_about(model.estimate(nation), 12.0, 1.0)
-  expect is_about(model.estimate(south), 12.0, 2.0)
-  expect is_about(model.estimate(town), 13.0, 1.75)
-  expect is_about(model.estimate(abroad), 10.0, 2.0)
+  expect is_close(model.estimate(north), 13.0, 0.75, tight)
+  expect is_close(model.estimate(nation), 12.0, 1.0, tight)
+  expect is_close(model.estimate(south), 12.0, 2.0, tight)
+  expect is_close(model.estimate(town), 13.0, 1.75, tight)
+  expect is_close(model.estimate(abroad), 10.0, 2.0, tight)
 }
 
 test "a reading with no noise fixes a quantity, and can't be repeated" {
@@ -120,7 +115,8 @@ test "a bad observation isn't absorbed" {
   expect model.observe(second, Rule { noise_variance: -1.0 }, 0.0) fails :negative_variance
   expect model.observe(second, Rule { ..walk, slope: 1e200 }, 0.0) fails :overflow
   expect model.observe(second, Rule { ..exactly, slope: 1e-100 }, 1e300) fails :overflow
-  expect is_about(model.estimate(first), 10.0, 2.0) and is_about(model.estimate(second), 10.0, 3.0)
+  expect is_close(model.estimate(first), 10.0, 2.0, tight)
+  expect is_close(model.estimate(second), 10.0, 3.0, tight)
 }
 
 // The updated rule is finite here. It's only its sum with the center that overflows.
@@ -140,8 +136,8 @@ test "a reading of a quantity that's out of range, far from the root, spoils no 
   large = model.add(second, Rule { ..walk, slope: 1e100 })
   model.observe(first, walk, 2e300)
   expect model.observe(large, walk, 0.0) fails :overflow
-  expect is_about(model.estimate(first), 1e300, 0.5)
-  expect is_about(model.estimate(second), 1e300, 1.5)
+  expect is_close(model.estimate(first), 1e300, 0.5, tight)
+  expect is_close(model.estimate(second), 1e300, 1.5, tight)
 }
 
 test "a mean that an observation pushes out of range is refused, and spoils no other" {
@@ -151,7 +147,7 @@ test "a mean that an observation pushes out of range is refused, and spoils no o
   model.observe(small, walk, 2e300)
   expect model.estimate(large) fails :overflow
   expect model.observe(large, walk, 0.0) fails :overflow
-  expect is_about(model.estimate(small), 1e300, 0.5)
+  expect is_close(model.estimate(small), 1e300, 0.5, tight)
 }
 
 // A random model found this. The mean is the difference of two terms of 118.5.

@@ -2,8 +2,8 @@
 
 import ./envelope
 import ./forget { Model, Quantity, Rule }
+import ./tests/common { walk }
 
-const walk = Rule { noise_variance: 1.0 }
 const one = Wide.of(1.0)
 const root = SavedNode { parent: none, slope: wide.zero, noise_variance: one, mean: one }
 

@@ -1,8 +1,9 @@
 // Checks that a change is quick however far apart its two quantities are, in models of many shapes.
 // Each shape takes under a second, where walking between the two would take minutes or hours.
 
-import forget { Model, Quantity, Rule }
+import forget { Estimate, Model, Quantity, Rule }
 import random { Rng }
+import /tests/common { is_within, move_root }
 
 const count = 300_000
 const drift = Rule { offset: 0.5, noise_variance: 1.0 }
@@ -40,16 +41,13 @@ fn grow(edit model: Model, edit rng: Rng, branch_count: Int) -> List<Spot> {
 fn read_shape(seed: u32, branch_count: Int) {
   var model = Model.new(), rng = random.new(seed)
   spots = grow(edit model, edit rng, branch_count)
-
-  // This reading says nothing, but moves the root.
-  model.observe(spots[rng.below(count)].quantity, Rule { slope: 0.0, noise_variance: 1.0 }, 0.0)
+  move_root(edit model, spots[rng.below(count)].quantity)
   deadline = Clock.monotonic() + time_limit
   for at, to in spots {
     from = spots[[0, max(at - 1, 0), rng.below(count)][rng.below(3)]]
     found = model.change(from.quantity, to.quantity)
-    variance = F64(distance(from, to))
-    if found.mean != 0.5 * F64(to.depth - from.depth)
-        or not found.variance.is_near(variance, 1e-9 * variance) {
+    wanted = Estimate { mean: 0.5 * F64(to.depth - from.depth), variance: F64(distance(from, to)) }
+    if not is_within(found, wanted, mean_error: 0.0) {
       panic("with seed {seed}, the change from {from.depth} to {to.depth} deep was {found}")
     }
 

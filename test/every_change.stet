@@ -1,26 +1,19 @@
 // Checks that reading every month-on-month change of a history takes linear time. That's under a
 // second for a million months, where quadratic time would be minutes or hours.
 
-import forget { Estimate, Model, Quantity, Rule }
+import forget { Model, Quantity, Rule }
+import /tests/common { move_root, require_close }
 
 const months = 1_000_000
 const drift = Rule { offset: 0.5, noise_variance: 1.0 }
 const time_limit = 30s
-
-fn check(found: Estimate, mean: F64, variance: F64) {
-  is_close = found.mean.is_near(mean, 1e-9 * mean.abs())
-    and found.variance.is_near(variance, 1e-9 * variance)
-  if not is_close {
-    panic("expected mean {mean} and variance {variance}, but got {found}")
-  }
-}
 
 // `wanted` gives the change from each of the levels to the next.
 fn read_changes(edit model: Model, levels: [Quantity], wanted: fn(Int) -> (F64, F64)) {
   deadline = Clock.monotonic() + time_limit
   for month in 0..levels.size - 1 {
     (mean, variance) = wanted(month)
-    check(model.change(levels[month], levels[month + 1]), mean, variance)
+    require_close(model.change(levels[month], levels[month + 1]), mean, variance)
     if Clock.monotonic() > deadline { panic("reading was still going after {time_limit}") }
   }
 }
@@ -30,12 +23,11 @@ fn read_chain() {
   var levels: List<Quantity> = [model.start(0.0, 1.0)]
   for month in 0..months { levels.push(model.add(levels[month], drift)) }
   read_changes(edit model, levels, _ => (0.5, 1.0))
-  check(model.change(levels[0], levels[months]), 500_000.0, 1_000_000.0)
+  require_close(model.change(levels[0], levels[months]), 500_000.0, 1_000_000.0)
 
-  // This reading says nothing, but turns half of the rules around.
-  model.observe(levels[months / 2], Rule { slope: 0.0, noise_variance: 1.0 }, 0.0)
+  move_root(edit model, levels[months / 2])  // This turns half of the rules around.
   read_changes(edit model, levels.reversed(), _ => (-0.5, 1.0))
-  check(model.change(levels[0], levels[months]), 500_000.0, 1_000_000.0)
+  require_close(model.change(levels[0], levels[months]), 500_000.0, 1_000_000.0)
 
   // A region's months aren't neighbors, since each hangs from the nation's.
   region = levels.map(level => model.add(level, drift))
@@ -59,9 +51,9 @@ fn read_seasons_with_one_start() {
   start = model.start(100.0, 25.0)
   var levels = List.filled_by(12, _ => model.add(start, drift))
   for month in 0..600_000 - 12 { levels.push(model.add(levels[month], drift)) }
-  check(model.change(levels[0], levels[1]), 0.0, 2.0)
-  check(model.change(levels[11], levels[12]), 0.5, 3.0)
-  check(model.change(levels[599_998], levels[599_999]), 0.0, 100_000.0)
+  require_close(model.change(levels[0], levels[1]), 0.0, 2.0)
+  require_close(model.change(levels[11], levels[12]), 0.5, 3.0)
+  require_close(model.change(levels[599_998], levels[599_999]), 0.0, 100_000.0)
   read_changes(edit model, levels, month => {
     (year, next_year) = (F64(month / 12), F64((month + 1) / 12))
     (0.5 * (next_year - year), year + next_year + 2.0)

@@ -1,10 +1,10 @@
 // Checks that saving and restoring take time in proportion to a model's size and its names. Each
 // job takes about a second, where quadratic time would be most of an hour.
 
-import forget { Estimate, Model, Quantity, Rule }
+import forget { Estimate, Model, Quantity }
+import /tests/common { walk }
 
 const months = 1_000_000
-const walk = Rule { noise_variance: 1.0 }
 const time_limit = 60s
 
 type Failed { job: Text }

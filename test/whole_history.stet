@@ -1,10 +1,10 @@
 // Checks that building, reading and collecting a whole history take linear time. That's well under
 // a second for a million months, where quadratic time would be most of an hour.
 
-import forget { Model, Quantity, Rule }
+import forget { Model, Quantity }
+import /tests/common { exactly, tolerance, walk }
 
 const months = 1_000_000
-const walk = Rule { noise_variance: 1.0 }
 const time_limit = 30s
 
 fn main() -> u8 {
@@ -17,10 +17,10 @@ fn main() -> u8 {
   }
 
   // This turns every rule around, and fixes the last month at its own number plus 1.
-  model.observe(levels[months], Rule { noise_variance: 0.0 }, F64(months + 1))
+  model.observe(levels[months], exactly, F64(months + 1))
   for month, level in levels {
     wanted = F64(month + 1)
-    if not model.estimate(level).mean.is_near(wanted, 1e-9 * wanted) {
+    if not model.estimate(level).mean.is_near(wanted, tolerance * wanted) {
       Log.line("month {month} has the wrong mean")
       return 1
     }

@@ -1,14 +1,9 @@
 import forget { Estimate, Model, Quantity, Rule }
 import random
+import ./common { exactly, is_close, move_root, tolerance, walk }
 import ./exact { Reference }
 
-const walk = Rule { noise_variance: 1.0 }
-const exactly = Rule { noise_variance: 0.0 }
 const no_change = Estimate { mean: 0.0, variance: 0.0 }
-
-fn is_close(found: Estimate, mean: F64, variance: F64) -> Bool {
-  found.mean.is_near(mean, 1e-9 * mean.abs()) and found.variance.is_near(variance, 1e-9 * variance)
-}
 
 fn to_nine_places(found: Estimate) -> Text {
   "{found.mean.to_fixed(9)}, {found.variance.to_fixed(9)}"
@@ -83,7 +78,7 @@ test "a change keeps its digits, however vague the level is" {
   second = model.add(first, Rule { offset: 0.5, noise_variance: 0.3 })
   expect model.change(first, second) == Estimate { mean: 0.5, variance: 0.3 }
   model.collect([second, first])
-  model.observe(second, Rule { slope: 0.0, noise_variance: 1.0 }, 0.0)  // This turns the rule.
+  move_root(edit model, second)
   expect is_close(model.change(first, second), 0.5, 0.3)
 }
 
@@ -123,8 +118,7 @@ test "changes along and between long branches agree with exact arithmetic" (seed
     if month <= trunk_size { tips[1 - side] = month }
   }
 
-  // This reading says nothing, but moves the root.
-  model.observe(months[rng.below(months.size)], Rule { slope: 0.0, noise_variance: 1.0 }, 0.0)
+  move_root(edit model, months[rng.below(months.size)])
   for _ in 0..100 {
     (from, to) = (rng.below(months.size), rng.below(months.size))
     exact = reference.change(from, to)
@@ -143,5 +137,5 @@ test "collecting keeps an error bar after a start that's 1e12 times as vague" (s
   regions = slopes.map(steepness => model.add(nation, Rule { slope: steepness, noise_variance }))
   model.collect(regions)
   error = ((slopes[1] - slopes[0]).powi(2) * variance + 2.0 * noise_variance).sqrt()
-  expect model.change(regions[0], regions[1]).variance.sqrt().is_near(error, 1e-9 * error)
+  expect model.change(regions[0], regions[1]).variance.sqrt().is_near(error, tolerance * error)
 }

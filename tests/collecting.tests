@@ -1,6 +1,5 @@
 import forget { Estimate, Model, Rule }
-
-const walk = Rule { noise_variance: 1.0 }
+import ./common { walk }
 
 test "a dead branch is dropped, and its observation stays" {
   var model = Model.new()

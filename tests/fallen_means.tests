@@ -1,13 +1,10 @@
 // Noisy chains in which a mean is huge for a while, and is then read as about 100.
 
 import forget { Estimate, Model, Quantity, Rule }
+import ./common { is_close }
 
 const survey = Rule { noise_variance: 4.0 }
 const growth = Rule { slope: 1.03, noise_variance: 0.25 }
-
-fn is_close(found: Estimate, mean: F64, variance: F64) -> Bool {
-  found.mean.is_near(mean, 1e-9 * mean.abs()) and found.variance.is_near(variance, 1e-9 * variance)
-}
 
 // Returns a model that hasn't been read, with its start and then each month.
 fn unread_history(rule: Rule, count: Int) -> (Model, List<Quantity>) {

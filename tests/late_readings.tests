@@ -3,9 +3,8 @@
 
 import forget { Model, Quantity, Rule }
 import random
+import ./common { is_within }
 import ./exact { Reference }
-
-const tolerance = 1e-9
 
 // A reading's shift in an early month is rounded to that month's digits before the slopes multiply
 // it. The error is greatest where the shift is about one last digit, and is then half of the
@@ -43,8 +42,7 @@ test "readings of any month, in any order, don't multiply the error in a mean" (
     held.push(latest)
     for month in held {
       (found, exact) = (model.estimate(months[month]), reference.estimate(month))
-      expect found.mean.is_near(exact.mean, mean_tolerance * largest)
-      expect found.variance.is_near(exact.variance, tolerance * exact.variance)
+      expect is_within(found, exact, mean_tolerance * largest)
     }
   }
 }

@@ -2,14 +2,9 @@
 
 import forget { Estimate, Model, Quantity, Rule }
 import random
+import ./common { is_close, move_root, rounding_per_step, tolerance }
 
-const tolerance = 1e-9
 const months = 20_000
-
-fn is_close(found: Estimate, wanted: Estimate) -> Bool {
-  found.mean.is_near(wanted.mean, tolerance * wanted.mean.abs())
-    and found.variance.is_near(wanted.variance, tolerance * wanted.variance)
-}
 
 test "every reading counts once, whichever forgotten quantity it came through" {
   collect_every = each(1, 7, months)
@@ -25,7 +20,7 @@ test "every reading counts once, whichever forgotten quantity it came through" {
 
   // The prior and each reading have a variance of 1, so they have equal weights.
   count = F64(months + 1)
-  expect is_close(model.estimate(level), Estimate { mean: total / count, variance: 1.0 / count })
+  expect is_close(model.estimate(level), total / count, 1.0 / count)
 }
 
 const trend = Rule { slope: 0.98, offset: 2.0, noise_variance: 0.5 }
@@ -67,9 +62,9 @@ test "a series that holds its start and a recent window agrees with a Kalman smo
   }
 
   wanted = smooth(Estimate { mean: 90.0, variance: 25.0 }, readings)
-  expect is_close(model.estimate(levels[0]), wanted[0])
+  expect is_close(model.estimate(levels[0]), wanted[0].mean, wanted[0].variance)
   for month in levels.size - window..levels.size {
-    expect is_close(model.estimate(levels[month]), wanted[month])
+    expect is_close(model.estimate(levels[month]), wanted[month].mean, wanted[month].variance)
   }
 }
 
@@ -87,8 +82,7 @@ test "the start of an effect that fades with no noise keeps its estimate" {
     weight *= 0.5
     precision += weight * weight
     evidence += weight * 3.0
-    wanted = Estimate { mean: 100.0 + evidence / precision, variance: 1.0 / precision }
-    expect is_close(model.estimate(first), wanted)
+    expect is_close(model.estimate(first), 100.0 + evidence / precision, 1.0 / precision)
   }
 }
 
@@ -142,7 +136,7 @@ test "a series that grows with no noise keeps its forecast when its start is hel
       variance: 1.7 * 1.7 * gain,
     }
 
-    expect is_close(model.estimate(next), wanted)
+    expect is_close(model.estimate(next), wanted.mean, wanted.variance)
   }
 }
 
@@ -166,10 +160,8 @@ test "a late reading of the first month leaves the latest one alone" {
     model.observe(first, survey, 101.0)
   }
 
-  expect is_close(model.estimate(last), before)
+  expect is_close(model.estimate(last), before.mean, before.variance)
 }
-
-const rounding_per_step = 1e-15
 
 // Each month's change is just under half of the last digit, so all of it is lost.
 test "rounding that always goes the same way grows by under 1e-15 a step" {
@@ -189,13 +181,12 @@ test "rounding that always goes the same way grows by under 1e-15 a step" {
 
 test "so does the rounding in a rule that's turned around again and again" (seed: u32) {
   steps = 2000
-  says_nothing = Rule { slope: 0.0, noise_variance: 1.0 }
   var model = Model.new(), rng = random.new(seed)
   first = model.start(rng.normal(), rng.normal().exp())
   noise_variance = F64(rng.below(2)) * (8.0 * rng.normal()).exp()
   pair = [first, model.add(first, Rule { slope: rng.normal(), offset: 1.0, noise_variance })]
   before = pair.map(quantity => model.estimate(quantity))
-  for step in 0..steps { model.observe(pair[step % 2], says_nothing, 0.0) }
+  for step in 0..steps { move_root(edit model, pair[step % 2]) }
   for i, wanted in before {
     found = model.estimate(pair[i])
     expect found.mean == wanted.mean
@@ -228,9 +219,8 @@ test "a change's standard error drifts by under 1e-15 of its quantities' at each
   slope = rng.normal()
   noise_variance = F64(rng.below(2)) * 1e-20
   twins = List.filled_by(2, _ => model.add(first, Rule { slope, noise_variance }))
-  says_nothing = Rule { slope: 0.0, noise_variance: 1.0 }
   for step in 1..=steps {
-    model.observe(twins[step % 2], says_nothing, 0.0)
+    move_root(edit model, twins[step % 2])
     errors = twins.sum(twin => model.estimate(twin).variance.sqrt())
     found = model.change(twins[0], twins[1]).variance.sqrt()
     expect found.is_near((2.0 * noise_variance).sqrt(), rounding_per_step * F64(step) * errors)

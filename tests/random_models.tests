@@ -2,10 +2,9 @@
 
 import forget { Estimate, Model, Problem, Quantity, Rule }
 import random { Rng }
+import ./common { rounding_per_step, tolerance }
 import ./exact { Reference }
 
-const tolerance = 1e-9
-const rounding_per_step = 1e-15
 const slopes: List<F64> = [1.0, 1.0, 0.9, -1.0, 0.5, -2.5, 0.001, 30.0, 0.0]
 const variances: List<F64> = [1.0, 1.0, 0.25, 3.0, 40.0, 1e-9, 1e12, 0.0]
 

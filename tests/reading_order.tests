@@ -3,10 +3,9 @@
 
 import forget { Estimate, Model, Quantity, Rule }
 import random { Rng }
+import ./common { is_within, rounding_per_step, tolerance }
 import ./exact { Reference }
 
-const tolerance = 1e-9
-const rounding = 1e-15
 const level = 100.0  // Every reading is about this large.
 
 // Months go by their numbers, and the start is month 0.
@@ -39,11 +38,6 @@ fn pick_reading(edit rng: Rng) -> F64 { level + F64(rng.between(-40, 40)) / 8.0 
 fn pick_start(edit rng: Rng) -> Estimate {
   spread = pick(edit rng, [5.0, 1e10, 1e20, 1e45])
   Estimate { mean: pick(edit rng, [0.0, level, 3.0 * spread]), variance: spread * spread }
-}
-
-fn check(found: Estimate, wanted: Estimate, mean_error: F64) {
-  expect found.mean.is_near(wanted.mean, mean_error)
-  expect found.variance.is_near(wanted.variance, tolerance * wanted.variance)
 }
 
 fn run_short_chain(seed: u32) {
@@ -94,8 +88,8 @@ fn run_short_chain(seed: u32) {
     for held, quantity in chain.months {
       if not done.has(held) { continue }
       size = max(exact[held].mean.abs(), if can_cancel { level } else { 0.0 })
-      slack = rounding * farthest * exact[held].variance.sqrt()
-      check(chain.model.estimate(quantity), exact[held], tolerance * size + slack)
+      slack = rounding_per_step * farthest * exact[held].variance.sqrt()
+      expect is_within(chain.model.estimate(quantity), exact[held], tolerance * size + slack)
     }
   }
 }
@@ -138,10 +132,7 @@ test "a long chain's estimates don't depend on when its months are read" (seed: 
 
   for month in 0..=count {
     wanted = prompt.model.estimate(prompt.months[month])
-    check(
-      late.model.estimate(late.months[month]),
-      wanted,
-      tolerance * max(wanted.mean.abs(), level),
-    )
+    found = late.model.estimate(late.months[month])
+    expect is_within(found, wanted, tolerance * max(wanted.mean.abs(), level))
   }
 }

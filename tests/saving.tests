@@ -1,13 +1,6 @@
 import codec
 import forget { Estimate, Model, Quantity, Rule }
-
-const walk = Rule { noise_variance: 1.0 }
-
-const exactly = Rule { noise_variance: 0.0 }
-
-fn is_close(found: Estimate, mean: F64, variance: F64) -> Bool {
-  found.mean.is_near(mean, 1e-9 * mean.abs()) and found.variance.is_near(variance, 1e-9 * variance)
-}
+import ./common { exactly, is_close, walk }
 
 type Country { model: Model, nation: Quantity, regions: List<Quantity> }
 

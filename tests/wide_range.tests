@@ -4,10 +4,9 @@
 
 import forget { Estimate, Model, Quantity, Rule }
 import random { Rng }
+import ./common { is_close, rounding_per_step, tolerance }
 import ./exact { Reference }
 
-const tolerance = 1e-9
-const rounding_per_step = 1e-15
 const smallest_float = 5e-324  // A result that's below 1e-308 is rounded to a multiple of this.
 
 // Quantities go by their numbers in the reference, which index the lists below `held`.
@@ -167,11 +166,6 @@ fn run_trial(seed: u32) {
 
 test "estimates and changes agree with exact arithmetic across the range of floats" (seed: u32) {
   run_trial(seed)
-}
-
-fn is_close(found: Estimate, mean: F64, variance: F64) -> Bool {
-  found.mean.is_near(mean, tolerance * mean.abs())
-    and found.variance.is_near(variance, tolerance * variance)
 }
 
 test "two faint slopes still link a vague start to the end of their chain" {
