@@ -3,11 +3,11 @@
 
 import forget { Estimate, Model, Quantity, Rule }
 import random { Rng }
+import ./deadline { Deadline }
 import /tests/common { is_within, move_root }
 
 const count = 300_000
 const drift = Rule { offset: 0.5, noise_variance: 1.0 }
-const time_limit = 30s
 
 // Each quantity is on one of several long branches, which fork from one trunk.
 data Spot { quantity: Quantity, branch: Int, depth: Int, fork_depth: Int }
@@ -42,7 +42,7 @@ fn read_shape(seed: u32, branch_count: Int) {
   var model = Model.new(), rng = random.new(seed)
   spots = grow(edit model, edit rng, branch_count)
   move_root(edit model, spots[rng.below(count)].quantity)
-  deadline = Clock.monotonic() + time_limit
+  deadline = Deadline("reading changes with seed {seed}")
   for at, to in spots {
     from = spots[[0, max(at - 1, 0), rng.below(count)][rng.below(3)]]
     found = model.change(from.quantity, to.quantity)
@@ -51,7 +51,7 @@ fn read_shape(seed: u32, branch_count: Int) {
       panic("with seed {seed}, the change from {from.depth} to {to.depth} deep was {found}")
     }
 
-    if Clock.monotonic() > deadline { panic("seed {seed} was still going after {time_limit}") }
+    deadline.check()
   }
 }
 

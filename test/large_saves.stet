@@ -2,23 +2,15 @@
 // job takes about a second, where quadratic time would be most of an hour.
 
 import forget { Estimate, Model, Quantity }
+import ./deadline { Deadline }
 import /tests/common { walk }
 
 const months = 1_000_000
-const time_limit = 60s
 
-type Failed { job: Text }
-
-Failed is Shown {
-  fn text(self) -> Text { "{@job}: wrong, or too slow" }
-}
-
-fn check(job: Str, run: fn() -> Bool fails forget.Problem) {
-  start = Clock.monotonic()
-  is_right = run()
-  took = Clock.monotonic() - start
-  Console.print("{job}: {took}")
-  if not is_right or took > time_limit { fail Failed { job } }
+fn check(job: Str, run: fn(Deadline) -> Bool fails forget.Problem) {
+  deadline = Deadline(job, limit: 60s)
+  if not run(deadline) { panic("{job}: wrong") }
+  deadline.check()
 }
 
 fn main() {
@@ -27,7 +19,7 @@ fn main() {
   for month in 0..months { levels.push(model.add(levels[month], walk)) }
   ends: Map<Text, Quantity> = Map.of_pairs([("first", levels[0]), ("last", levels[months])])
 
-  check("the ends of a long chain", () => {
+  check("the ends of a long chain", _ => {
     saved = model.save(ends)
     var (restored, held) = Model.restore(saved)
     saved.size <= 509
@@ -35,7 +27,7 @@ fn main() {
       and restored.estimate(held["last"]) == Estimate { mean: 0.0, variance: 1_000_001.0 }
   })
 
-  check("no names", () => {
+  check("no names", _ => {
     saved = model.save(Map())
     var (restored, _) = Model.restore(saved)
     was_empty = restored.size() == 0
@@ -46,7 +38,7 @@ fn main() {
   // Reading the last month turns the whole chain around, so that each parent follows its child.
   for read_month in [0, months] {
     model.observe(levels[read_month], walk, 1.0)
-    check("a name for every month, after reading month {read_month}", () => {
+    check("a name for every month, after reading month {read_month}", _ => {
       var names = Map<Text, Quantity>()
       for month, level in levels { names["{month}"] = level }
       var (restored, held) = Model.restore(model.save(names))
@@ -55,11 +47,11 @@ fn main() {
   }
 
   model.collect(ends.values())
-  check("many saves of a small model that once was large", () => {
+  check("many saves of a small model that once was large", deadline => {
     first = model.save(ends)
-    deadline = Clock.monotonic() + time_limit
     for _ in 0..100_000 {
-      if model.save(ends) != first or Clock.monotonic() > deadline { return false }
+      if model.save(ends) != first { return false }
+      deadline.check()
     }
 
     true

@@ -2,18 +2,18 @@
 // a second for a million months, where quadratic time would be most of an hour.
 
 import forget { Model, Quantity }
+import ./deadline { Deadline }
 import /tests/common { exactly, tolerance, walk }
 
 const months = 1_000_000
-const time_limit = 30s
 
 fn main() -> u8 {
-  deadline = Clock.monotonic() + time_limit
+  deadline = Deadline("building, reading and collecting a history")
   var model = Model.new()
   var levels: List<Quantity> = [model.start(0.0, 1.0)]
   for month in 0..months {
     levels.push(model.add(levels[month], walk))
-    if Clock.monotonic() > deadline { return too_slow("adding") }
+    deadline.check()
   }
 
   // This turns every rule around, and fixes the last month at its own number plus 1.
@@ -25,16 +25,11 @@ fn main() -> u8 {
       return 1
     }
 
-    if Clock.monotonic() > deadline { return too_slow("reading") }
+    deadline.check()
   }
 
   model.observe(levels[0], walk, 1.0)
   model.collect([levels[0], levels[months / 2]])
-  if Clock.monotonic() > deadline { return too_slow("collecting") }
+  deadline.check()
   if model.size() == 2 { 0 } else { 1 }
-}
-
-fn too_slow(job: Str) -> u8 {
-  Log.line("{job} was still going after {time_limit}")
-  1
 }
