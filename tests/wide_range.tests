@@ -2,23 +2,13 @@
 // Whatever it has to work out on the way, a result that fits in a float has to be right, and one
 // that's too large has to be refused.
 
-import forget { Estimate, Model, Quantity, Rule }
-import random { Rng }
-import ./common { is_close, rounding_per_step, tolerance }
+import forget { Estimate, Model, Rule }
+import random
+import ./common { is_close }
 import ./exact { Reference }
+import ./trial { Trial, log_size, mean_tolerance }
 
 const smallest_float = 5e-324  // A result that's below 1e-308 is rounded to a multiple of this.
-
-// Quantities go by their numbers in the reference, which index the lists below `held`.
-type Trial {
-  rng: Rng,
-  model: Model = Model.new(),
-  reference: Reference = Reference.new(),
-  held: List<Int> = [],
-  quantities: List<Quantity> = [],
-  // The base-2 logarithm of the largest size that each mean, or one of its terms, has had.
-  log_scales: List<F64> = [],
-}
 
 // Returns a number from about 2^-limit to 2^limit, or quite often 0 or 1.
 fn Trial.pick_size(edit self, limit: Int) -> F64 {
@@ -35,44 +25,26 @@ fn Trial.pick_mean(edit self) -> F64 {
   if @rng.below(4) == 0 { @pick_signed(1010) } else { 0.0 }
 }
 
-fn log_size(x: F64) -> F64 { x.abs().log2() }
-
 // Picks a quantity and a rule, and returns them with a reference that has that child as well.
 fn Trial.pick_child(edit self) -> (Int, Rule, Reference) {
-  parent = @held[@rng.below(@held.size)]
+  parent = @pick_held()
   rule = Rule { slope: @pick_signed(1010), offset: @pick_mean(), noise_variance: @pick_size(1010) }
   var extended = copy @reference
   extended.add(parent, rule)
   (parent, rule, extended)
 }
 
-fn Trial.record(edit self, quantity: Quantity, log_scale: F64) {
-  @held.push(@quantities.size)
-  @quantities.push(quantity)
-  @log_scales.push(log_scale)
-}
-
-fn Trial.start(edit self) {
-  (mean, variance) = (@pick_mean(), @pick_size(1010))
-  @reference.start(mean, variance)
-  @record(@model.start(mean, variance), log_size(0.0))
-}
-
-// A step is left out if this overflows, since any mean would then be right, and so would a refusal.
-// extremes.tests tries those steps.
-fn mean_tolerance(log_scale: F64) -> F64 { (log_scale + log_size(tolerance)).exp2() }
-
-fn Trial.add(edit self) {
+// Here and in `observe`, a step is left out if a mean's tolerance overflows, since any mean would
+// then be right, and so would a refusal. extremes.tests tries those steps.
+fn Trial.add_child(edit self) {
   (parent, rule, extended) = @pick_child()
-  log_scale = log_size(rule.slope) + @log_scales[parent]
-  if not mean_tolerance(log_scale).is_finite() { return }
+  if not mean_tolerance(@inherited_scale(parent, rule)).is_finite() { return }
   if not extended.estimate(@quantities.size).is_finite() {
     expect @model.add(@quantities[parent], rule) fails :overflow
     return
   }
 
-  @reference = extended
-  @record(@model.add(@quantities[parent], rule), log_scale)
+  @add(parent, rule)
 }
 
 fn Trial.observe(edit self) {
@@ -80,7 +52,7 @@ fn Trial.observe(edit self) {
   reading = @quantities.size
   expected = extended.estimate(reading)
   value = expected.mean + @rng.normal() * expected.variance.sqrt()
-  inherited = log_size(rule.slope) + @log_scales[at]
+  inherited = @inherited_scale(at, rule)
   if not mean_tolerance(inherited).is_finite() { return }
   if not expected.is_finite() {
     expect @model.observe(@quantities[at], rule, 0.0) fails :overflow
@@ -108,64 +80,22 @@ fn Trial.observe(edit self) {
 
 fn Trial.collect(edit self) {
   @held = @rng.sample(@held, @held.size - 1)
-  @model.collect(@held.map(at => @quantities[at]))
+  @model.collect(@handles(@held))
 }
 
-fn Trial.compare(edit self) {
-  var model = copy @model
-  for at in @held {
-    exact = @reference.estimate(at)
-    @log_scales[at] = max(@log_scales[at], @reference.log_mean(at))
-    if not exact.is_finite() {
-      expect model.estimate(@quantities[at]) fails :overflow
-      continue
-    }
-
-    found = model.estimate(@quantities[at])
-    expect found.mean.is_near(exact.mean, mean_tolerance(@log_scales[at]) + smallest_float)
-    expect found.variance.is_near(exact.variance, tolerance * exact.variance + smallest_float)
-  }
-
-  for from in @held {
-    @compare_change(edit model, from, @held[@rng.below(@held.size)])
-  }
-}
-
-fn Trial.compare_change(self, edit model: Model, from: Int, to: Int) {
-  mean_slack = mean_tolerance(@log_scales[from]) + mean_tolerance(@log_scales[to])
-  if not mean_slack.is_finite() { return }
-  exact = @reference.change(from, to)
-  if not exact.is_finite() {
-    expect model.change(@quantities[from], @quantities[to]) fails :overflow
-    return
-  }
-
-  found = model.change(@quantities[from], @quantities[to])
-  expect found.mean.is_near(exact.mean, mean_slack + smallest_float)
-
-  errors = [from, to].sum(at => @reference.estimate(at).variance.sqrt())
-  slack = rounding_per_step * F64(@quantities.size) * errors + smallest_float.sqrt()
-  error = exact.variance.sqrt()
-  expect found.variance.sqrt().is_near(error, tolerance * error + slack)
-}
-
-fn run_trial(seed: u32) {
-  var trial = Trial { rng: random.new(seed) }
-  trial.start()
+test "estimates and changes agree with exact arithmetic across the range of floats" (seed: u32) {
+  var trial = Trial { rng: random.new(seed), underflow_error: smallest_float }
+  trial.start(trial.pick_mean(), trial.pick_size(1010))
   trial.compare()
   for _ in 0..10 {
     match trial.rng.below(4) {
       0 => trial.observe()
       1 if trial.held.size > 2 => trial.collect()
-      else => trial.add()
+      else => trial.add_child()
     }
 
     trial.compare()
   }
-}
-
-test "estimates and changes agree with exact arithmetic across the range of floats" (seed: u32) {
-  run_trial(seed)
 }
 
 test "two faint slopes still link a vague start to the end of their chain" {
