@@ -119,7 +119,7 @@ test "a bad observation isn't absorbed" {
   expect is_close(model.estimate(second), 10.0, 3.0, tight)
 }
 
-// The updated rule is finite here. It's only its sum with the center that overflows.
+// The reading and its forecast both fit in a float. It's only the new mean, of 2e308, that doesn't.
 test "a reading that would push its own quantity's mean out of range isn't absorbed" {
   var model = Model.new()
   huge = model.start(1e308, 1.0)

@@ -195,13 +195,16 @@ test "a resealed save with one byte changed is refused, or gives a sound model" 
   }
 }
 
-test "so is one with any bytes written over a part of it" (at: u8, patch: List<u8>) {
+test "a resealed save with a part overwritten is refused, or is sound" (at: u8, patch: List<u8>) {
   var body = sample_body()
   for i, byte in patch { body[(Int(at) + i) % body.size] = byte }
   check_forgery(envelope.seal(version, body))
 }
 
-test "so is any small set of links and names" (parents: List<u8?>, unnamed: List<u8>) {
+test "any small set of links and names is refused, or is sound" (
+  parents: List<u8?>,
+  unnamed: List<u8>,
+) {
   var found = named(parents.map(parent => parent.map(at => child_of(at % 8)) else root))
   for at in unnamed { found.names.swap_remove("{at % 8}") }
   check_forgery(forge(found))

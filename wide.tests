@@ -7,7 +7,7 @@ test "any float comes back as it was" (bits: u64) {
   if x.is_finite() { expect Wide.of(x).rounded() == x }
 }
 
-test "so does each power of 2, and the float on either side of it" {
+test "each power of 2, and the float on either side of it, comes back as it was" {
   for exponent in -1074..=1023 {
     power = (1.0).ldexp(exponent)
     for x in [power.nextafter(0.0), power, -power.nextafter(F64.infinity())] {
@@ -16,7 +16,7 @@ test "so does each power of 2, and the float on either side of it" {
   }
 }
 
-test "so does a float that's too small to have all its digits" (bits: u64) {
+test "a float that's too small to have all its digits comes back as it was" (bits: u64) {
   sign = each(1.0, -1.0)
   for width in 1..=52 {
     x = F64.from_bits(bits >> (64 - width)).copysign(sign)

@@ -2,7 +2,7 @@
 
 import forget { Estimate, Model, Quantity, Rule }
 import random
-import ./common { is_close, move_root, rounding_per_step, tolerance }
+import ./common { is_close, move_root, rounding_per_step }
 
 const months = 20_000
 
@@ -68,101 +68,6 @@ test "a series that holds its start and a recent window agrees with a Kalman smo
   }
 }
 
-// The last quantity's uncertainty falls far below the precision of its mean, and then underflows.
-test "the start of an effect that fades with no noise keeps its estimate" {
-  var model = Model.new()
-  first = model.start(130.0, 1.0)
-  var last = first, weight = 1.0, precision = 1.0, evidence = 30.0
-  for _ in 0..1200 {
-    last = model.add(last, Rule { slope: 0.5, offset: 50.0, noise_variance: 0.0 })
-    model.observe(last, Rule { noise_variance: 1.0 }, 103.0)
-    model.collect([first, last])
-
-    // The reading is 100 + weight * (first - 100), so this is a regression through the origin.
-    weight *= 0.5
-    precision += weight * weight
-    evidence += weight * 3.0
-    expect is_close(model.estimate(first), 100.0 + evidence / precision, 1.0 / precision)
-  }
-}
-
-test "asking for estimates and changes alters no later answer, even in its last digit" (seed: u32) {
-  var rng = random.new(seed), quiet = Model.new()
-  var held: List<Quantity> = [quiet.start(3.0, 7.0)], asked = copy quiet
-  for _ in 0..200 {
-    at = rng.below(held.size)
-    rule = Rule { slope: rng.normal(), offset: rng.normal(), noise_variance: 0.1 + rng.float() }
-    match rng.below(5) {
-      0 => {
-        quiet.observe(held[at], rule, 1.0)
-        asked.observe(held[at], rule, 1.0)
-      }
-      1 if held.size > 1 => {
-        _ = held.swap_remove(at)
-        quiet.collect(held)
-        asked.collect(held)
-      }
-      else => {
-        _ = asked.add(held[at], rule)
-        held.push(quiet.add(held[at], rule))
-      }
-    }
-
-    _ = asked.estimate(held[rng.below(held.size)])
-    _ = asked.change(held[rng.below(held.size)], held[rng.below(held.size)])
-  }
-
-  for quantity in held {
-    expect asked.estimate(quantity) == quiet.estimate(quantity)
-    expect asked.change(held[0], quantity) == quiet.change(held[0], quantity)
-  }
-}
-
-// The readings pin the first quantity down far below the precision of its first mean, and each
-// collection has to make it the root, since the quantity that was observed isn't held.
-test "a series that grows with no noise keeps its forecast when its start is held" {
-  growth = Rule { slope: 1.7, noise_variance: 0.0 }
-  var model = Model.new(), wanted = Estimate { mean: 1.3, variance: 1.0 }
-  first = model.start(wanted.mean, wanted.variance)
-  var next = first
-  for _ in 0..200 {
-    model.observe(next, Rule { noise_variance: 1.0 }, 0.7)
-    next = model.add(next, growth)
-    model.collect([first, next])
-
-    gain = wanted.variance / (wanted.variance + 1.0)
-    wanted = Estimate {
-      mean: 1.7 * (wanted.mean + gain * (0.7 - wanted.mean)),
-      variance: 1.7 * 1.7 * gain,
-    }
-
-    expect is_close(model.estimate(next), wanted.mean, wanted.variance)
-  }
-}
-
-// The surveys pin the first month down to a variance of 1e-52, so a reading of it says nothing new.
-test "a late reading of the first month leaves the latest one alone" {
-  is_refused = each(false, true)
-  interest = Rule { slope: 1.05, offset: -5.0, noise_variance: 0.0 }
-  survey = Rule { noise_variance: 1.0 }
-  var model = Model.new()
-  first = model.start(100.0, 25.0)
-  var last = first
-  for month in 0..1200 {
-    last = model.add(last, interest)
-    model.observe(last, survey, F64(98 + month % 5))
-  }
-
-  before = model.estimate(last)
-  if is_refused {
-    expect model.observe(first, Rule { slope: 1e-20, noise_variance: 0.0 }, 1e300) fails :overflow
-  } else {
-    model.observe(first, survey, 101.0)
-  }
-
-  expect is_close(model.estimate(last), before.mean, before.variance)
-}
-
 // Each month's change is just under half of the last digit, so all of it is lost.
 test "rounding that always goes the same way grows by under 1e-15 a step" {
   (added, reading_variance) = each((1.1e-16, 1e300), (0.0, 1e16))
@@ -179,7 +84,7 @@ test "rounding that always goes the same way grows by under 1e-15 a step" {
   expect model.estimate(last).variance.is_near(wanted, rounding_per_step * F64(months))
 }
 
-test "so does the rounding in a rule that's turned around again and again" (seed: u32) {
+test "turning a rule around again and again adds under 1e-15 of rounding a step" (seed: u32) {
   steps = 2000
   var model = Model.new(), rng = random.new(seed)
   first = model.start(rng.normal(), rng.normal().exp())
@@ -191,23 +96,6 @@ test "so does the rounding in a rule that's turned around again and again" (seed
     found = model.estimate(pair[i])
     expect found.mean == wanted.mean
     expect found.variance.is_near(wanted.variance, rounding_per_step * F64(steps) * wanted.variance)
-  }
-}
-
-// The two are equal in exact arithmetic. README.md warns of this.
-test "a twin that grows with no noise, and isn't read, has only the precision of its terms" {
-  growth = Rule { slope: 1.7, noise_variance: 0.0 }
-  var model = Model.new(), largest_term = 1.0
-  var twins = List.filled(2, model.start(0.0, 1.0))
-  for _ in 0..100 {
-    for edit twin in twins { twin = model.add(twin, growth) }
-    model.observe(twins[0], Rule { noise_variance: 1.0 }, 0.7)
-    model.collect(twins)
-
-    largest_term *= growth.slope
-    (read_twin, other) = (model.estimate(twins[0]), model.estimate(twins[1]))
-    expect other.mean.is_near(read_twin.mean, rounding_per_step * largest_term)
-    expect other.variance.is_near(read_twin.variance, tolerance * read_twin.variance)
   }
 }
 

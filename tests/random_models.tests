@@ -1,6 +1,6 @@
 // Builds random models in both the package and the exact reference, and compares them.
 
-import forget { Problem, Rule }
+import forget { Model, Problem, Quantity, Rule }
 import random
 import ./trial { Trial }
 
@@ -133,5 +133,37 @@ test "estimates and changes agree with exact arithmetic, and only junctions rema
     trial.step()
     trial.compare()
     trial.subtract_means()
+  }
+}
+
+test "asking for estimates and changes alters no later answer, even in its last digit" (seed: u32) {
+  var rng = random.new(seed), quiet = Model.new()
+  var held: List<Quantity> = [quiet.start(3.0, 7.0)], asked = copy quiet
+  for _ in 0..200 {
+    at = rng.below(held.size)
+    rule = Rule { slope: rng.normal(), offset: rng.normal(), noise_variance: 0.1 + rng.float() }
+    match rng.below(5) {
+      0 => {
+        quiet.observe(held[at], rule, 1.0)
+        asked.observe(held[at], rule, 1.0)
+      }
+      1 if held.size > 1 => {
+        _ = held.swap_remove(at)
+        quiet.collect(held)
+        asked.collect(held)
+      }
+      else => {
+        _ = asked.add(held[at], rule)
+        held.push(quiet.add(held[at], rule))
+      }
+    }
+
+    _ = asked.estimate(held[rng.below(held.size)])
+    _ = asked.change(held[rng.below(held.size)], held[rng.below(held.size)])
+  }
+
+  for quantity in held {
+    expect asked.estimate(quantity) == quiet.estimate(quantity)
+    expect asked.change(held[0], quantity) == quiet.change(held[0], quantity)
   }
 }
