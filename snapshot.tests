@@ -72,6 +72,14 @@ test "a forgery that a model could have saved is restored" {
   check_forgery(forged)
 }
 
+test "a restore counts a generation, and a serial number for each node" {
+  found = Snapshot { ..named([root, child_of(0)]), last_serial: 40, generation: 7 }
+  (model, held) = Model.restore(forge(found))
+  contents = envelope.open(model.save(held)) else panic("it was just saved")
+  expect bytes.try_decode<Snapshot>(contents.body)
+    is some(Snapshot { last_serial: 42, generation: 8, .. })
+}
+
 test "a forged offset that the means disagree with changes no answer" {
   offset = Wide.of(each(0.25, -0.25, 1e30))
   var (model, held) = Model.restore(forge(named([root, SavedNode { ..child_of(0), offset }])))

@@ -35,3 +35,30 @@ test "wherever two runs overlap, it's as if one had run after the other" with sc
     check_concurrent("prices.model 104.5", "prices.model 103.9")
   })
 }
+
+test "twenty runs that start at once all count" with scenarios {
+  scenarios.run(main, autostart: false, () => {
+    codes =
+      tasks.map(List.filled(20, 102), reading => run_command("prices.model {reading}").exit_code)
+    expect codes == List.filled(20, 0)
+    expect run_command("prices.model 102").stdout == "105.54, variance 0.91\n"
+  })
+}
+
+test "a reading that isn't a number gets the usage, and leaves the file alone" with scenarios {
+  scenarios.run(main, autostart: false, () => {
+    expect run_command("prices.model 102").exit_code == 0
+    before = io.read("prices.model")
+    refused = run_command("prices.model nan")
+    expect refused.exit_code == 2 and refused.stderr.contains("usage: monthly FILE READING")
+    expect io.read("prices.model") == before
+  })
+}
+
+test "an empty file stops the job, and stays empty" with scenarios {
+  scenarios.run(main, autostart: false, () => {
+    io.save("prices.model", "")
+    expect run_command("prices.model 102").exit_code == 1
+    expect io.read("prices.model").is_empty()
+  })
+}

@@ -51,6 +51,23 @@ test "the change between regions leaves out what they share, even after a restor
   expect is_close(model.change(held["south"], held["west"]), 0.0, 2.0)
 }
 
+test "a collection keeps the changes between the months of a seasonal history" {
+  var model = Model.new()
+  var months: List<Quantity> = [model.start(100.0, 25.0)]
+  for month in 1..=240 {
+    months.push(model.add(months[max(month - 12, 0)], Rule { ..walk, offset: 0.5 }))
+  }
+
+  model.observe(months[120], Rule { noise_variance: 4.0 }, 112.0)
+  model.observe(months[229], Rule { noise_variance: 4.0 }, 108.0)
+  for size in [241, 5] {
+    expect model.size() == size
+    expect is_close(model.change(months[239], months[240]), 3.0559875583, 36.1897356143)
+    expect is_close(model.change(months[228], months[229]), -6.4906687403, 15.2830482115)
+    model.collect([228, 229, 239, 240].map(month => months[month]))
+  }
+}
+
 test "a change may be across a negative slope, between series, or from a quantity to itself" {
   var model = Model.new()
   x = model.start(10.0, 4.0)

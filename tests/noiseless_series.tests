@@ -110,7 +110,7 @@ test "a late reading of the first month leaves the latest one alone" {
   expect is_close(model.estimate(last), before.mean, before.variance)
 }
 
-// The two are equal in exact arithmetic. README.md warns of this.
+// The two are equal in exact arithmetic.
 test "a twin that grows with no noise, and isn't read, has only the precision of its terms" {
   growth = Rule { slope: 1.7, noise_variance: 0.0 }
   var model = Model.new(), largest_term = 1.0
@@ -125,4 +125,18 @@ test "a twin that grows with no noise, and isn't read, has only the precision of
     expect other.mean.is_near(read_twin.mean, rounding_per_step * largest_term)
     expect other.variance.is_near(read_twin.variance, tolerance * read_twin.variance)
   }
+}
+
+// This is the example in README.md's warning, which has to change if this does.
+test "a twin that's never read can drift far from the one that is" {
+  growth = Rule { slope: 1.02, offset: -2.0, noise_variance: 0.0 }
+  var model = Model.new()
+  var twins = List.filled(2, model.start(100.0, 1.0))
+  for _ in 0..1800 {
+    for edit twin in twins { twin = model.add(twin, growth) }
+    model.observe(twins[0], survey, 101.0)
+    model.collect(twins)
+  }
+
+  expect twins.map(twin => model.estimate(twin).mean.to_fixed(2)) == ["101.98", "63.63"]
 }

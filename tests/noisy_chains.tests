@@ -94,6 +94,42 @@ test "a vague start keeps its reading, whether it's read first or last" {
   expect is_close(model.estimate(ends[1]), 100.571428571, 4.0 / 7.0)
 }
 
+test "a vague start with a huge mean takes its first reading" {
+  var model = Model.new()
+  start = model.start(1e20, 1e40)
+  model.observe(start, Rule { noise_variance: 1.0 }, 102.5)
+  expect is_close(model.estimate(start), 102.5, 1.0)
+}
+
+fn read_regions(take model: Model, north: Quantity, south: Quantity) -> List<Estimate> {
+  expect model.size() == 2
+  model.observe(north, survey, 101.0)
+  model.observe(south, survey, 106.0)
+  [model.estimate(north), model.estimate(south), model.change(north, south)]
+}
+
+test "two regions of a huge month can be read after a collection or a restore" {
+  var (model, months) = unread_history(growth, 600)
+  regions = [-2.0, 2.0].map(offset => model.add(months[600], Rule { offset, noise_variance: 1.0 }))
+  (copied, held) = restored(model, regions)
+  model.collect(regions)
+  found = read_regions(model, regions[0], regions[1])
+  expect is_close(found[0], 101.4000001364, 2.4)
+  expect is_close(found[1], 105.6000001364, 2.4)
+  expect is_close(found[2], 4.2, 1.6)
+  expect read_regions(copied, held[0], held[1]) == found
+}
+
+test "a month that's too uncertain for a float can be added once the one before is read" {
+  var (model, months) = unread_history(growth, 11_949)
+  last = months[11_949]
+  expect model.add(last, growth) fails :overflow
+  expect model.size() == 11_950
+  model.observe(last, survey, 100.0)
+  expect is_close(model.estimate(last), 100.0, 4.0)
+  expect is_close(model.estimate(model.add(last, growth)), 103.0, 4.4936)
+}
+
 // Months go by their numbers, and the start is month 0.
 type Chain { model: Model, months: Map<Int, Quantity>, latest: Int = 0 }
 

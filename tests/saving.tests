@@ -189,6 +189,17 @@ test "a save with no names restores to an empty model" {
   expect not model.has(country.nation)
 }
 
+test "a model that's restored empty refuses what the original starts after the save" {
+  var (original, _) = Model.restore(Model.new().save(Map()))
+  saved = original.save(Map())
+  later = List.filled_by(12, _ => original.start(0.0, 1.0))
+  var (model, _) = Model.restore(saved)
+  for _ in 0..=30 {
+    expect not later.any(quantity => model.has(quantity))
+    _ = model.start(0.0, 1.0)
+  }
+}
+
 test "bytes that are cut short, extended, altered or never were a save are refused" {
   country = Country.new()
   saved = country.model.save(Map.of_pairs(country.names()))
@@ -247,6 +258,19 @@ test "a restored quantity follows its parent all the way down" {
   var (model, held) = Model.restore(from_hex(each(first_version_hex, second_version_hex)))
   model.observe(held["north"], exactly, 0.0)
   expect is_close(model.estimate(held["south"]), 20.0, 1.8)
+}
+
+test "a save from the first version can be saved again, in the second" {
+  (first, names) = Model.restore(from_hex(first_version_hex))
+  saved = first.save(names)
+  expect saved.le32(16) == 2  // envelope.stet puts the version there.
+
+  var (model, held) = Model.restore(saved)
+  expect model.size() == 5
+  model.observe(held["north"], exactly, 10.0)
+  expect is_close(model.estimate(held["south"]), 28.0, 1.8)
+  expect is_close(model.estimate(held["côte ouest"]), 28.0, 1.8)
+  expect is_close(model.estimate(held[""]), -1e300, 1e-300)
 }
 
 test "the same calls give the latest version's bytes on any machine" {
