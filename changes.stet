@@ -11,7 +11,7 @@ part of forget
 // It can leap to the ancestor at `landing`, and `leap` combines the rules from there. Leaps are 1,
 // 3, 7, 15 or more links long, in a pattern that reaches any ancestor in a logarithmic number of
 // steps. They go by depth alone, so an answer doesn't depend on what was asked before.
-type Place { root: Slot, depth: Int, landing: Slot, leap: Line, epoch: Int }
+type Place { root: Slot, depth: Int, landing: Slot, leap: WideRule, epoch: Int }
 
 const unplaced = Place.of_root(0, -1)
 
@@ -81,15 +81,15 @@ fn Model.change_between(edit self, first: Slot, second: Slot) -> Curve {
   claim identical(result, uncached_change(old @nodes, first, second))
   claim same_but_caches(@nodes, old @nodes), same_curves(@nodes, old @nodes)
 
-  apart = gaussian.difference(@curve_of(first), @curve_of(second))
+  apart = gaussian.independent_change(@curve_of(first), @curve_of(second))
   proof meeting_point_is_same(@nodes, old @nodes, first, second)
   top = @common_ancestor(first, second) else return apart
 
   // Caching has changed the rules down to neither of them.
   proof route_is_same(@nodes, old @nodes, top, first, gaussian.identity)
   proof route_is_same(@nodes, old @nodes, top, second, gaussian.identity)
-  gap = gaussian.gap(@line_from(top, first), @line_from(top, second))
-  gaussian.forecast(@curve_of(top), gap).with_mean(apart.mean)
+  gap = gaussian.change_rule(@line_from(top, first), @line_from(top, second))
+  gaussian.apply_rule(@curve_of(top), gap).with_mean(apart.mean)
 }
 
 fn Model.curve_of(edit self, slot: Slot) -> Curve {
@@ -208,36 +208,36 @@ fn place_node(nodes: [Node], slot: Slot, epoch: Int, edit places: [Place], edit 
     invariant has_true_places(nodes, places, epoch)
 
     proof depth_is_in_range(nodes, places, epoch, at)
-    places[below] = place_under(places, at, nodes[below].rule.line)
+    places[below] = place_under(places, at, nodes[below].link.rule)
     at = below
   }
 }
 
 // Returns the place of a child. If the two leaps above it are equally long, its own takes in both.
-fn place_under(places: [Place], parent: Slot, line: Line) -> Place {
+fn place_under(places: [Place], parent: Slot, rule: WideRule) -> Place {
   proved require parent < places.size, places[parent].landing < places.size
   proved require places[places[parent].landing].landing < places.size
   proved require 0 <= places[parent].depth < places.size, places[places[parent].landing].depth >= 0
   proved require places[places[places[parent].landing].landing].depth >= 0
-  claim is_place_under(places, parent, line, result), result.epoch == places[parent].epoch
+  claim is_place_under(places, parent, rule, result), result.epoch == places[parent].epoch
 
   above = places[parent]
   middle = places[above.landing]
-  place = Place { ..above, depth: above.depth + 1, landing: parent, leap: line }
+  place = Place { ..above, depth: above.depth + 1, landing: parent, leap: rule }
   if above.depth - middle.depth != middle.depth - places[middle.landing].depth { return place }
-  leap = gaussian.combine(middle.leap, gaussian.combine(above.leap, line))
+  leap = gaussian.combine(middle.leap, gaussian.combine(above.leap, rule))
   Place { ..place, landing: middle.landing, leap }
 }
 
-// Returns one line that has the effect of all the rules from `ancestor` down to `slot`.
-fn Model.line_from(self, ancestor: Slot, slot: Slot) -> Line {
+// Returns one rule that has the effect of all the rules from `ancestor` down to `slot`.
+fn Model.line_from(self, ancestor: Slot, slot: Slot) -> WideRule {
   proved require is_placed(@places, ancestor, @epoch), is_placed(@places, slot, @epoch)
   claim identical(result, route(@nodes, ancestor, slot, gaussian.identity))
 
-  var at = slot, line = gaussian.identity
+  var at = slot, rule = gaussian.identity
   while at != ancestor and @nodes[at].parent is some(parent) {
     invariant identical(
-      route(@nodes, ancestor, at, line),
+      route(@nodes, ancestor, at, rule),
       route(@nodes, ancestor, slot, gaussian.identity),
     )
     decreases depth_limit(@nodes, at)
@@ -246,13 +246,13 @@ fn Model.line_from(self, ancestor: Slot, slot: Slot) -> Line {
     proof place_is_true(@nodes, @places, @epoch, @places[at].landing)
     proof place_is_true(@nodes, @places, @epoch, ancestor)
     if @can_leap(at, @places[ancestor].depth) {
-      line = gaussian.combine(@places[at].leap, line)
+      rule = gaussian.combine(@places[at].leap, rule)
       at = @places[at].landing
     } else {
-      line = gaussian.combine(@nodes[at].rule.line, line)
+      rule = gaussian.combine(@nodes[at].link.rule, rule)
       at = parent
     }
   }
 
-  line
+  rule
 }

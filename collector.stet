@@ -85,8 +85,8 @@ fn anchor_links(edit nodes: [Node], occupied: [Slot]) {
     invariant every i in 0..done { is_anchored_at_notes(nodes, nodes[occupied[i]]) }
 
     above = nodes[slot].parent else slot
-    nodes[slot].rule.anchor = nodes[above].noted_mean()
-    nodes[slot].rule.image = nodes[slot].noted_mean()
+    nodes[slot].link.anchor = nodes[above].noted_mean()
+    nodes[slot].link.image = nodes[slot].noted_mean()
   }
 }
 
@@ -210,7 +210,7 @@ fn shorten_chain(edit nodes: [Node], slot: Slot) {
   claim every at in 0..nodes.size { at == slot or identical(nodes[at], (old nodes)[at]) }
   claim has_surviving_parent(nodes, slot), skips_chain(nodes, old nodes, slot)
 
-  var top = slot, line = nodes[slot].rule.line
+  var top = slot, rule = nodes[slot].link.rule
   while nodes[top].parent is some(parent) and nodes[parent].mark == :on_chain {
     invariant is_used(nodes, top),
       nodes[top].mark.is_traced(),
@@ -218,11 +218,11 @@ fn shorten_chain(edit nodes: [Node], slot: Slot) {
     invariant chain_top(nodes, top) == chain_top(nodes, slot)
     decreases depth_limit(nodes, top)
 
-    line = gaussian.combine(nodes[parent].rule.line, line)
+    rule = gaussian.combine(nodes[parent].link.rule, rule)
     top = parent
   }
 
-  nodes[slot].link(nodes[top].parent, Link.of(line))
+  nodes[slot].attach(nodes[top].parent, Link.of(rule))
 }
 
 fn Model.sweep(edit self) {

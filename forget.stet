@@ -19,7 +19,7 @@ part proofs/marks
 import bytes
 import ./envelope
 import ./fine { Fine }
-import ./gaussian { Curve, Line, Link }
+import ./gaussian { Curve, Link, WideRule }
 import ./snapshot { SavedNode, Snapshot }
 import ./wide { Wide }
 
@@ -68,13 +68,13 @@ type Slot = u32
 // can't find a new node.
 const no_serial = 0
 
-// The nodes form a forest, with a tree for each series. A node's rule says how it depends on its
-// parent, given every observation so far, and a root's rule has a slope of 0. So observing a root
-// changes only its own rule. To observe another node, we first turn rules around to make it the
+// The nodes form a forest, with a tree for each series. A node's link says how it depends on its
+// parent, given every observation so far, and a root's link has a slope of 0. So observing a root
+// changes only its own link. To observe another node, we first turn links around to make it the
 // root, which is why a node's parent may be younger than it is.
 type Node {
   parent: Slot?,
-  rule: Link,
+  link: Link,
   serial: Int,  // This is `no_serial` once the quantity has been forgotten.
   mark: Mark = :unreached,
   cached: Curve,
@@ -173,14 +173,14 @@ pub fn Model.add(edit self, parent: Quantity, rule: Rule) -> Quantity fails Prob
   check_rule(rule)
   slot = @slot_of(parent)
   from = curve_of(edit @nodes, slot, @epoch, edit @path)
-  line = Line.of(rule)
-  prior = gaussian.forecast(from, line)
+  wide_rule = WideRule.of(rule)
+  prior = gaussian.apply_rule(from, wide_rule)
   proof if wide.has_all_digits(rule.noise_variance) { gaussian.noise_is_a_floor(from, rule) }
 
   proof if (old self).are_ordinary(parent, rule) { gaussian.ordinary_numbers_fit(from, rule) }
 
   if not prior.fits_floats() { fail :overflow }
-  @insert(slot, Link { line, anchor: from.mean, image: prior.mean }, prior)
+  @insert(slot, Link { rule: wide_rule, anchor: from.mean, image: prior.mean }, prior)
 }
 
 // Absorbs a reading that follows from `quantity` by `rule`, and turned out to be `value`. To
@@ -205,19 +205,19 @@ pub fn Model.observe(edit self, quantity: Quantity, rule: Rule, value: F64) fail
   if not value.is_finite() { fail :not_finite }
   slot = @slot_of(quantity)
   prior = curve_of(edit @nodes, slot, @epoch, edit @path)
-  line = Line.of(rule)
-  expected = gaussian.forecast(prior, line)
+  wide_rule = WideRule.of(rule)
+  expected = gaussian.apply_rule(prior, wide_rule)
   if not expected.fits_floats() { fail :overflow }
 
   // Such a reading either says nothing or is impossible, and rounding can hide which.
   if expected.is_certain() { fail :already_known }
 
-  updated = gaussian.condition(prior, line, Wide.of(value))
+  updated = gaussian.condition(prior, wide_rule, Wide.of(value))
   if not updated.fits_floats() { fail :overflow }
 
   @epoch += 1
   make_root(edit @nodes, slot, edit @path)
-  @nodes[slot].rule = gaussian.standalone(updated)
+  @nodes[slot].link = gaussian.standalone(updated)
 }
 
 // Returns a quantity's mean and variance. It edits the model only to cache its work, which never
@@ -256,7 +256,7 @@ spec fn Model.keeps_beliefs(self, before: Model) -> Bool {
 spec fn Model.forecast(self, parent: Quantity, rule: Rule) -> Curve {
   require @has(parent), is_usable(rule)
 
-  gaussian.forecast(@belief(parent), Line.of(rule))
+  gaussian.apply_rule(@belief(parent), WideRule.of(rule))
 }
 
 // Whether the model has the quantity, and its estimate and the rule have only ordinary numbers.
@@ -292,7 +292,7 @@ spec fn Model.has_one_more(self, before: Model, added: Quantity) -> Bool {
 spec fn Model.belief_given(self, quantity: Quantity, rule: Rule, value: F64) -> Curve {
   require @has(quantity), is_usable(rule), value.is_finite()
 
-  gaussian.condition(@belief(quantity), Line.of(rule), Wide.of(value))
+  gaussian.condition(@belief(quantity), WideRule.of(rule), Wide.of(value))
 }
 
 // Whether a reading is uncertain, and floats can hold its forecast and the estimate that it leads
@@ -329,12 +329,12 @@ fn Model.slot_of(self, quantity: Quantity) -> Slot fails Problem {
   quantity.slot
 }
 
-fn Model.insert(edit self, parent: Slot?, rule: Link, cached: Curve) -> Quantity {
+fn Model.insert(edit self, parent: Slot?, link: Link, cached: Curve) -> Quantity {
   proved require if parent is some(above) {
     is_used(@nodes, above)
-      and identical(cached, gaussian.predict(uncached_curve(@nodes, above), rule))
+      and identical(cached, gaussian.follow_link(uncached_curve(@nodes, above), link))
   } else {
-    identical(cached, rule.own_part())
+    identical(cached, link.own_part())
   }
 
   claim @has_one_more(old self, result), @keeps_beliefs(old self)
@@ -344,7 +344,7 @@ fn Model.insert(edit self, parent: Slot?, rule: Link, cached: Curve) -> Quantity
   @last_serial += 1
   rank: ProofOnly<Rank> =
     proof_only(Rank { value: if parent is some(above) { @nodes[above].rank.value + 1 } else { 0 } })
-  node = Node { parent, rule, serial: @last_serial, cached, cached_epoch: @epoch, rank }
+  node = Node { parent, link, serial: @last_serial, cached, cached_epoch: @epoch, rank }
   slot = if @vacant.pop() is some(reused) {
     @nodes[reused] = node
     reused
@@ -394,7 +394,7 @@ fn curve_of(edit nodes: [Node], slot: Slot, epoch: Int, edit path: List<Slot>) -
       }
     }
 
-    curve = gaussian.predict(curve, nodes[below].rule)
+    curve = gaussian.follow_link(curve, nodes[below].link)
     nodes[below].cache(curve, epoch)
   }
 
@@ -453,17 +453,17 @@ inline fn turn_link(edit nodes: [Node], root: Slot, child: Slot) {
   claim identical(nodes[child].as_root(), uncached_curve(old nodes, child))
 
   from = nodes[root].as_root()
-  forward = gaussian.predict(from, nodes[child].rule)
-  backward = gaussian.invert(from, nodes[child].rule)
-  nodes[root].link(child, backward)
-  nodes[child].link(none, gaussian.standalone(forward))
+  forward = gaussian.follow_link(from, nodes[child].link)
+  backward = gaussian.invert(from, nodes[child].link)
+  nodes[root].attach(child, backward)
+  nodes[child].attach(none, gaussian.standalone(forward))
   nodes[child].rank = proof_only(Rank { value: nodes[root].rank.value - 1 })
   proof turning_keeps_means(nodes, old nodes, root, child)
 }
 
-fn Node.link(edit self, parent: Slot?, rule: Link) {
+fn Node.attach(edit self, parent: Slot?, link: Link) {
   @parent = parent
-  @rule = rule
+  @link = link
 }
 
 fn Node.cache(edit self, curve: Curve, epoch: Int) {
@@ -471,4 +471,4 @@ fn Node.cache(edit self, curve: Curve, epoch: Int) {
   @cached_epoch = epoch
 }
 
-fn Node.as_root(self) -> Curve { @rule.own_part() }
+fn Node.as_root(self) -> Curve { @link.own_part() }

@@ -34,20 +34,21 @@ pub type Curve { pub readonly mean: Fine, pub readonly variance: Wide }
   claim @variance.sign() >= 0
 
 // A Rule, in wide numbers.
-pub type Line {
+pub type WideRule {
   pub readonly slope: Wide,
   pub readonly offset: Wide,
   pub readonly noise_variance: Wide,
 }
   claim @noise_variance.sign() >= 0
 
-// A line, and a point on it: a parent whose mean is `anchor` gives its child the mean `image`.
+// A rule, and a point on its line: a parent whose mean is `anchor` gives its child the mean
+// `image`.
 //
 // The point and the offset say the same in exact arithmetic, but each is only precise near itself.
 // Working from the point passes on just the parent's shift, with no rounding error for a long run
 // of steep slopes to multiply. Working from the offset keeps the digits of a mean that has fallen
 // far below its anchor.
-pub data Link { line: Line, anchor: Fine = fine.zero, image: Fine }
+pub data Link { rule: WideRule, anchor: Fine = fine.zero, image: Fine }
 
 pub fn Curve.of(estimate: Estimate) -> Curve {
   proved require estimate.is_finite(), estimate.variance >= 0.0
@@ -55,16 +56,16 @@ pub fn Curve.of(estimate: Estimate) -> Curve {
   Curve { mean: Fine.of(Wide.of(estimate.mean)), variance: Wide.of(estimate.variance) }
 }
 
-pub fn Line.new(slope: Wide, offset: Wide, noise_variance: Wide) -> Line {
+pub fn WideRule.new(slope: Wide, offset: Wide, noise_variance: Wide) -> WideRule {
   proved require noise_variance.sign() >= 0
 
-  Line { slope, offset, noise_variance }
+  WideRule { slope, offset, noise_variance }
 }
 
-pub fn Line.of(rule: Rule) -> Line {
+pub fn WideRule.of(rule: Rule) -> WideRule {
   proved require rule.is_finite(), rule.noise_variance >= 0.0
 
-  Line(Wide.of(rule.slope), Wide.of(rule.offset), Wide.of(rule.noise_variance))
+  WideRule(Wide.of(rule.slope), Wide.of(rule.offset), Wide.of(rule.noise_variance))
 }
 
 pub fn Curve.rounded(self) -> Estimate {
@@ -83,48 +84,50 @@ pub fn Curve.negated(self) -> Curve {
   @with_mean(Fine.of(wide.zero.minus(@mean.head)))
 }
 
-// The line from a quantity to itself.
-pub const identity = Line.of(Rule { noise_variance: 0.0 })
+// The rule from a quantity to itself.
+pub const identity = WideRule.of(Rule { noise_variance: 0.0 })
 
 // Returns a link that's anchored at 0, where the child's mean is the offset.
-pub fn Link.of(line: Line) -> Link { Link { line, image: Fine.of(line.offset) } }
+pub fn Link.of(rule: WideRule) -> Link { Link { rule, image: Fine.of(rule.offset) } }
 
 // Returns the link of a quantity that depends on nothing.
 pub fn standalone(curve: Curve) -> Link {
-  Link { line: Line(wide.zero, curve.mean.head, curve.variance), image: curve.mean }
+  Link { rule: WideRule(wide.zero, curve.mean.head, curve.variance), image: curve.mean }
 }
 
 // Returns what's left of a link without its parent's part, which undoes `standalone`.
-pub fn Link.own_part(self) -> Curve { Curve { mean: @image, variance: @line.noise_variance } }
+pub fn Link.own_part(self) -> Curve { Curve { mean: @image, variance: @rule.noise_variance } }
 
-fn Line.mean_for(self, parent: Wide) -> Wide { @slope.times(parent).plus(@offset) }
+fn WideRule.mean_for(self, parent: Wide) -> Wide { @slope.times(parent).plus(@offset) }
 
-inline fn Line.variance_for(self, parent: Wide) -> Wide {
+inline fn WideRule.variance_for(self, parent: Wide) -> Wide {
   parent.times_square_plus(@slope, @noise_variance)
 }
 
 // Whether the child is certain in exact arithmetic. Rounding never loses the last of an
 // uncertainty.
-spec fn Line.gives_certainty(self, parent: Curve) -> Bool {
+spec fn WideRule.gives_certainty(self, parent: Curve) -> Bool {
   @noise_variance.is_zero() and (@slope.is_zero() or parent.is_certain())
 }
 
-// Returns the curve of a new child or a reading, given its parent's.
-pub fn forecast(parent: Curve, line: Line) -> Curve {
-  claim result.is_certain() == line.gives_certainty(parent)
+// Returns the curve of a new child or a reading, given its parent's. Those have no link yet, so the
+// mean is worked out from the offset.
+pub fn apply_rule(parent: Curve, rule: WideRule) -> Curve {
+  claim result.is_certain() == rule.gives_certainty(parent)
 
   Curve {
-    mean: Fine.of(line.mean_for(parent.mean.head)),
-    variance: line.variance_for(parent.variance),
+    mean: Fine.of(rule.mean_for(parent.mean.head)),
+    variance: rule.variance_for(parent.variance),
   }
 }
 
-// Returns the child's curve, given its parent's.
-pub inline fn predict(parent: Curve, link: Link) -> Curve {
-  claim result.is_certain() == link.line.gives_certainty(parent)
+// Returns the curve of a child that's linked already, given its parent's. Unlike `apply_rule`, it
+// gives back the link's image exactly if the parent hasn't moved from the anchor.
+pub inline fn follow_link(parent: Curve, link: Link) -> Curve {
+  claim result.is_certain() == link.rule.gives_certainty(parent)
   claim if identical(parent.mean, link.anchor) { identical(result.mean, link.image) }
 
-  Curve { mean: link.mean_for(parent.mean), variance: link.line.variance_for(parent.variance) }
+  Curve { mean: link.mean_for(parent.mean), variance: link.rule.variance_for(parent.variance) }
 }
 
 inline fn Link.mean_for(self, parent: Fine) -> Fine {
@@ -134,9 +137,9 @@ inline fn Link.mean_for(self, parent: Fine) -> Fine {
 
   // The image's rounding error has to shrink as the mean does, even if that's a little at a time,
   // with a new anchor after each fall. So a falling mean heads straight for the offset.
-  var slope = @line.slope
+  var slope = @rule.slope
   if parent.head.is_smaller_than(@anchor.head) and @slope_to_offset() is some(straight) {
-    if not parent.head.is_near(@anchor.head, 0.5) { return Fine.of(@line.mean_for(parent.head)) }
+    if not parent.head.is_near(@anchor.head, 0.5) { return Fine.of(@rule.mean_for(parent.head)) }
     slope = straight
   }
 
@@ -149,40 +152,44 @@ inline fn Link.mean_for(self, parent: Fine) -> Fine {
 inline fn Link.slope_to_offset(self) -> Wide? {
   proved require not @anchor.head.is_zero()
 
-  rise = @image.head.minus(@line.offset)
-  if not @line.offset.is_smaller_than(rise) { return none }
+  rise = @image.head.minus(@rule.offset)
+  if not @rule.offset.is_smaller_than(rise) { return none }
   slope = rise.over(@anchor.head)
-  if slope.is_near(@line.slope, 1e-9) { slope } else { none }
+  if slope.is_near(@rule.slope, 1e-9) { slope } else { none }
 }
 
 // Applying a rule never gives a variance below its noise variance.
 pub proof fn noise_is_a_floor(parent: Curve, rule: Rule) {
   require rule.is_finite(), rule.noise_variance >= 0.0, wide.has_all_digits(rule.noise_variance)
-  claim forecast(parent, Line.of(rule)).rounded().variance >= rule.noise_variance
+  claim apply_rule(parent, WideRule.of(rule)).rounded().variance >= rule.noise_variance
 
-  wide.rounding_keeps_order(forecast(parent, Line.of(rule)).variance, Wide.of(rule.noise_variance))
+  wide.rounding_keeps_order(
+    apply_rule(parent, WideRule.of(rule)).variance,
+    Wide.of(rule.noise_variance),
+  )
 }
 
 // Applying a rule to ordinary numbers never overflows, for a new quantity or a reading's forecast.
 pub proof fn ordinary_numbers_fit(parent: Curve, rule: Rule) {
   require parent.rounded().is_ordinary(), rule.is_ordinary()
-  claim forecast(parent, Line.of(rule)).fits_floats()
+  claim apply_rule(parent, WideRule.of(rule)).fits_floats()
 
-  line = Line.of(rule)
+  wide_rule = WideRule.of(rule)
   prove parent.mean.head.scale <= 0, parent.variance.scale <= 0
-  prove line.slope.scale <= 0, line.offset.scale <= 0, line.noise_variance.scale <= 0
-  prove forecast(parent, line).mean.head.scale <= 4, forecast(parent, line).variance.scale <= 4
+  prove wide_rule.slope.scale <= 0, wide_rule.offset.scale <= 0, wide_rule.noise_variance.scale <= 0
+  child = apply_rule(parent, wide_rule)
+  prove child.mean.head.scale <= 4, child.variance.scale <= 4
 }
 
-// Returns one line that has the effect of `first` followed by `second`.
-pub fn combine(first: Line, second: Line) -> Line {
+// Returns one rule that has the effect of `first` followed by `second`.
+pub fn combine(first: WideRule, second: WideRule) -> WideRule {
   // Rounding never cuts a quantity off from its ancestor, or loses the noise between them.
   claim result.slope.is_zero() == (first.slope.is_zero() or second.slope.is_zero())
   claim result.noise_variance.is_zero()
     == (second.noise_variance.is_zero()
       and (second.slope.is_zero() or first.noise_variance.is_zero()))
 
-  Line {
+  WideRule {
     slope: first.slope.times(second.slope),
     offset: second.mean_for(first.offset),
     noise_variance: second.variance_for(first.noise_variance),
@@ -191,45 +198,51 @@ pub fn combine(first: Line, second: Line) -> Line {
 
 // Turns a link around by Bayes' theorem. The result says how the parent depends on the child.
 pub fn invert(parent: Curve, link: Link) -> Link {
-  spec slope = link.line.slope
-  spec noise_variance = link.line.noise_variance
+  spec slope = link.rule.slope
+  spec noise_variance = link.rule.noise_variance
 
-  claim identical(predict(predict(parent, link), result).mean, parent.mean)
+  claim identical(follow_link(follow_link(parent, link), result).mean, parent.mean)
 
   // Rounding never cuts a parent off from its child, or ties it exactly to a noisy one.
-  claim result.line.slope.is_zero() == (slope.is_zero() or parent.is_certain())
-  claim result.line.noise_variance.is_zero()
+  claim result.rule.slope.is_zero() == (slope.is_zero() or parent.is_certain())
+  claim result.rule.noise_variance.is_zero()
     == (parent.is_certain() or (noise_variance.is_zero() and not slope.is_zero()))
 
-  child = predict(parent, link)
+  child = follow_link(parent, link)
   if child.is_certain() { return Link { ..standalone(parent), anchor: child.mean } }
 
   // The offset is a weighted sum, and not the difference of two means that may both be huge.
-  gain = link.line.slope.times(parent.variance).over(child.variance)
-  weight = link.line.noise_variance.over(child.variance)
-  offset = weight.times(parent.mean.head).minus(gain.times(link.line.offset))
-  line = Line(gain, offset, parent.variance.times(weight))
-  Link { line, anchor: child.mean, image: parent.mean }
+  gain = link.rule.slope.times(parent.variance).over(child.variance)
+  weight = link.rule.noise_variance.over(child.variance)
+  offset = weight.times(parent.mean.head).minus(gain.times(link.rule.offset))
+  rule = WideRule(gain, offset, parent.variance.times(weight))
+  Link { rule, anchor: child.mean, image: parent.mean }
 }
 
 // Returns the parent's curve once its child is known to be `value`.
-pub fn condition(parent: Curve, line: Line, value: Wide) -> Curve {
+pub fn condition(parent: Curve, rule: WideRule, value: Wide) -> Curve {
   // Taking the offset from the value keeps the digits of a mean that's far smaller than both.
-  scaling = Line { ..line, offset: wide.zero }
-  link = Link { line: scaling, anchor: parent.mean, image: parent.mean.times(line.slope) }
-  child = Curve { mean: Fine.of(value.minus(line.offset)), variance: wide.zero }
-  predict(child, invert(parent, link))
+  scaling = WideRule { ..rule, offset: wide.zero }
+  link = Link { rule: scaling, anchor: parent.mean, image: parent.mean.times(rule.slope) }
+  child = Curve { mean: Fine.of(value.minus(rule.offset)), variance: wide.zero }
+  follow_link(child, invert(parent, link))
 }
 
-// Returns the curve of `second` minus `first`. Its variance is only right if they're independent.
-pub fn difference(first: Curve, second: Curve) -> Curve {
+// Returns the curve of `second` minus `first`, for two that are independent. For two that share an
+// ancestor, only its mean is right, and `change_rule` gives the variance.
+pub fn independent_change(first: Curve, second: Curve) -> Curve {
   Curve {
     mean: Fine.of(second.mean.head.minus(first.mean.head)),
     variance: second.variance.plus(first.variance),
   }
 }
 
-// Returns the slope and the noise of the line from a parent to its second child minus its first.
-pub fn gap(first: Line, second: Line) -> Line {
-  Line(second.slope.minus(first.slope), wide.zero, second.noise_variance.plus(first.noise_variance))
+// Takes the rules from one ancestor down to two quantities, and returns the rule from that ancestor
+// to the second minus the first. It's only good for a variance, since it leaves out the offsets.
+pub fn change_rule(first: WideRule, second: WideRule) -> WideRule {
+  WideRule(
+    second.slope.minus(first.slope),
+    wide.zero,
+    second.noise_variance.plus(first.noise_variance),
+  )
 }

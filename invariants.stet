@@ -111,19 +111,19 @@ spec fn is_halfway(nodes: [Node], near: Slot, middle: Slot, far: Slot) -> Bool {
   depth_of(nodes, near) + depth_of(nodes, far) == 2 * depth_of(nodes, middle)
 }
 
-// The rules from a node's landing down to it, as one line.
-spec fn leap_of(nodes: [Node], slot: Slot) -> Line {
+// The rules from a node's landing down to it, as one rule.
+spec fn leap_of(nodes: [Node], slot: Slot) -> WideRule {
   decreases depth_limit(nodes, slot)
 
   parent = parent_of(nodes, slot) else return gaussian.identity
   middle = landing_of(nodes, parent)
-  line = nodes[slot].rule.line
-  if not is_halfway(nodes, parent, middle, landing_of(nodes, middle)) { return line }
-  gaussian.combine(leap_of(nodes, middle), gaussian.combine(leap_of(nodes, parent), line))
+  rule = nodes[slot].link.rule
+  if not is_halfway(nodes, parent, middle, landing_of(nodes, middle)) { return rule }
+  gaussian.combine(leap_of(nodes, middle), gaussian.combine(leap_of(nodes, parent), rule))
 }
 
-// The rules from `ancestor` down to `slot`, followed by `rest`, as one line.
-spec fn route(nodes: [Node], ancestor: Slot, slot: Slot, rest: Line) -> Line {
+// The rules from `ancestor` down to `slot`, followed by `rest`, as one rule.
+spec fn route(nodes: [Node], ancestor: Slot, slot: Slot, rest: WideRule) -> WideRule {
   decreases depth_limit(nodes, slot)
 
   if slot == ancestor { return rest }
@@ -132,7 +132,7 @@ spec fn route(nodes: [Node], ancestor: Slot, slot: Slot, rest: Line) -> Line {
   if depth_of(nodes, landing) >= depth_of(nodes, ancestor) {
     route(nodes, ancestor, landing, gaussian.combine(leap_of(nodes, slot), rest))
   } else {
-    route(nodes, ancestor, parent, gaussian.combine(nodes[slot].rule.line, rest))
+    route(nodes, ancestor, parent, gaussian.combine(nodes[slot].link.rule, rest))
   }
 }
 
@@ -142,20 +142,20 @@ spec fn uncached_curve(nodes: [Node], slot: Slot) -> Curve {
 
   if slot >= nodes.size { return Curve.of(Estimate { mean: 0.0, variance: 0.0 }) }
   parent = parent_of(nodes, slot) else return nodes[slot].as_root()
-  gaussian.predict(uncached_curve(nodes, parent), nodes[slot].rule)
+  gaussian.follow_link(uncached_curve(nodes, parent), nodes[slot].link)
 }
 
 // What `change_between` would return if it had no caches.
 spec fn uncached_change(nodes: [Node], first: Slot, second: Slot) -> Curve {
   require first < nodes.size, second < nodes.size
 
-  apart = gaussian.difference(uncached_curve(nodes, first), uncached_curve(nodes, second))
+  apart = gaussian.independent_change(uncached_curve(nodes, first), uncached_curve(nodes, second))
   top = meeting_point(nodes, first, second) else return apart
-  gap = gaussian.gap(
+  gap = gaussian.change_rule(
     route(nodes, top, first, gaussian.identity),
     route(nodes, top, second, gaussian.identity),
   )
-  gaussian.forecast(uncached_curve(nodes, top), gap).with_mean(apart.mean)
+  gaussian.apply_rule(uncached_curve(nodes, top), gap).with_mean(apart.mean)
 }
 
 spec fn same_curves(nodes: [Node], before: [Node]) -> Bool {
@@ -176,9 +176,9 @@ spec fn same_means(nodes: [Node], before: [Node]) -> Bool {
 
 // A node's link leads from its parent's noted mean to its own.
 spec fn is_anchored_at_notes(nodes: [Node], node: Node) -> Bool {
-  identical(node.rule.image, node.noted_mean())
+  identical(node.link.image, node.noted_mean())
     and if node.parent is some(parent) {
-      parent < nodes.size and identical(node.rule.anchor, nodes[parent].noted_mean())
+      parent < nodes.size and identical(node.link.anchor, nodes[parent].noted_mean())
     }
 }
 
@@ -186,7 +186,7 @@ spec fn is_anchored_at_notes(nodes: [Node], node: Node) -> Bool {
 spec fn is_anchored(nodes: [Node]) -> Bool {
   every node in nodes {
     if node.is_used and node.parent is some(parent) {
-      parent < nodes.size and identical(node.rule.anchor, nodes[parent].rule.image)
+      parent < nodes.size and identical(node.link.anchor, nodes[parent].link.image)
     }
   }
 }
@@ -195,7 +195,7 @@ spec fn is_anchored(nodes: [Node]) -> Bool {
 spec fn has_means_at_images(nodes: [Node]) -> Bool {
   every slot: Slot {
     if is_used(nodes, slot) {
-      identical(uncached_curve(nodes, slot).mean, nodes[slot].rule.image)
+      identical(uncached_curve(nodes, slot).mean, nodes[slot].link.image)
     }
   }
 }
@@ -232,7 +232,7 @@ spec fn has_true_places(nodes: [Node], places: [Place], epoch: Int) -> Bool {
           and is_placed(places, place.landing, epoch)
           and if nodes[slot].parent is some(parent) {
             is_placed(places, parent, epoch)
-              and is_place_under(places, parent, nodes[slot].rule.line, place)
+              and is_place_under(places, parent, nodes[slot].link.rule, place)
           } else {
             place.root == slot
               and place.depth == 0
@@ -243,7 +243,7 @@ spec fn has_true_places(nodes: [Node], places: [Place], epoch: Int) -> Bool {
   }
 }
 
-spec fn is_place_under(places: [Place], parent: Slot, line: Line, place: Place) -> Bool {
+spec fn is_place_under(places: [Place], parent: Slot, rule: WideRule, place: Place) -> Bool {
   above = places.get(parent) else return false
   middle = places.get(above.landing) else return false
   far = places.get(middle.landing) else return false
@@ -251,9 +251,9 @@ spec fn is_place_under(places: [Place], parent: Slot, line: Line, place: Place) 
     and place.depth == above.depth + 1
     and if above.depth + far.depth == 2 * middle.depth {
       place.landing == middle.landing
-        and identical(place.leap, gaussian.combine(middle.leap, gaussian.combine(above.leap, line)))
+        and identical(place.leap, gaussian.combine(middle.leap, gaussian.combine(above.leap, rule)))
     } else {
-      place.landing == parent and identical(place.leap, line)
+      place.landing == parent and identical(place.leap, rule)
     }
 }
 
@@ -302,7 +302,7 @@ spec fn same_but_links(nodes: [Node], before: [Node]) -> Bool {
     identical(nodes[at], Node {
       ..before[at],
       parent: nodes[at].parent,
-      rule: nodes[at].rule,
+      link: nodes[at].link,
       rank: nodes[at].rank,
     })
   }
@@ -311,7 +311,7 @@ spec fn same_but_links(nodes: [Node], before: [Node]) -> Bool {
 // The nodes differ only in their rules.
 spec fn same_but_rules(nodes: [Node], before: [Node]) -> Bool {
   nodes.size == before.size and every at in 0..nodes.size {
-    identical(nodes[at], Node { ..before[at], rule: nodes[at].rule })
+    identical(nodes[at], Node { ..before[at], link: nodes[at].link })
   }
 }
 

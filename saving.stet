@@ -81,13 +81,13 @@ fn Node.restored(all: [SavedNode], at: Size, serial: Int, depth: Int) -> Node {
   saved = all[at]
   anchor = if saved.parent is some(parent) { all[parent].mean } else { wide.zero }
   offset = saved.offset else saved.mean.minus(saved.slope.times(anchor))
-  line = Line(saved.slope, offset, saved.noise_variance)
-  rule = Link { line, anchor: Fine.of(anchor), image: Fine.of(saved.mean) }
+  rule = WideRule(saved.slope, offset, saved.noise_variance)
+  link = Link { rule, anchor: Fine.of(anchor), image: Fine.of(saved.mean) }
   Node {
     parent: saved.parent,
-    rule,
+    link,
     serial,
-    cached: rule.own_part(),
+    cached: link.own_part(),
     cached_epoch: 0,
     rank: proof_only(Rank { value: depth }),
   }
@@ -159,10 +159,10 @@ fn Model.snapshot(self, names: Map<Text, Quantity>) -> Snapshot {
     node = @nodes[slot]
     SavedNode {
       parent: node.parent.map(parent => positions[parent]),
-      slope: node.rule.line.slope,
-      offset: node.rule.line.offset,
-      noise_variance: node.rule.line.noise_variance,
-      mean: node.rule.image.head,
+      slope: node.link.rule.slope,
+      offset: node.link.rule.offset,
+      noise_variance: node.link.rule.noise_variance,
+      mean: node.link.image.head,
     }
   })
 

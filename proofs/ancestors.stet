@@ -203,7 +203,7 @@ proof fn leap_is_same(nodes: [Node], before: [Node], slot: Slot) {
   }
 }
 
-proof fn route_is_same(nodes: [Node], before: [Node], ancestor: Slot, slot: Slot, rest: Line) {
+proof fn route_is_same(nodes: [Node], before: [Node], ancestor: Slot, slot: Slot, rest: WideRule) {
   require same_but_caches(nodes, before)
   decreases depth_limit(before, slot)
   claim identical(route(nodes, ancestor, slot, rest), route(before, ancestor, slot, rest))
@@ -214,7 +214,7 @@ proof fn route_is_same(nodes: [Node], before: [Node], ancestor: Slot, slot: Slot
     leap_is_same(nodes, before, landing)
     leap_is_same(nodes, before, ancestor)
     route_is_same(nodes, before, ancestor, landing, gaussian.combine(leap_of(before, slot), rest))
-    route_is_same(nodes, before, ancestor, parent, gaussian.combine(before[slot].rule.line, rest))
+    route_is_same(nodes, before, ancestor, parent, gaussian.combine(before[slot].link.rule, rest))
   }
 }
 

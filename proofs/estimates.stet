@@ -7,7 +7,7 @@ spec fn keeps_links(nodes: [Node], before: [Node]) -> Bool {
   nodes.size >= before.size and every at, node in before {
     if node.is_used {
       nodes[at].parent == node.parent
-        and identical(nodes[at].rule, node.rule)
+        and identical(nodes[at].link, node.link)
         and nodes[at].rank == node.rank
     }
   }
@@ -40,7 +40,7 @@ proof fn path_keeps_curve(nodes: [Node], before: [Node], bottom: Slot, path: [Sl
     is_forest(before),
     is_path(nodes, bottom, path, top),
     is_path(before, bottom, path, top)
-  require every slot in path { identical(nodes[slot].rule, before[slot].rule) }
+  require every slot in path { identical(nodes[slot].link, before[slot].link) }
   require identical(uncached_curve(nodes, top), uncached_curve(before, top))
   decreases path.size
   claim identical(uncached_curve(nodes, bottom), uncached_curve(before, bottom))
@@ -88,7 +88,7 @@ proof fn turning_keeps_means(nodes: [Node], before: [Node], first: Slot, second:
 proof fn mean_is_image(nodes: [Node], slot: Slot) {
   require is_forest(nodes), is_anchored(nodes), is_used(nodes, slot)
   decreases depth_limit(nodes, slot)
-  claim identical(uncached_curve(nodes, slot).mean, nodes[slot].rule.image)
+  claim identical(uncached_curve(nodes, slot).mean, nodes[slot].link.image)
 
   if nodes[slot].parent is some(parent) { mean_is_image(nodes, parent) }
 }
@@ -99,7 +99,7 @@ proof fn means_are_images(nodes: [Node]) {
 
   prove every slot: Slot {
     if is_used(nodes, slot) {
-      identical(uncached_curve(nodes, slot).mean, nodes[slot].rule.image)
+      identical(uncached_curve(nodes, slot).mean, nodes[slot].link.image)
     }
   } by {
     mean_is_image(nodes, slot)
@@ -112,7 +112,7 @@ spec fn is_moved(nodes: [Node], before: [Node], slots: [Slot]) -> Bool {
   nodes.size == slots.size and every at, node in nodes {
     is_used(before, slots[at])
       and node.is_used
-      and identical(node.rule, before[slots[at]].rule)
+      and identical(node.link, before[slots[at]].link)
       and if node.parent is some(parent) {
         parent < slots.size and before[slots[at]].parent == slots[parent]
       } else {
