@@ -41,8 +41,8 @@ pub type WideRule {
 }
   claim @noise_variance.sign() >= 0
 
-// A rule, and a point on its line: a parent whose mean is `anchor` gives its child the mean
-// `image`.
+// How a node depends on its parent. It's a rule, and a point on that rule's line: a parent whose
+// mean is `anchor` gives its child the mean `image`.
 //
 // The point and the offset say the same in exact arithmetic, but each is only precise near itself.
 // Working from the point passes on just the parent's shift, with no rounding error for a long run
@@ -130,32 +130,50 @@ pub inline fn follow_link(parent: Curve, link: Link) -> Curve {
   Curve { mean: link.mean_for(parent.mean), variance: link.rule.variance_for(parent.variance) }
 }
 
+// Returns the child's mean. It passes on the parent's shift from the anchor, unless the parent has
+// fallen toward 0 and the offset can give a more precise answer.
 inline fn Link.mean_for(self, parent: Fine) -> Fine {
   claim if identical(parent, @anchor) { identical(result, @image) }
 
-  if parent == @anchor { return @image }
-
-  // The image's rounding error has to shrink as the mean does, even if that's a little at a time,
-  // with a new anchor after each fall. So a falling mean heads straight for the offset.
-  var slope = @rule.slope
-  if parent.head.is_smaller_than(@anchor.head) and @slope_to_offset() is some(straight) {
-    if not parent.head.is_near(@anchor.head, 0.5) { return Fine.of(@rule.mean_for(parent.head)) }
-    slope = straight
+  if parent == @anchor {
+    @image
+  } else if parent.head.is_smaller_than(@anchor.head) and @slope_to_offset() is some(slope) {
+    @fallen_mean(parent, slope)
+  } else {
+    @image.moved(@rule.slope, @anchor, parent)
   }
-
-  @image.moved(slope, @anchor, parent)
 }
 
-// Returns the slope between the link's point and its offset. There's none if the offset is too
-// large to be the more precise of the two, or if they disagree by more than rounding explains, as
-// they can after large offsets have cancelled.
+// A fall of less than half the anchor cancels at most one bit of the slope's term, so the point is
+// still about as precise as the offset. Each further halving would cancel another bit.
+const short_fall = 0.5
+
+// The image's rounding error has to shrink as the mean does. After a long fall, working from the
+// offset leaves that error behind. But a mean can also fall a little at a time, with a new anchor
+// after each fall. So a short fall heads straight for the offset, which scales the error down too.
+inline fn Link.fallen_mean(self, parent: Fine, slope_to_offset: Wide) -> Fine {
+  if parent.head.is_near(@anchor.head, short_fall) {
+    @image.moved(slope_to_offset, @anchor, parent)
+  } else {
+    Fine.of(@rule.mean_for(parent.head))
+  }
+}
+
+// This is README.md's tolerance. Using a slope that's further than this from the rule's own would
+// put a shift outside it.
+const slope_tolerance = 1e-9
+
+// Returns the slope from the link's point to its offset, if a falling mean should head there.
 inline fn Link.slope_to_offset(self) -> Wide? {
   proved require not @anchor.head.is_zero()
 
+  // An offset that's as large as the slope's term is no more precise than the point.
   rise = @image.head.minus(@rule.offset)
   if not @rule.offset.is_smaller_than(rise) { return none }
+
+  // The two can disagree after large offsets have cancelled, and then it's the point that's right.
   slope = rise.over(@anchor.head)
-  if slope.is_near(@rule.slope, 1e-9) { slope } else { none }
+  if slope.is_near(@rule.slope, slope_tolerance) { slope } else { none }
 }
 
 // Applying a rule never gives a variance below its noise variance.
@@ -163,10 +181,8 @@ pub proof fn noise_is_a_floor(parent: Curve, rule: Rule) {
   require rule.is_finite(), rule.noise_variance >= 0.0, wide.has_all_digits(rule.noise_variance)
   claim apply_rule(parent, WideRule.of(rule)).rounded().variance >= rule.noise_variance
 
-  wide.rounding_keeps_order(
-    apply_rule(parent, WideRule.of(rule)).variance,
-    Wide.of(rule.noise_variance),
-  )
+  child = apply_rule(parent, WideRule.of(rule))
+  wide.rounding_keeps_order(child.variance, Wide.of(rule.noise_variance))
 }
 
 // Applying a rule to ordinary numbers never overflows, for a new quantity or a reading's forecast.
