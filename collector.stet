@@ -47,12 +47,12 @@ pub fn Model.collect(edit self, held: [Quantity]) fails Problem {
   trace_held(edit @nodes, @occupied, edit @path)
   shorten_chains(edit @nodes, @occupied)
   @sweep()
-  anchor_links(edit @nodes, @occupied)
   proof means_are_images(@nodes)
   proof only_junctions_remain(@nodes, @occupied, held)
 }
 
-// Leaves each node's estimate in `cached`, where `anchor_links` finds it, and ends the epoch.
+// Leaves each node's estimate in `cached`, and ends the epoch. Nothing else writes there during a
+// collection, so `noted_mean` gives the mean from before it, whatever has happened to the links.
 fn Model.note_means(edit self) {
   claim same_but_caches(@nodes, old @nodes), @occupied == old @occupied
   claim has_no_caches(@nodes, @epoch), has_no_places(@places, @epoch)
@@ -70,24 +70,6 @@ fn Model.note_means(edit self) {
   }
 
   @epoch += 1
-}
-
-// Anchors each link at the means that were noted. So however the rules have been combined or turned
-// around since then, no mean has changed by even its last digit.
-fn anchor_links(edit nodes: [Node], occupied: [Slot]) {
-  proved require is_forest(nodes), lists_used(occupied, nodes)
-  claim same_but_rules(nodes, old nodes)
-  claim every node in nodes {
-    if node.is_used { is_anchored_at_notes(nodes, node) }
-  }
-
-  for done, slot in occupied {
-    invariant every i in 0..done { is_anchored_at_notes(nodes, nodes[occupied[i]]) }
-
-    above = nodes[slot].parent else slot
-    nodes[slot].link.anchor = nodes[above].noted_mean()
-    nodes[slot].link.image = nodes[slot].noted_mean()
-  }
 }
 
 // A save has no room for a mean's tail, so a collection drops it too.
@@ -179,11 +161,16 @@ fn shorten_chains(edit nodes: [Node], occupied: [Slot]) {
   proved require has_branches(nodes)
   claim is_forest(nodes), is_traced(nodes), same_but_links(nodes, old nodes)
   claim is_shortened(nodes), junctions_fork(nodes)
+  claim every node in nodes {
+    if node.is_used and node.mark.survives() { is_anchored_at_notes(nodes, node) }
+  }
 
   for done, slot in occupied {
     invariant every i in 0..done {
       if nodes[occupied[i]].mark.survives() {
-        has_surviving_parent(nodes, occupied[i]) and skips_chain(nodes, old nodes, occupied[i])
+        has_surviving_parent(nodes, occupied[i])
+          and skips_chain(nodes, old nodes, occupied[i])
+          and is_anchored_at_notes(nodes, nodes[occupied[i]])
       }
     }
 
@@ -203,12 +190,15 @@ fn shorten_chains(edit nodes: [Node], occupied: [Slot]) {
 }
 
 // Links a node straight to its nearest surviving ancestor, by combining the rules between them.
+// The new link joins the two noted means. So however the rules have been combined or turned around,
+// no mean changes by even its last digit.
 fn shorten_chain(edit nodes: [Node], slot: Slot) {
   proved require is_forest(nodes), is_traced(nodes)
   proved require is_used(nodes, slot), nodes[slot].mark.survives()
   claim is_forest(nodes), is_traced(nodes), same_but_links(nodes, old nodes)
   claim every at in 0..nodes.size { at == slot or identical(nodes[at], (old nodes)[at]) }
   claim has_surviving_parent(nodes, slot), skips_chain(nodes, old nodes, slot)
+  claim is_anchored_at_notes(nodes, nodes[slot])
 
   var top = slot, rule = nodes[slot].link.rule
   while nodes[top].parent is some(parent) and nodes[parent].mark == :on_chain {
@@ -222,7 +212,9 @@ fn shorten_chain(edit nodes: [Node], slot: Slot) {
     top = parent
   }
 
-  nodes[slot].attach(nodes[top].parent, Link.of(rule))
+  above = nodes[top].parent
+  anchor = nodes[above else slot].noted_mean()  // A root's anchor is never used.
+  nodes[slot].attach(above, Link { rule, anchor, image: nodes[slot].noted_mean() })
 }
 
 fn Model.sweep(edit self) {

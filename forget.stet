@@ -77,6 +77,8 @@ type Node {
   link: Link,
   serial: Int,  // This is `no_serial` once the quantity has been forgotten.
   mark: Mark = :unreached,
+  // Its estimate, which is up to date if `cached_epoch` is the model's epoch. During a collection,
+  // it's kept past the end of its epoch, as a note of the mean that the node has to end up with.
   cached: Curve,
   cached_epoch: Int,
   // Only proofs use the rest.

@@ -87,9 +87,6 @@ pub fn Curve.negated(self) -> Curve {
 // The rule from a quantity to itself.
 pub const identity = WideRule.of(Rule { noise_variance: 0.0 })
 
-// Returns a link that's anchored at 0, where the child's mean is the offset.
-pub fn Link.of(rule: WideRule) -> Link { Link { rule, image: Fine.of(rule.offset) } }
-
 // Returns the link of a quantity that depends on nothing.
 pub fn standalone(curve: Curve) -> Link {
   Link { rule: WideRule(wide.zero, curve.mean.head, curve.variance), image: curve.mean }

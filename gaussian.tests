@@ -1,20 +1,20 @@
 fn curve(mean: F64, variance: F64) -> Curve { Curve.of(Estimate { mean, variance }) }
 
+fn link_at(rule: WideRule, anchor: F64, image: F64) -> Link {
+  Link { rule, anchor: Fine.of(Wide.of(anchor)), image: Fine.of(Wide.of(image)) }
+}
+
 const parent = Curve.of(Estimate { mean: 10.0, variance: 3.0 })
 const doubling = WideRule.of(Rule { slope: 2.0, offset: 1.0, noise_variance: 4.0 })
 
 expect apply_rule(parent, doubling) == curve(21.0, 16.0)
-expect follow_link(parent, Link.of(doubling)) == curve(21.0, 16.0)
+expect follow_link(parent, link_at(doubling, 0.0, 1.0)) == curve(21.0, 16.0)
 expect condition(parent, doubling, Wide.of(29.0)) == curve(13.0, 0.75)
 
 test "a combined rule does the work of both" {
   second = WideRule.of(Rule { slope: -3.0, offset: 5.0, noise_variance: 0.5 })
   first = each(doubling, WideRule { ..doubling, offset: Wide.of(-8.0) })
   expect apply_rule(parent, combine(first, second)) == apply_rule(apply_rule(parent, first), second)
-}
-
-fn link_at(rule: WideRule, anchor: F64, image: F64) -> Link {
-  Link { rule, anchor: Fine.of(Wide.of(anchor)), image: Fine.of(Wide.of(image)) }
 }
 
 test "a link gives the same mean wherever it's anchored" {
@@ -28,7 +28,7 @@ test "an offset that disagrees with the link's point is ignored" {
 
 test "an inverted rule leads back to the parent, and inverts to the first rule" {
   child = apply_rule(parent, doubling)
-  backward = invert(parent, Link.of(doubling))
+  backward = invert(parent, link_at(doubling, 0.0, 1.0))
   expect follow_link(child, backward) == parent
   expect invert(child, backward).rule.slope.rounded().is_near(2.0, 1e-15)
   expect follow_link(curve(0.0, 0.0), invert(child, backward)).rounded().mean.is_near(1.0, 1e-14)

@@ -308,13 +308,6 @@ spec fn same_but_links(nodes: [Node], before: [Node]) -> Bool {
   }
 }
 
-// The nodes differ only in their rules.
-spec fn same_but_rules(nodes: [Node], before: [Node]) -> Bool {
-  nodes.size == before.size and every at in 0..nodes.size {
-    identical(nodes[at], Node { ..before[at], link: nodes[at].link })
-  }
-}
-
 // The nodes differ only in their marks.
 spec fn same_but_marks(nodes: [Node], before: [Node]) -> Bool {
   nodes.size == before.size and every at in 0..nodes.size {
