@@ -13,7 +13,7 @@ part of forget
 // steps. They go by depth alone, so an answer doesn't depend on what was asked before.
 type Place { root: Slot, depth: Int, landing: Slot, leap: WideRule, epoch: Int }
 
-const unplaced = Place.of_root(0, -1)
+const unplaced = Place.of_root(0, no_epoch)
 
 fn Place.of_root(root: Slot, epoch: Int) -> Place {
   Place { root, depth: 0, landing: root, leap: gaussian.identity, epoch }

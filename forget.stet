@@ -64,9 +64,13 @@ Quantity is Equal
 // A position in `Model.nodes`.
 type Slot = u32
 
-// Serial numbers start at 1 and are never reused, even by a restored model, so an old Quantity
-// can't find a new node.
+// Serial numbers start at 1, and a model never gives one out twice, so an old Quantity can't find a
+// new node in its slot. A restored model may repeat those that the original gave out after the
+// save. It's the generation that keeps those two models' handles apart.
 const no_serial = 0
+
+// A model's epochs start at 0, so a cache from this one is never read.
+const no_epoch = -1
 
 // The nodes form a forest, with a tree for each series. A node's link says how it depends on its
 // parent, given every observation so far, and a root's link has a slope of 0. So observing a root
@@ -94,8 +98,7 @@ pub type Model {
   occupied: List<Slot> = [],
   vacant: List<Slot> = [],
   last_serial: Int = 0,
-  // The number of restores that led to this model. It tells its handles from those of the model
-  // that was saved, which may have gone on to use the same serial numbers.
+  // The number of restores that led to this model. It refuses the handles of any other generation.
   generation: Int = 0,
   epoch: Int = 0,         // What's cached is only good in the epoch in which it was made.
   path: List<Slot> = [],  // This is scratch space, which is kept to save allocating it.

@@ -224,7 +224,7 @@ spec fn is_placed(places: [Place], slot: Int, epoch: Int) -> Bool {
 
 // Each place from this epoch follows from its parent's, and none is from one that's still to come.
 spec fn has_true_places(nodes: [Node], places: [Place], epoch: Int) -> Bool {
-  unplaced.epoch < epoch and places.size <= nodes.size and every slot, place in places {
+  no_epoch < epoch and places.size <= nodes.size and every slot, place in places {
     place.epoch <= epoch
       and if place.epoch == epoch {
         is_used(nodes, slot)

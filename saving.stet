@@ -40,33 +40,10 @@ pub fn Model.restore(saved: [u8]) -> (Model, Map<Text, Quantity>) fails Problem 
 
   claim terminates
 
-  contents = envelope.open(saved) else fail :damaged
-  if not snapshot.is_known(contents.version) { fail :unknown_version }
-  found = bytes.try_decode<Snapshot>(contents.body) else fail :damaged
-
-  // Anyone can make a checksum match, so nothing that was read is taken on trust.
-  if not found.is_in_range() { fail :damaged }
+  found = open_save(saved)
   depths = found.depths() else fail :damaged
-  first_serial = found.last_serial + 1
-  nodes = List.filled_by(
-    found.nodes.size,
-    at => Node.restored(found.nodes, at, first_serial + at, depths[at]),
-  )
-  generation = found.generation + 1
-  var model = Model.of(nodes, found.last_serial + nodes.size, generation)
-  var names = Map<Text, Quantity>()
-  for name, slot in found.names {
-    invariant model.has_all(names)
-    invariant every other: Text {
-      names.has(other) == (found.names.has(other) and not _rest.has(other))
-    }
-
-    invariant every other, quantity in names { found.names.get(other) == quantity.slot }
-
-    names[name] = Quantity { slot, serial: first_serial + slot, generation }
-  }
-
-  proof means_are_images(model.nodes)
+  var model = Model.rebuilt(found, depths)
+  names = model.quantities_at(found.names)
 
   // A real save has been collected already, so this only forgets the junctions' serial numbers.
   model.collect(names.values())
@@ -74,12 +51,45 @@ pub fn Model.restore(saved: [u8]) -> (Model, Map<Text, Quantity>) fails Problem 
   (model, names)
 }
 
-fn Node.restored(all: [SavedNode], at: Size, serial: Int, depth: Int) -> Node {
-  proved require at < all.size, not all[at].noise_variance.is_negative()
-  proved require if all[at].parent is some(parent) { parent < all.size }
+// Returns what a save holds, if it's intact and its numbers are in range.
+fn open_save(saved: [u8]) -> Snapshot fails Problem {
+  contents = envelope.open(saved) else fail :damaged
+  if not snapshot.is_known(contents.version) { fail :unknown_version }
+  found = bytes.try_decode<Snapshot>(contents.body) else fail :damaged
 
-  saved = all[at]
-  anchor = if saved.parent is some(parent) { all[parent].mean } else { wide.zero }
+  // Anyone can make a checksum match, so nothing that was read is taken on trust.
+  if not found.is_in_range() { fail :damaged }
+  found
+}
+
+// Returns a model of the next generation, with each saved node in the slot of its position. The
+// nodes take the next serial numbers, as any new ones do.
+fn Model.rebuilt(found: Snapshot, depths: [u32]) -> Model {
+  proved require found.is_in_range(), found.is_ranked_by(depths)
+  claim result.generation == found.generation + 1, result.nodes.size == found.nodes.size
+  claim every node in result.nodes { node.serial > no_serial }
+  claim every at, saved in found.nodes {
+    identical(uncached_curve(result.nodes, Slot(at)).mean.head, saved.mean)
+  }
+
+  nodes = List.filled_by(
+    found.nodes.size,
+    at => Node.restored(found.nodes, at, found.last_serial + at + 1, depths[at]),
+  )
+
+  proof means_are_images(nodes)
+  Model.of(nodes, found.last_serial + nodes.size, found.generation + 1)
+}
+
+// Its link joins its parent's saved mean to its own, as the collection before the save left it.
+fn Node.restored(nodes: [SavedNode], at: Size, serial: Int, depth: Int) -> Node {
+  proved require at < nodes.size, not nodes[at].noise_variance.is_negative()
+  proved require if nodes[at].parent is some(parent) { parent < nodes.size }
+
+  saved = nodes[at]
+  anchor = if saved.parent is some(parent) { nodes[parent].mean } else { wide.zero }
+
+  // Version 1 saved no offsets. The line through the two means has one, with just their precision.
   offset = saved.offset else saved.mean.minus(saved.slope.times(anchor))
   rule = WideRule(saved.slope, offset, saved.noise_variance)
   link = Link { rule, anchor: Fine.of(anchor), image: Fine.of(saved.mean) }
@@ -88,9 +98,30 @@ fn Node.restored(all: [SavedNode], at: Size, serial: Int, depth: Int) -> Node {
     link,
     serial,
     cached: link.own_part(),
-    cached_epoch: 0,
+    cached_epoch: no_epoch,
     rank: proof_only(Rank { value: depth }),
   }
+}
+
+// Returns the same names, for the quantities that are in those slots.
+fn Model.quantities_at(self, slots: Map<Text, Slot>) -> Map<Text, Quantity> {
+  proved require every _, slot in slots { slot < @nodes.size and @nodes[slot].serial > no_serial }
+  claim @has_all(result), every name: Text { result.has(name) == slots.has(name) }
+  claim every name, quantity in result { slots.get(name) == quantity.slot }
+
+  var names = Map<Text, Quantity>()
+  for name, slot in slots {
+    invariant @has_all(names)
+    invariant every other: Text {
+      names.has(other) == (slots.has(other) and not _rest.has(other))
+    }
+
+    invariant every other, quantity in names { slots.get(other) == quantity.slot }
+
+    names[name] = Quantity { slot, serial: @nodes[slot].serial, generation: @generation }
+  }
+
+  names
 }
 
 // Returns a copy that has no vacant slots, and the same names for its quantities. A plain copy
@@ -108,7 +139,7 @@ fn Model.packed(self, names: Map<Text, Quantity>) -> (Model, Map<Text, Quantity>
   positions = @positions()
   nodes = List.filled_by(@size(), at => {
     node = @nodes[@occupied[at]]
-    Node { ..node, parent: node.parent.map(parent => positions[parent]), cached_epoch: 0 }
+    Node { ..node, parent: node.parent.map(parent => positions[parent]), cached_epoch: no_epoch }
   })
 
   moved = Map.of(
@@ -140,13 +171,13 @@ fn Model.positions(self) -> Map<Slot, Slot> {
 fn Model.of(take nodes: List<Node>, last_serial: Int, generation: Int) -> Model {
   proved require is_forest(nodes), nodes.size <= 1 << 32, last_serial >= no_serial
   proved require every node in nodes {
-    node.is_used and node.cached_epoch == 0 and node.serial <= last_serial
+    node.is_used and node.cached_epoch == no_epoch and node.serial <= last_serial
   }
 
   claim identical(result.nodes, nodes), result.generation == generation
 
   occupied = List.filled_by(nodes.size, at => Slot(at))
-  Model { nodes, occupied, last_serial, generation, epoch: 1 }
+  Model { nodes, occupied, last_serial, generation }
 }
 
 fn Model.snapshot(self, names: Map<Text, Quantity>) -> Snapshot {

@@ -20,7 +20,7 @@ const max_count = 100_000_000_000_000_000
 pub type Position = u32
 
 // A collection anchors each link at the means, and leaves no caches, so this is all that there is
-// to a node. If it has no offset, that's worked out from the means.
+// to a node. Only a save in version 1 has no offset.
 pub data SavedNode {
   parent: Position?,
   slope: Wide,
@@ -34,7 +34,9 @@ pub data Snapshot {
   // around, and so affects the last digits of later answers.
   nodes: List<SavedNode>,
   names: Map<Text, Position>,
+  // A restored model counts on from here, but the original may too, so no rule depends on this.
   last_serial: Int,
+  // A restored model has the next generation, and so refuses every handle of the original.
   generation: Int = 0,
 }
 
