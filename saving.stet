@@ -17,6 +17,9 @@ pub fn Model.save(self, names: Map<Text, Quantity>) -> List<u8> fails Problem {
 
   var (kept, held) = @packed(names)
   kept.collect(held.values())
+
+  // This closes the gaps that the collection left, so that each slot is a position in the save.
+  (kept, held) = kept.packed(held)
   envelope.seal(snapshot.version, bytes.encode(kept.snapshot(held)))
 }
 
@@ -126,45 +129,57 @@ fn Model.quantities_at(self, slots: Map<Text, Slot>) -> Map<Text, Quantity> {
 
 // Returns a copy that has no vacant slots, and the same names for its quantities. A plain copy
 // would take time in proportion to the largest size that the model has ever had.
-fn Model.packed(self, names: Map<Text, Quantity>) -> (Model, Map<Text, Quantity>) {
+fn Model.packed(self, take names: Map<Text, Quantity>) -> (Model, Map<Text, Quantity>) {
   proved require @has_all(names)
   claim result.0.has_all(result.1), result.0.generation == @generation
-  claim every name: Text { result.1.has(name) == names.has(name) }
-  claim every name, quantity in names {
+  claim every node in result.0.nodes { node.is_used }
+  claim every name: Text { result.1.has(name) == (old names).has(name) }
+  claim every name, quantity in old names {
     result.1.get(name) is some(moved)
       and result.0.has(moved)
       and identical(result.0.belief(moved), @belief(quantity))
+      and identical(result.0.nodes[moved.slot].link, @nodes[quantity.slot].link)
   }
 
-  positions = @positions()
+  new_slots = @packed_slots()
   nodes = List.filled_by(@size(), at => {
     node = @nodes[@occupied[at]]
-    Node { ..node, parent: node.parent.map(parent => positions[parent]), cached_epoch: no_epoch }
+    Node { ..node, parent: node.parent.map(parent => new_slots[parent]), cached_epoch: no_epoch }
   })
 
-  moved = Map.of(
-    names.keys(),
-    name => (name, Quantity { ..names[name], slot: positions[names[name].slot] }),
-  )
+  for _, edit quantity in names {
+    invariant every name: Text { names.has(name) == (old names).has(name) }
+    invariant every name, before in old names {
+      names.get(name)
+        == if _rest.has(name) {
+          before
+        } else {
+          Quantity { ..before, slot: new_slots[before.slot] }
+        }
+    }
+
+    quantity.slot = new_slots[quantity.slot]
+  }
+
   prove every at in 0..nodes.size {
     identical(uncached_curve(nodes, Slot(at)), uncached_curve(@nodes, @occupied[at]))
   } by {
     moving_keeps_curve(nodes, @nodes, @occupied, Slot(at))
   }
 
-  (Model.of(nodes, @last_serial, @generation), moved)
+  (Model.of(nodes, @last_serial, @generation), names)
 }
 
-// Returns each occupied slot's place in `occupied`.
-fn Model.positions(self) -> Map<Slot, Slot> {
+// Returns each occupied slot's index in `occupied`.
+fn Model.packed_slots(self) -> Map<Slot, Slot> {
   claim every slot in @occupied {
     result.get(slot) is some(at) and at < @occupied.size and @occupied[at] == slot
   }
 
-  var positions = Map<Slot, Slot>()
-  positions.reserve(@size())
-  for at, slot in @occupied { positions[slot] = Slot(at) }
-  positions
+  var new_slots = Map<Slot, Slot>()
+  new_slots.reserve(@size())
+  for at, slot in @occupied { new_slots[slot] = Slot(at) }
+  new_slots
 }
 
 // Returns a model in which all of these nodes are occupied, in this order.
@@ -180,33 +195,29 @@ fn Model.of(take nodes: List<Node>, last_serial: Int, generation: Int) -> Model 
   Model { nodes, occupied, last_serial, generation }
 }
 
+// Returns what a save holds, for a model that has just been collected and packed.
 fn Model.snapshot(self, names: Map<Text, Quantity>) -> Snapshot {
-  proved require @has_all(names)
-  proved require has_means_at_images(@nodes)
+  proved require @has_all(names), every node in @nodes { node.is_used }
+  proved require every _, quantity in names {
+    identical(@belief(quantity).mean, @nodes[quantity.slot].link.image)
+  }
+
   claim @is_kept_in(result, names)
 
-  positions = @positions()
-  nodes = @occupied.map(slot => {
-    node = @nodes[slot]
-    SavedNode {
-      parent: node.parent.map(parent => positions[parent]),
-      slope: node.link.rule.slope,
-      offset: node.link.rule.offset,
-      noise_variance: node.link.rule.noise_variance,
-      mean: node.link.image.head,
-    }
+  nodes = @nodes.map(node => SavedNode {
+    parent: node.parent,
+    slope: node.link.rule.slope,
+    offset: node.link.rule.offset,
+    noise_variance: node.link.rule.noise_variance,
+    mean: node.link.image.head,
   })
 
   in_order = names.keys().sorted()
   prove every name: Text { in_order.has(name) == names.has(name) }
-  placed = Map.of(in_order, name => (name, positions[names[name].slot]))
-  prove every name: Text { placed.has(name) == names.has(name) }
-  prove every _, quantity in names {
-    is_used(@nodes, quantity.slot) and positions.has(quantity.slot)
-  }
-
-  prove every name, quantity in names { placed.get(name) == positions.get(quantity.slot) }
-  Snapshot { nodes, names: placed, last_serial: @last_serial, generation: @generation }
+  positions = Map.of(in_order, name => (name, names[name].slot))
+  prove every name: Text { positions.has(name) == names.has(name) }
+  prove every name, quantity in names { positions.get(name) == quantity.slot }
+  Snapshot { nodes, names: positions, last_serial: @last_serial, generation: @generation }
 }
 
 // A restored model has just the names that were saved, each with exactly the mean that it had. It
