@@ -92,12 +92,6 @@ fn Model.change_between(edit self, first: Slot, second: Slot) -> Curve {
   gaussian.apply_rule(@curve_of(top), gap).with_mean(apart.mean)
 }
 
-fn Model.curve_of(edit self, slot: Slot) -> Curve {
-  proved require is_used(@nodes, slot)
-
-  curve_of(edit @nodes, slot, @epoch, edit @path)
-}
-
 // Returns the nearest node that both lead to, which may be one of them. Nodes of separate series
 // have none.
 fn Model.common_ancestor(edit self, first: Slot, second: Slot) -> Slot? {
