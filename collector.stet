@@ -62,11 +62,11 @@ fn Model.note_means(edit self) {
     }
   }
 
-  for done, slot in @occupied {
+  for done in 0..@occupied.size {
     invariant same_but_caches(@nodes, old @nodes), same_curves(@nodes, old @nodes)
     invariant every i in 0..done { @nodes[@occupied[i]].cached_epoch == @epoch }
 
-    _ = curve_of(edit @nodes, slot, @epoch, edit @path)
+    _ = @curve_of(@occupied[done])
   }
 
   @epoch += 1

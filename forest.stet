@@ -81,15 +81,16 @@ fn Model.insert(edit self, parent: Slot?, link: Link, cached: Curve) -> Quantity
   Quantity { slot, serial: @last_serial, generation: @generation }
 }
 
+// Returns a node's estimate.
 fn Model.curve_of(edit self, slot: Slot) -> Curve {
   proved require is_used(@nodes, slot)
 
-  curve_of(edit @nodes, slot, @epoch, edit @path)
+  cache_curves(edit @nodes, slot, @epoch, edit @path)
 }
 
-// Returns a node's estimate. It works down from the nearest ancestor whose estimate is cached, or
-// else from the root.
-fn curve_of(edit nodes: [Node], slot: Slot, epoch: Int, edit path: List<Slot>) -> Curve {
+// Works out a node's estimate and returns it, caching each one on the way. It works down from the
+// nearest ancestor whose estimate is cached already, or else from the root.
+fn cache_curves(edit nodes: [Node], slot: Slot, epoch: Int, edit path: List<Slot>) -> Curve {
   proved require is_forest(nodes), is_used(nodes, slot)
   proved require has_true_caches(nodes, epoch)
   claim identical(result, uncached_curve(old nodes, slot))

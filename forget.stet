@@ -161,7 +161,7 @@ pub fn Model.add(edit self, parent: Quantity, rule: Rule) -> Quantity fails Prob
 
   check_rule(rule)
   slot = @slot_of(parent)
-  from = curve_of(edit @nodes, slot, @epoch, edit @path)
+  from = @curve_of(slot)
   wide_rule = WideRule.of(rule)
   prior = gaussian.apply_rule(from, wide_rule)
   proof if wide.has_all_digits(rule.noise_variance) { gaussian.noise_is_a_floor(from, rule) }
@@ -193,7 +193,7 @@ pub fn Model.observe(edit self, quantity: Quantity, rule: Rule, value: F64) fail
   check_rule(rule)
   if not value.is_finite() { fail :not_finite }
   slot = @slot_of(quantity)
-  prior = curve_of(edit @nodes, slot, @epoch, edit @path)
+  prior = @curve_of(slot)
   wide_rule = WideRule.of(rule)
   expected = gaussian.apply_rule(prior, wide_rule)
   if not expected.fits_floats() { fail :overflow }
@@ -220,7 +220,7 @@ pub fn Model.estimate(edit self, quantity: Quantity) -> Estimate fails Problem {
   claim terminates
 
   slot = @slot_of(quantity)
-  estimate = curve_of(edit @nodes, slot, @epoch, edit @path).rounded()
+  estimate = @curve_of(slot).rounded()
   if not estimate.is_finite() { fail :overflow }
   estimate
 }
