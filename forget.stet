@@ -16,13 +16,14 @@ must only panic explicitly
 
 part forest
 part changes
+part leaps
 part collector
 part saving
 part invariants
 part terms/calls
-part proofs/ancestors
 part proofs/estimates
 part proofs/junctions
+part proofs/leaps
 part proofs/marks
 
 import bytes

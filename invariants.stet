@@ -70,72 +70,6 @@ spec fn leads_to(nodes: [Node], slot: Slot, ancestor: Int) -> Bool {
   slot == ancestor or (parent_of(nodes, slot) is some(parent) and leads_to(nodes, parent, ancestor))
 }
 
-// The first node on the way up from `first` that `second` also leads to.
-spec fn meeting_point(nodes: [Node], first: Slot, second: Slot) -> Slot? {
-  decreases depth_limit(nodes, first)
-  claim if result is some(top) { leads_to(nodes, first, top) and leads_to(nodes, second, top) }
-  claim if result is some(top) and first < nodes.size { top < nodes.size }
-  claim if result is some(top) and is_forest(nodes) and is_used(nodes, first) {
-    is_used(nodes, top)
-  }
-
-  if leads_to(nodes, second, first) { return first }
-  meeting_point(nodes, try parent_of(nodes, first), second)
-}
-
-// The number of links between a node and its root.
-spec fn depth_of(nodes: [Node], slot: Slot) -> Int {
-  decreases depth_limit(nodes, slot)
-  claim result >= 0
-
-  parent = parent_of(nodes, slot) else return 0
-  depth_of(nodes, parent) + 1
-}
-
-// Where a node's leap lands, worked out with no cache.
-spec fn landing_of(nodes: [Node], slot: Slot) -> Slot {
-  decreases depth_limit(nodes, slot)
-  claim if parent_of(nodes, slot) is none {
-    result == slot
-  } else {
-    result < nodes.size and nodes[result].rank.value < nodes[slot].rank.value
-  }
-
-  parent = parent_of(nodes, slot) else return slot
-  middle = landing_of(nodes, parent)
-  far = landing_of(nodes, middle)
-  if is_halfway(nodes, parent, middle, far) { far } else { parent }
-}
-
-spec fn is_halfway(nodes: [Node], near: Slot, middle: Slot, far: Slot) -> Bool {
-  depth_of(nodes, near) + depth_of(nodes, far) == 2 * depth_of(nodes, middle)
-}
-
-// The rules from a node's landing down to it, as one rule.
-spec fn leap_of(nodes: [Node], slot: Slot) -> WideRule {
-  decreases depth_limit(nodes, slot)
-
-  parent = parent_of(nodes, slot) else return gaussian.identity
-  middle = landing_of(nodes, parent)
-  rule = nodes[slot].link.rule
-  if not is_halfway(nodes, parent, middle, landing_of(nodes, middle)) { return rule }
-  gaussian.combine(leap_of(nodes, middle), gaussian.combine(leap_of(nodes, parent), rule))
-}
-
-// The rules from `ancestor` down to `slot`, followed by `rest`, as one rule.
-spec fn route(nodes: [Node], ancestor: Slot, slot: Slot, rest: WideRule) -> WideRule {
-  decreases depth_limit(nodes, slot)
-
-  if slot == ancestor { return rest }
-  parent = parent_of(nodes, slot) else return rest
-  landing = landing_of(nodes, slot)
-  if depth_of(nodes, landing) >= depth_of(nodes, ancestor) {
-    route(nodes, ancestor, landing, gaussian.combine(leap_of(nodes, slot), rest))
-  } else {
-    route(nodes, ancestor, parent, gaussian.combine(nodes[slot].link.rule, rest))
-  }
-}
-
 // What `curve_of` would return if it applied every rule from the root down.
 spec fn uncached_curve(nodes: [Node], slot: Slot) -> Curve {
   decreases depth_limit(nodes, slot)
@@ -216,49 +150,6 @@ spec fn has_no_caches(nodes: [Node], epoch: Int) -> Bool {
   every node in nodes {
     if node.is_used { node.cached_epoch < epoch }
   }
-}
-
-spec fn is_placed(places: [Place], slot: Int, epoch: Int) -> Bool {
-  0 <= slot < places.size and places[slot].epoch == epoch
-}
-
-// Each place from this epoch follows from its parent's, and none is from one that's still to come.
-spec fn has_true_places(nodes: [Node], places: [Place], epoch: Int) -> Bool {
-  no_epoch < epoch and places.size <= nodes.size and every slot, place in places {
-    place.epoch <= epoch
-      and if place.epoch == epoch {
-        is_used(nodes, slot)
-          and place.depth >= 0
-          and is_placed(places, place.landing, epoch)
-          and if nodes[slot].parent is some(parent) {
-            is_placed(places, parent, epoch)
-              and is_place_under(places, parent, nodes[slot].link.rule, place)
-          } else {
-            place.root == slot
-              and place.depth == 0
-              and place.landing == slot
-              and identical(place.leap, gaussian.identity)
-          }
-      }
-  }
-}
-
-spec fn is_place_under(places: [Place], parent: Slot, rule: WideRule, place: Place) -> Bool {
-  above = places.get(parent) else return false
-  middle = places.get(above.landing) else return false
-  far = places.get(middle.landing) else return false
-  place.root == above.root
-    and place.depth == above.depth + 1
-    and if above.depth + far.depth == 2 * middle.depth {
-      place.landing == middle.landing
-        and identical(place.leap, gaussian.combine(middle.leap, gaussian.combine(above.leap, rule)))
-    } else {
-      place.landing == parent and identical(place.leap, rule)
-    }
-}
-
-spec fn has_no_places(places: [Place], epoch: Int) -> Bool {
-  every place in places { place.epoch < epoch }
 }
 
 // Nodes that were linked still are, though the link may have been turned around.
