@@ -71,11 +71,11 @@ fn Model.change_between(edit self, first: Slot, second: Slot) -> Curve {
 
   apart = gaussian.independent_change(@curve_of(first), @curve_of(second))
   proof meeting_point_is_same(@nodes, old @nodes, first, second)
-  top = @common_ancestor(first, second) else return apart
+  top = @find_meeting_point(first, second) else return apart
 
   // Caching has changed the rules down to neither of them.
-  proof route_is_same(@nodes, old @nodes, top, first, gaussian.identity)
-  proof route_is_same(@nodes, old @nodes, top, second, gaussian.identity)
-  gap = gaussian.change_rule(@line_from(top, first), @line_from(top, second))
+  proof rule_is_same(@nodes, old @nodes, top, first, gaussian.identity)
+  proof rule_is_same(@nodes, old @nodes, top, second, gaussian.identity)
+  gap = gaussian.change_rule(@rule_between(top, first), @rule_between(top, second))
   gaussian.apply_rule(@curve_of(top), gap).with_mean(apart.mean)
 }

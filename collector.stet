@@ -55,7 +55,7 @@ pub fn Model.collect(edit self, held: [Quantity]) fails Problem {
 // collection, so `noted_mean` gives the mean from before it, whatever has happened to the links.
 fn Model.note_means(edit self) {
   claim same_but_caches(@nodes, old @nodes), @occupied == old @occupied
-  claim has_no_caches(@nodes, @epoch), has_no_places(@places, @epoch)
+  claim has_no_caches(@nodes, @epoch), has_no_leaps(@leaps, @epoch)
   claim every slot: Slot {
     if is_used(@nodes, slot) {
       identical(@nodes[slot].cached, uncached_curve(old @nodes, slot))
@@ -219,7 +219,7 @@ fn shorten_chain(edit nodes: [Node], slot: Slot) {
 
 fn Model.sweep(edit self) {
   proved require is_shortened(@nodes), junctions_fork(@nodes), is_traced(@nodes)
-  proved require has_no_caches(@nodes, @epoch), has_no_places(@places, @epoch)
+  proved require has_no_caches(@nodes, @epoch), has_no_leaps(@leaps, @epoch)
   claim @nodes.size == old @nodes.size
   claim is_swept(@nodes)
   claim every at, node in @nodes {

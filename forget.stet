@@ -80,11 +80,11 @@ pub type Model {
   generation: Int = 0,
   epoch: Int = 0,         // What's cached is only good in the epoch in which it was made.
   path: List<Slot> = [],  // This is scratch space, which is kept to save allocating it.
-  // Each slot's cached place. It's kept out of the nodes, since only `change` uses it.
-  places: List<Place> = [],
+  // Each slot's cached leap. It's kept out of the nodes, since only `change` uses it.
+  leaps: List<Leap> = [],
 }
   claim is_forest(@nodes)
-  claim has_true_caches(@nodes, @epoch), has_true_places(@nodes, @places, @epoch)
+  claim has_true_caches(@nodes, @epoch), has_true_leaps(@nodes, @leaps, @epoch)
   // Every slot is either occupied or vacant, so none is lost or handed out twice.
   claim lists_used(@occupied, @nodes)
   claim has_no_repeats(@vacant)

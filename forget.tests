@@ -168,7 +168,7 @@ test "a running series reuses its memory" {
     model.observe(model.add(last, walk), walk, F64(month))
     _ = model.change(first, last)
     model.collect([first, last])
-    expect model.nodes.size <= 4 and model.path.size <= 4 and model.places.size <= 4
+    expect model.nodes.size <= 4 and model.path.size <= 4 and model.leaps.size <= 4
     expect model.occupied.size + model.vacant.size == model.nodes.size
   }
 }
@@ -201,16 +201,16 @@ test "adding to a long series applies no earlier rule" {
   }
 }
 
-// `path` is left holding the nodes that had to be placed for the second quantity.
-test "finding where each month meets the next places each quantity once" {
+// `path` is left holding the nodes whose leaps had to be worked out for the second quantity.
+test "finding where each month meets the next works out each leap once" {
   lag = each(1, 12)  // Each month follows from the one that's this far back.
-  var model = Model.new(), placed = 0
+  var model = Model.new(), worked_out = 0
   var levels = List.filled_by(lag, _ => model.start(0.0, 1.0))
   for month in 0..500 { levels.push(model.add(levels[month], walk)) }
   for month in 1..levels.size {
-    _ = model.common_ancestor(levels[month - 1].slot, levels[month].slot)
-    placed += model.path.size
+    _ = model.find_meeting_point(levels[month - 1].slot, levels[month].slot)
+    worked_out += model.path.size
   }
 
-  expect placed == 500
+  expect worked_out == 500
 }

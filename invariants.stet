@@ -86,8 +86,8 @@ spec fn uncached_change(nodes: [Node], first: Slot, second: Slot) -> Curve {
   apart = gaussian.independent_change(uncached_curve(nodes, first), uncached_curve(nodes, second))
   top = meeting_point(nodes, first, second) else return apart
   gap = gaussian.change_rule(
-    route(nodes, top, first, gaussian.identity),
-    route(nodes, top, second, gaussian.identity),
+    uncached_rule(nodes, top, first, gaussian.identity),
+    uncached_rule(nodes, top, second, gaussian.identity),
   )
   gaussian.apply_rule(uncached_curve(nodes, top), gap).with_mean(apart.mean)
 }

@@ -7,32 +7,29 @@
 
 part of forget
 
-// Where a node was in the forest during an epoch. Its depth is the number of links to its root.
-//
-// It can leap to the ancestor at `landing`, and `leap` combines the rules from there. Leaps are 1,
-// 3, 7, 15 or more links long, in a pattern that reaches any ancestor in a logarithmic number of
-// steps. They go by depth alone, so an answer doesn't depend on what was asked before.
-type Place { root: Slot, depth: Int, landing: Slot, leap: WideRule, epoch: Int }
+// A node's leap, which is good in one epoch. `rule` combines the rules from `landing` down to the
+// node, and `depth` is the number of links from the node to its root.
+type Leap { root: Slot, depth: Int, landing: Slot, rule: WideRule, epoch: Int }
 
-const unplaced = Place.of_root(0, no_epoch)
+const no_leap = Leap.of_root(0, no_epoch)
 
-fn Place.of_root(root: Slot, epoch: Int) -> Place {
-  Place { root, depth: 0, landing: root, leap: gaussian.identity, epoch }
+fn Leap.of_root(root: Slot, epoch: Int) -> Leap {
+  Leap { root, depth: 0, landing: root, rule: gaussian.identity, epoch }
 }
 
-// Caches the places of a node and its ancestors. It works down from the nearest whose place is
+// Caches the leaps of a node and its ancestors. It works down from the nearest whose leap is
 // cached already, or else from the root.
-fn place_node(nodes: [Node], slot: Slot, epoch: Int, edit places: [Place], edit path: List<Slot>) {
+fn cache_leaps(nodes: [Node], slot: Slot, epoch: Int, edit leaps: [Leap], edit path: List<Slot>) {
   proved require is_forest(nodes), is_used(nodes, slot)
-  proved require places.size == nodes.size, has_true_places(nodes, places, epoch)
-  claim has_true_places(nodes, places, epoch), is_placed(places, slot, epoch)
-  claim every at, before in old places {
-    if before.epoch == epoch { identical(places[at], before) }
+  proved require leaps.size == nodes.size, has_true_leaps(nodes, leaps, epoch)
+  claim has_true_leaps(nodes, leaps, epoch), has_leap(leaps, slot, epoch)
+  claim every at, before in old leaps {
+    if before.epoch == epoch { identical(leaps[at], before) }
   }
 
   var at = slot
   path.clear()
-  while places[at].epoch != epoch and nodes[at].parent is some(parent) {
+  while leaps[at].epoch != epoch and nodes[at].parent is some(parent) {
     invariant is_path(nodes, slot, path, at)
     decreases depth_limit(nodes, at)
 
@@ -40,59 +37,59 @@ fn place_node(nodes: [Node], slot: Slot, epoch: Int, edit places: [Place], edit 
     at = parent
   }
 
-  if nodes[at].parent is none { places[at] = Place.of_root(at, epoch) }
+  if nodes[at].parent is none { leaps[at] = Leap.of_root(at, epoch) }
   spec top = at
   for left, below in reverse path {
-    invariant at == (path.get(left) else top), is_placed(places, at, epoch)
-    invariant has_true_places(nodes, places, epoch)
+    invariant at == (path.get(left) else top), has_leap(leaps, at, epoch)
+    invariant has_true_leaps(nodes, leaps, epoch)
 
-    proof depth_is_in_range(nodes, places, epoch, at)
-    places[below] = place_under(places, at, nodes[below].link.rule)
+    proof depth_is_in_range(nodes, leaps, epoch, at)
+    leaps[below] = leap_under(leaps, at, nodes[below].link.rule)
     at = below
   }
 }
 
-// Returns the place of a child. If the two leaps above it are equally long, its own takes in both.
-fn place_under(places: [Place], parent: Slot, rule: WideRule) -> Place {
-  proved require parent < places.size, places[parent].landing < places.size
-  proved require places[places[parent].landing].landing < places.size
-  proved require 0 <= places[parent].depth < places.size, places[places[parent].landing].depth >= 0
-  proved require places[places[places[parent].landing].landing].depth >= 0
-  claim is_place_under(places, parent, rule, result), result.epoch == places[parent].epoch
+// Returns a child's leap. If the two leaps above it are equally long, its own takes in both.
+fn leap_under(leaps: [Leap], parent: Slot, rule: WideRule) -> Leap {
+  proved require parent < leaps.size, leaps[parent].landing < leaps.size
+  proved require leaps[leaps[parent].landing].landing < leaps.size
+  proved require 0 <= leaps[parent].depth < leaps.size, leaps[leaps[parent].landing].depth >= 0
+  proved require leaps[leaps[leaps[parent].landing].landing].depth >= 0
+  claim is_leap_under(leaps, parent, rule, result), result.epoch == leaps[parent].epoch
 
-  above = places[parent]
-  middle = places[above.landing]
-  place = Place { ..above, depth: above.depth + 1, landing: parent, leap: rule }
-  if above.depth - middle.depth != middle.depth - places[middle.landing].depth { return place }
-  leap = gaussian.combine(middle.leap, gaussian.combine(above.leap, rule))
-  Place { ..place, landing: middle.landing, leap }
+  above = leaps[parent]
+  middle = leaps[above.landing]
+  leap = Leap { ..above, depth: above.depth + 1, landing: parent, rule }
+  if above.depth - middle.depth != middle.depth - leaps[middle.landing].depth { return leap }
+  combined = gaussian.combine(middle.rule, gaussian.combine(above.rule, rule))
+  Leap { ..leap, landing: middle.landing, rule: combined }
 }
 
-// Returns the nearest node that both lead to, which may be one of them. Nodes of separate series
-// have none.
-fn Model.common_ancestor(edit self, first: Slot, second: Slot) -> Slot? {
+// Returns where two nodes meet, which is the nearest node that both lead to, and may be one of
+// them. Nodes of separate series never meet.
+fn Model.find_meeting_point(edit self, first: Slot, second: Slot) -> Slot? {
   proved require is_used(@nodes, first), is_used(@nodes, second)
   claim result == meeting_point(@nodes, first, second)
-  claim is_placed(@places, first, @epoch), is_placed(@places, second, @epoch)
-  claim if result is some(top) { is_placed(@places, top, @epoch) }
+  claim has_leap(@leaps, first, @epoch), has_leap(@leaps, second, @epoch)
+  claim if result is some(top) { has_leap(@leaps, top, @epoch) }
 
-  @places.grow_to(@nodes.size, unplaced)
-  place_node(@nodes, first, @epoch, edit @places, edit @path)
-  place_node(@nodes, second, @epoch, edit @places, edit @path)
+  @leaps.grow_to(@nodes.size, no_leap)
+  cache_leaps(@nodes, first, @epoch, edit @leaps, edit @path)
+  cache_leaps(@nodes, second, @epoch, edit @leaps, edit @path)
 
   // Nodes that meet have the same root.
   proof if meeting_point(@nodes, first, second) is some(top) {
-    ancestor_is_placed(@nodes, @places, @epoch, first, top)
-    ancestor_is_placed(@nodes, @places, @epoch, second, top)
+    ancestor_has_leap(@nodes, @leaps, @epoch, first, top)
+    ancestor_has_leap(@nodes, @leaps, @epoch, second, top)
   }
 
-  if @places[first].root != @places[second].root { return none }
+  if @leaps[first].root != @leaps[second].root { return none }
 
   var left = first, right = second
   while left != right {
-    invariant is_placed(@places, left, @epoch), is_placed(@places, right, @epoch)
+    invariant has_leap(@leaps, left, @epoch), has_leap(@leaps, right, @epoch)
     invariant meeting_point(@nodes, left, right) == meeting_point(@nodes, first, second)
-    decreases @places[left].depth + @places[right].depth
+    decreases @leaps[left].depth + @leaps[right].depth
 
     (left, right) = try @climb(left, right)
   }
@@ -102,34 +99,34 @@ fn Model.common_ancestor(edit self, first: Slot, second: Slot) -> Slot? {
 
 // Takes two nodes a step toward where they meet, and never past it. Returns none at two roots.
 fn Model.climb(self, left: Slot, right: Slot) -> (Slot, Slot)? {
-  proved require is_placed(@places, left, @epoch), is_placed(@places, right, @epoch), left != right
+  proved require has_leap(@leaps, left, @epoch), has_leap(@leaps, right, @epoch), left != right
   claim if result is some(next) {
-    is_placed(@places, next.0, @epoch)
-      and is_placed(@places, next.1, @epoch)
-      and @places[next.0].depth + @places[next.1].depth < @places[left].depth + @places[right].depth
+    has_leap(@leaps, next.0, @epoch)
+      and has_leap(@leaps, next.1, @epoch)
+      and @leaps[next.0].depth + @leaps[next.1].depth < @leaps[left].depth + @leaps[right].depth
       and meeting_point(@nodes, next.0, next.1) == meeting_point(@nodes, left, right)
   } else {
     meeting_point(@nodes, left, right) is none
   }
 
-  proof place_is_true(@nodes, @places, @epoch, left)
-  proof place_is_true(@nodes, @places, @epoch, right)
+  proof leap_is_true(@nodes, @leaps, @epoch, left)
+  proof leap_is_true(@nodes, @leaps, @epoch, right)
   proof meeting_point_is_high(@nodes, left, right)
   proof landing_is_above(@nodes, left)
   proof landing_is_above(@nodes, right)
-  (left_depth, right_depth) = (@places[left].depth, @places[right].depth)
+  (left_depth, right_depth) = (@leaps[left].depth, @leaps[right].depth)
   next = if left_depth > right_depth {
     (try @step_up(left, right_depth), right)
   } else if left_depth < right_depth {
     (left, try @step_up(right, left_depth))
-  } else if left_depth > 0 and @places[left].landing != @places[right].landing {
-    (@places[left].landing, @places[right].landing)
+  } else if left_depth > 0 and @leaps[left].landing != @leaps[right].landing {
+    (@leaps[left].landing, @leaps[right].landing)
   } else {
     (try @nodes[left].parent, try @nodes[right].parent)
   }
 
-  proof place_is_true(@nodes, @places, @epoch, next.0)
-  proof place_is_true(@nodes, @places, @epoch, next.1)
+  proof leap_is_true(@nodes, @leaps, @epoch, next.0)
+  proof leap_is_true(@nodes, @leaps, @epoch, next.1)
 
   // Neither has gone down, and one has gone up.
   proof ancestor_is_higher(@nodes, left, next.0)
@@ -138,38 +135,39 @@ fn Model.climb(self, left: Slot, right: Slot) -> (Slot, Slot)? {
   next
 }
 
+// Returns a node's landing, or its parent if the leap would go higher than this depth.
 fn Model.step_up(self, slot: Slot, depth: Int) -> Slot? {
-  proved require is_placed(@places, slot, @epoch)
+  proved require has_leap(@leaps, slot, @epoch)
 
-  if @can_leap(slot, depth) { @places[slot].landing } else { @nodes[slot].parent }
+  if @can_leap(slot, depth) { @leaps[slot].landing } else { @nodes[slot].parent }
 }
 
 // Whether a node's leap goes no higher than this depth.
 fn Model.can_leap(self, slot: Slot, depth: Int) -> Bool {
-  proved require is_placed(@places, slot, @epoch)
+  proved require has_leap(@leaps, slot, @epoch)
 
-  @places[@places[slot].landing].depth >= depth
+  @leaps[@leaps[slot].landing].depth >= depth
 }
 
 // Returns one rule that has the effect of all the rules from `ancestor` down to `slot`.
-fn Model.line_from(self, ancestor: Slot, slot: Slot) -> WideRule {
-  proved require is_placed(@places, ancestor, @epoch), is_placed(@places, slot, @epoch)
-  claim identical(result, route(@nodes, ancestor, slot, gaussian.identity))
+fn Model.rule_between(self, ancestor: Slot, slot: Slot) -> WideRule {
+  proved require has_leap(@leaps, ancestor, @epoch), has_leap(@leaps, slot, @epoch)
+  claim identical(result, uncached_rule(@nodes, ancestor, slot, gaussian.identity))
 
   var at = slot, rule = gaussian.identity
   while at != ancestor and @nodes[at].parent is some(parent) {
     invariant identical(
-      route(@nodes, ancestor, at, rule),
-      route(@nodes, ancestor, slot, gaussian.identity),
+      uncached_rule(@nodes, ancestor, at, rule),
+      uncached_rule(@nodes, ancestor, slot, gaussian.identity),
     )
     decreases depth_limit(@nodes, at)
 
-    proof place_is_true(@nodes, @places, @epoch, at)
-    proof place_is_true(@nodes, @places, @epoch, @places[at].landing)
-    proof place_is_true(@nodes, @places, @epoch, ancestor)
-    if @can_leap(at, @places[ancestor].depth) {
-      rule = gaussian.combine(@places[at].leap, rule)
-      at = @places[at].landing
+    proof leap_is_true(@nodes, @leaps, @epoch, at)
+    proof leap_is_true(@nodes, @leaps, @epoch, @leaps[at].landing)
+    proof leap_is_true(@nodes, @leaps, @epoch, ancestor)
+    if @can_leap(at, @leaps[ancestor].depth) {
+      rule = gaussian.combine(@leaps[at].rule, rule)
+      at = @leaps[at].landing
     } else {
       rule = gaussian.combine(@nodes[at].link.rule, rule)
       at = parent
@@ -179,10 +177,11 @@ fn Model.line_from(self, ancestor: Slot, slot: Slot) -> WideRule {
   rule
 }
 
-// The rest of this file has the terms that its claims use. They work each thing out again from the
-// nodes, so they mustn't share code with what's above. proofs/leaps.stet has their lemmas.
+// The rest of this file has the terms that its claims use. They spell out each step again, and
+// mustn't call the code above that they check. proofs/leaps.stet has their lemmas.
 
-// The first node on the way up from `first` that `second` also leads to.
+// What `find_meeting_point` finds: the first node on the way up from `first` that `second` also
+// leads to.
 spec fn meeting_point(nodes: [Node], first: Slot, second: Slot) -> Slot? {
   decreases depth_limit(nodes, first)
   claim if result is some(top) { leads_to(nodes, first, top) and leads_to(nodes, second, top) }
@@ -224,69 +223,70 @@ spec fn is_halfway(nodes: [Node], near: Slot, middle: Slot, far: Slot) -> Bool {
 }
 
 // The rules from a node's landing down to it, as one rule.
-spec fn leap_of(nodes: [Node], slot: Slot) -> WideRule {
+spec fn leap_rule_of(nodes: [Node], slot: Slot) -> WideRule {
   decreases depth_limit(nodes, slot)
 
   parent = parent_of(nodes, slot) else return gaussian.identity
   middle = landing_of(nodes, parent)
   rule = nodes[slot].link.rule
   if not is_halfway(nodes, parent, middle, landing_of(nodes, middle)) { return rule }
-  gaussian.combine(leap_of(nodes, middle), gaussian.combine(leap_of(nodes, parent), rule))
+  gaussian.combine(leap_rule_of(nodes, middle), gaussian.combine(leap_rule_of(nodes, parent), rule))
 }
 
-// The rules from `ancestor` down to `slot`, followed by `rest`, as one rule.
-spec fn route(nodes: [Node], ancestor: Slot, slot: Slot, rest: WideRule) -> WideRule {
+// What `rule_between` would return with no cache, followed by `rest`. It groups the rules as the
+// leaps do, since that decides how they round.
+spec fn uncached_rule(nodes: [Node], ancestor: Slot, slot: Slot, rest: WideRule) -> WideRule {
   decreases depth_limit(nodes, slot)
 
   if slot == ancestor { return rest }
   parent = parent_of(nodes, slot) else return rest
   landing = landing_of(nodes, slot)
   if depth_of(nodes, landing) >= depth_of(nodes, ancestor) {
-    route(nodes, ancestor, landing, gaussian.combine(leap_of(nodes, slot), rest))
+    uncached_rule(nodes, ancestor, landing, gaussian.combine(leap_rule_of(nodes, slot), rest))
   } else {
-    route(nodes, ancestor, parent, gaussian.combine(nodes[slot].link.rule, rest))
+    uncached_rule(nodes, ancestor, parent, gaussian.combine(nodes[slot].link.rule, rest))
   }
 }
 
-spec fn is_placed(places: [Place], slot: Int, epoch: Int) -> Bool {
-  0 <= slot < places.size and places[slot].epoch == epoch
+spec fn has_leap(leaps: [Leap], slot: Int, epoch: Int) -> Bool {
+  0 <= slot < leaps.size and leaps[slot].epoch == epoch
 }
 
-// Each place from this epoch follows from its parent's, and none is from one that's still to come.
-spec fn has_true_places(nodes: [Node], places: [Place], epoch: Int) -> Bool {
-  no_epoch < epoch and places.size <= nodes.size and every slot, place in places {
-    place.epoch <= epoch
-      and if place.epoch == epoch {
+// Each leap from this epoch follows from its parent's, and none is from one that's still to come.
+spec fn has_true_leaps(nodes: [Node], leaps: [Leap], epoch: Int) -> Bool {
+  no_epoch < epoch and leaps.size <= nodes.size and every slot, leap in leaps {
+    leap.epoch <= epoch
+      and if leap.epoch == epoch {
         is_used(nodes, slot)
-          and place.depth >= 0
-          and is_placed(places, place.landing, epoch)
+          and leap.depth >= 0
+          and has_leap(leaps, leap.landing, epoch)
           and if nodes[slot].parent is some(parent) {
-            is_placed(places, parent, epoch)
-              and is_place_under(places, parent, nodes[slot].link.rule, place)
+            has_leap(leaps, parent, epoch)
+              and is_leap_under(leaps, parent, nodes[slot].link.rule, leap)
           } else {
-            place.root == slot
-              and place.depth == 0
-              and place.landing == slot
-              and identical(place.leap, gaussian.identity)
+            leap.root == slot
+              and leap.depth == 0
+              and leap.landing == slot
+              and identical(leap.rule, gaussian.identity)
           }
       }
   }
 }
 
-spec fn is_place_under(places: [Place], parent: Slot, rule: WideRule, place: Place) -> Bool {
-  above = places.get(parent) else return false
-  middle = places.get(above.landing) else return false
-  far = places.get(middle.landing) else return false
-  place.root == above.root
-    and place.depth == above.depth + 1
+spec fn is_leap_under(leaps: [Leap], parent: Slot, rule: WideRule, leap: Leap) -> Bool {
+  above = leaps.get(parent) else return false
+  middle = leaps.get(above.landing) else return false
+  far = leaps.get(middle.landing) else return false
+  leap.root == above.root
+    and leap.depth == above.depth + 1
     and if above.depth + far.depth == 2 * middle.depth {
-      place.landing == middle.landing
-        and identical(place.leap, gaussian.combine(middle.leap, gaussian.combine(above.leap, rule)))
+      leap.landing == middle.landing
+        and identical(leap.rule, gaussian.combine(middle.rule, gaussian.combine(above.rule, rule)))
     } else {
-      place.landing == parent and identical(place.leap, rule)
+      leap.landing == parent and identical(leap.rule, rule)
     }
 }
 
-spec fn has_no_places(places: [Place], epoch: Int) -> Bool {
-  every place in places { place.epoch < epoch }
+spec fn has_no_leaps(leaps: [Leap], epoch: Int) -> Bool {
+  every leap in leaps { leap.epoch < epoch }
 }

@@ -16,7 +16,7 @@ pub fn is_known(found: u32) -> Bool { 1 <= found <= version }
 // answers.
 const max_count = 100_000_000_000_000_000
 
-// A node's place in `Snapshot.nodes`.
+// An index into `Snapshot.nodes`.
 pub type Position = u32
 
 // A collection anchors each link at the means, and leaves no caches, so this is all that there is

@@ -106,8 +106,8 @@ proof fn means_are_images(nodes: [Node]) {
   }
 }
 
-// Each node is a copy of the one that was at its place in `slots`, and is linked to its parent's
-// copy.
+// Each node is a copy of the one whose slot is at the same index in `slots`, and is linked to its
+// parent's copy.
 spec fn is_moved(nodes: [Node], before: [Node], slots: [Slot]) -> Bool {
   nodes.size == slots.size and every at, node in nodes {
     is_used(before, slots[at])

@@ -3,40 +3,34 @@
 
 part of forget
 
-// A placed node's ancestors are placed too, nearer to the same root.
-proof fn ancestor_is_placed(
-  nodes: [Node],
-  places: [Place],
-  epoch: Int,
-  slot: Slot,
-  ancestor: Slot,
-) {
-  require has_true_places(nodes, places, epoch), is_placed(places, slot, epoch)
+// If a node has a leap, so do its ancestors, nearer to the same root.
+proof fn ancestor_has_leap(nodes: [Node], leaps: [Leap], epoch: Int, slot: Slot, ancestor: Slot) {
+  require has_true_leaps(nodes, leaps, epoch), has_leap(leaps, slot, epoch)
   decreases depth_limit(nodes, slot)
   claim if leads_to(nodes, slot, ancestor) {
-    is_placed(places, ancestor, epoch)
-      and places[ancestor].root == places[slot].root
-      and (ancestor == slot or places[ancestor].depth < places[slot].depth)
+    has_leap(leaps, ancestor, epoch)
+      and leaps[ancestor].root == leaps[slot].root
+      and (ancestor == slot or leaps[ancestor].depth < leaps[slot].depth)
   }
 
   if parent_of(nodes, slot) is some(parent) {
-    ancestor_is_placed(nodes, places, epoch, parent, ancestor)
+    ancestor_has_leap(nodes, leaps, epoch, parent, ancestor)
   }
 }
 
-// A place holds what would be worked out with no cache.
-proof fn place_is_true(nodes: [Node], places: [Place], epoch: Int, slot: Slot) {
-  require is_forest(nodes), has_true_places(nodes, places, epoch), is_placed(places, slot, epoch)
+// A cached leap holds what would be worked out with no cache.
+proof fn leap_is_true(nodes: [Node], leaps: [Leap], epoch: Int, slot: Slot) {
+  require is_forest(nodes), has_true_leaps(nodes, leaps, epoch), has_leap(leaps, slot, epoch)
   decreases depth_limit(nodes, slot)
-  claim places[slot].depth == depth_of(nodes, slot)
-  claim places[slot].landing == landing_of(nodes, slot)
-  claim identical(places[slot].leap, leap_of(nodes, slot))
+  claim leaps[slot].depth == depth_of(nodes, slot)
+  claim leaps[slot].landing == landing_of(nodes, slot)
+  claim identical(leaps[slot].rule, leap_rule_of(nodes, slot))
 
   if parent_of(nodes, slot) is some(parent) {
-    place_is_true(nodes, places, epoch, parent)
+    leap_is_true(nodes, leaps, epoch, parent)
     middle = landing_of(nodes, parent)
-    place_is_true(nodes, places, epoch, middle)
-    place_is_true(nodes, places, epoch, landing_of(nodes, middle))
+    leap_is_true(nodes, leaps, epoch, middle)
+    leap_is_true(nodes, leaps, epoch, landing_of(nodes, middle))
   }
 }
 
@@ -193,7 +187,7 @@ proof fn leap_is_same(nodes: [Node], before: [Node], slot: Slot) {
   decreases depth_limit(before, slot)
   claim depth_of(nodes, slot) == depth_of(before, slot)
   claim landing_of(nodes, slot) == landing_of(before, slot)
-  claim identical(leap_of(nodes, slot), leap_of(before, slot))
+  claim identical(leap_rule_of(nodes, slot), leap_rule_of(before, slot))
 
   if parent_of(before, slot) is some(parent) {
     middle = landing_of(before, parent)
@@ -203,18 +197,27 @@ proof fn leap_is_same(nodes: [Node], before: [Node], slot: Slot) {
   }
 }
 
-proof fn route_is_same(nodes: [Node], before: [Node], ancestor: Slot, slot: Slot, rest: WideRule) {
+proof fn rule_is_same(nodes: [Node], before: [Node], ancestor: Slot, slot: Slot, rest: WideRule) {
   require same_but_caches(nodes, before)
   decreases depth_limit(before, slot)
-  claim identical(route(nodes, ancestor, slot, rest), route(before, ancestor, slot, rest))
+  claim identical(
+    uncached_rule(nodes, ancestor, slot, rest),
+    uncached_rule(before, ancestor, slot, rest),
+  )
 
   if parent_of(before, slot) is some(parent) {
     landing = landing_of(before, slot)
     leap_is_same(nodes, before, slot)
     leap_is_same(nodes, before, landing)
     leap_is_same(nodes, before, ancestor)
-    route_is_same(nodes, before, ancestor, landing, gaussian.combine(leap_of(before, slot), rest))
-    route_is_same(nodes, before, ancestor, parent, gaussian.combine(before[slot].link.rule, rest))
+    rule_is_same(
+      nodes,
+      before,
+      ancestor,
+      landing,
+      gaussian.combine(leap_rule_of(before, slot), rest),
+    )
+    rule_is_same(nodes, before, ancestor, parent, gaussian.combine(before[slot].link.rule, rest))
   }
 }
 
@@ -230,8 +233,8 @@ proof fn change_is_same(nodes: [Node], before: [Node], first: Slot, second: Slot
 
   // The rules down to both of them are the same.
   if meeting_point(before, first, second) is some(top) {
-    route_is_same(nodes, before, top, first, gaussian.identity)
-    route_is_same(nodes, before, top, second, gaussian.identity)
+    rule_is_same(nodes, before, top, first, gaussian.identity)
+    rule_is_same(nodes, before, top, second, gaussian.identity)
   }
 }
 
@@ -241,15 +244,13 @@ proof fn change_to_itself_is_zero(nodes: [Node], slot: Slot) {
   claim uncached_change(nodes, slot, slot).is_certain()
 }
 
-spec fn count_down_to(places: [Place], depth: Int) -> Int {
-  places.count(place => place.depth <= depth)
-}
+spec fn count_down_to(leaps: [Leap], depth: Int) -> Int { leaps.count(leap => leap.depth <= depth) }
 
-// There's a node at each depth on the way to a placed one, so no depth can overflow.
-proof fn depth_is_in_range(nodes: [Node], places: [Place], epoch: Int, slot: Slot) {
-  require has_true_places(nodes, places, epoch), is_placed(places, slot, epoch)
-  decreases places[slot].depth
-  claim places[slot].depth < count_down_to(places, places[slot].depth) <= places.size
+// There's a node at each depth on the way to one that has a leap, so no depth can overflow.
+proof fn depth_is_in_range(nodes: [Node], leaps: [Leap], epoch: Int, slot: Slot) {
+  require has_true_leaps(nodes, leaps, epoch), has_leap(leaps, slot, epoch)
+  decreases leaps[slot].depth
+  claim leaps[slot].depth < count_down_to(leaps, leaps[slot].depth) <= leaps.size
 
-  if nodes[slot].parent is some(parent) { depth_is_in_range(nodes, places, epoch, parent) }
+  if nodes[slot].parent is some(parent) { depth_is_in_range(nodes, leaps, epoch, parent) }
 }
