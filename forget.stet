@@ -19,8 +19,12 @@ part changes
 part leaps
 part collector
 part saving
-part invariants
 part terms/calls
+part terms/edits
+part terms/estimates
+part terms/forest
+part terms/junctions
+part terms/saves
 part proofs/estimates
 part proofs/junctions
 part proofs/leaps

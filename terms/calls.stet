@@ -1,4 +1,4 @@
-// The terms that the public calls' claims use. Like all of terms/, none of this is compiled.
+// The terms that the public calls' claims use.
 
 part of forget
 
