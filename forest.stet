@@ -160,6 +160,7 @@ fn make_root(edit nodes: [Node], slot: Slot, edit path: List<Slot>) {
   }
 
   for left, child in reverse path {
+    // The rest of the path still leads up to the current root.
     invariant is_path(nodes, slot, path[..left], root), nodes[root].parent is none
     invariant leads_to(old nodes, slot, root), same_means(nodes, old nodes)
     invariant identical(nodes[root].as_root(), uncached_curve(old nodes, root))

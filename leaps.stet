@@ -87,7 +87,6 @@ fn Model.find_meeting_point(edit self, first: Slot, second: Slot) -> Slot? {
 
   var left = first, right = second
   while left != right {
-    invariant has_leap(@leaps, left, @epoch), has_leap(@leaps, right, @epoch)
     invariant meeting_point(@nodes, left, right) == meeting_point(@nodes, first, second)
     decreases @leaps[left].depth + @leaps[right].depth
 

@@ -114,13 +114,6 @@ fn Model.quantities_at(self, slots: Map<Text, Slot>) -> Map<Text, Quantity> {
 
   var names = Map<Text, Quantity>()
   for name, slot in slots {
-    invariant @has_all(names)
-    invariant every other: Text {
-      names.has(other) == (slots.has(other) and not _rest.has(other))
-    }
-
-    invariant every other, quantity in names { slots.get(other) == quantity.slot }
-
     names[name] = Quantity { slot, serial: @nodes[slot].serial, generation: @generation }
   }
 
